@@ -1,0 +1,52 @@
+// The crew's readings, in a form that doesn't depend on the order they were written in.
+must only panic explicitly
+
+import ./geometry { Point }
+
+// A kilometer of ice, in millimeters. The exact arithmetic needs some bound.
+pub const max_thickness = 1_000_000
+
+pub type Thickness = Int where 0 <= it <= max_thickness, "must be between 0 and 1,000,000"
+
+// Holes are ordered by position, and then by thickness.
+pub data Hole { at: Point, thickness: Thickness }
+pub Hole is Ordered
+
+// One hole for each position that was drilled, from west to east.
+pub type Survey { pub readonly holes: List<Hole> }
+  claim every i in 0..@holes.size {
+    every j in i + 1..@holes.size { @holes[i].at < @holes[j].at }
+  }
+
+// If a position was drilled more than once, its thinnest reading counts.
+pub fn Survey.new(readings: [Hole]) -> Survey {
+  claim every hole in result.holes { readings.has(hole) }
+  claim every reading in readings { stands_for(result.holes, reading) }
+
+  sorted = readings.sorted()
+  var holes = List<Hole>()
+  for done, reading in sorted {
+    invariant every hole in holes { sorted[..done].has(hole) }
+    invariant every earlier in sorted[..done] { stands_for(holes, earlier) }
+    invariant every i in 0..holes.size {
+      every j in i + 1..holes.size { holes[i].at < holes[j].at }
+    }
+
+    is_repeat = holes.last() is some(last) and last.at == reading.at
+    if not is_repeat { holes.push(reading) }
+  }
+
+  Survey { holes }
+}
+
+spec fn stands_for(holes: [Hole], reading: Hole) -> Bool {
+  any hole in holes {
+    hole.at == reading.at and hole.thickness <= reading.thickness
+  }
+}
+
+// Everything else is worked out from a Survey, so this is why order never matters.
+pub proof fn order_is_ignored(readings: [Hole], shuffled: [Hole]) {
+  require is_permutation(readings, shuffled)
+  claim Survey(readings).holes == Survey(shuffled).holes
+}
