@@ -1,0 +1,76 @@
+// Exact places along one straight leg of the road, and the spans between them.
+must only panic explicitly
+
+import big
+
+// How far along a leg a place is, from 0 at its start to 1 at its end. It needn't be in lowest
+// terms, so `==` doesn't tell whether two places are the same.
+pub data Fraction { part: i128, whole: i128 } where 0 <= part <= whole, whole > 0
+
+pub const leg_start = Fraction { part: 0, whole: 1 }
+pub const leg_end = Fraction { part: 1, whole: 1 }
+
+pub fn Fraction.is_before(self, other: Fraction) -> Bool {
+  claim result == not other.is_at_most(self)
+
+  if @whole <= Int.max_value() and other.whole <= Int.max_value() {
+    return @part * other.whole < other.part * @whole
+  }
+
+  product(@part, other.whole).compare(product(other.part, @whole)) < 0
+}
+
+fn product(a: i128, b: i128) -> big.Integer {
+  big.Integer.from_i128(a).mul(big.Integer.from_i128(b))
+}
+
+pub spec fn Fraction.is_at_most(self, other: Fraction) -> Bool {
+  @part * other.whole <= other.part * @whole
+}
+
+pub proof fn order_is_transitive() {
+  claim every a: Fraction, b: Fraction, c: Fraction {
+    if a.is_at_most(b) and b.is_at_most(c) { a.is_at_most(c) }
+  }
+}
+
+// A span includes both of its ends, which may be one place.
+pub data Span { from: Fraction, to: Fraction }
+
+pub spec fn Span.has(self, place: Fraction) -> Bool {
+  @from.is_at_most(place) and place.is_at_most(@to)
+}
+
+pub spec fn is_in(span: Span?, place: Fraction) -> Bool { span is some(found) and found.has(place) }
+
+pub fn Span.overlap(self, other: Span) -> Span? {
+  claim if result is some(span) { span.from.is_at_most(span.to) }
+  claim every place: Fraction { is_in(result, place) == (@has(place) and other.has(place)) }
+
+  proof order_is_transitive()
+  from = if @from.is_before(other.from) { other.from } else { @from }
+  to = if other.to.is_before(@to) { other.to } else { @to }
+  if to.is_before(from) { none } else { Span { from, to } }
+}
+
+// This is room for an area times a thickness, several times over.
+pub type Height = i128 where -(1 << 90) <= it <= 1 << 90
+
+// A quantity that changes evenly from the start of a leg to its end.
+pub data Ramp { start: Height, end: Height }
+
+// The ramp's value at a place, times that place's `whole`.
+pub spec fn Ramp.at(self, place: Fraction) -> Int {
+  @start * (place.whole - place.part) + @end * place.part
+}
+
+pub fn Ramp.where_not_negative(self) -> Span? {
+  claim every place: Fraction { is_in(result, place) == (@at(place) >= 0) }
+
+  match (@start >= 0, @end >= 0) {
+    (true, true) => Span { from: leg_start, to: leg_end }
+    (true, false) => Span { from: leg_start, to: Fraction { part: @start, whole: @start - @end } }
+    (false, true) => Span { from: Fraction { part: -@start, whole: @end - @start }, to: leg_end }
+    (false, false) => none
+  }
+}
