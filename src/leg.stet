@@ -1,0 +1,169 @@
+// Follows one straight leg of the road through the triangles.
+must only panic explicitly
+
+import ./geometry { Point, turn }
+import ./span { Fraction, Height, Ramp, Span, is_in, leg_end, leg_start }
+import ./survey { Thickness }
+import ./triangle { Triangle, weight }
+
+pub data Leg { start: Point, end: Point }
+
+// What's known of the ice, and the triangle that the estimate comes from. There's no case for
+// "safe": the best that can be said is that an estimate isn't below the threshold.
+pub type Ice = unmeasured | thin(Triangle) | not_below(Triangle)
+
+pub data Piece { span: Span, ice: Ice }
+
+// Cuts the leg into pieces, in order from its start. The triangles' outlines count as measured.
+pub fn Leg.split(self, triangles: [Triangle], threshold: Thickness) -> List<Piece> {
+  claim are_joined(result) and leg_end.is_at_most(reached(result))
+  claim every piece in result { @is_true(piece, threshold) and piece.ice.is_from(triangles) }
+
+  var visits = triangles.filter_map(triangle => @visit(triangle))
+  visits.sort_with((a, b) => a.span.from.is_before(b.span.from))
+
+  // Where the leg runs along a side, two visits overlap, and the second adds nothing.
+  var pieces = List<Piece>()
+  for visit in visits {
+    invariant are_joined(pieces)
+    invariant every piece in pieces { @is_true(piece, threshold) and piece.ice.is_from(triangles) }
+
+    @extend_through(edit pieces, visit, threshold)
+  }
+
+  extend(edit pieces, leg_end, :unmeasured)
+  pieces
+}
+
+// Adds the gap before a visit, and the visit's own pieces.
+fn Leg.extend_through(self, edit pieces: List<Piece>, visit: Visit, threshold: Thickness) {
+  proved require are_joined(pieces)
+  proved require every place: Fraction {
+    if visit.span.has(place) { @is_inside(visit.triangle, place) }
+  }
+
+  claim are_joined(pieces)
+  claim every piece in pieces {
+    (old pieces).has(piece) or (@is_true(piece, threshold) and piece.ice.is_from([visit.triangle]))
+  }
+
+  proof span.order_is_transitive()
+  extend(edit pieces, visit.span.from, :unmeasured)
+  if @where_not_below(visit, threshold) is some(thick) {
+    prove thick.has(thick.from) and visit.span.has(thick.from)
+    extend(edit pieces, thick.from, :thin(visit.triangle))
+    extend(edit pieces, thick.to, :not_below(visit.triangle))
+  }
+
+  extend(edit pieces, visit.span.to, :thin(visit.triangle))
+}
+
+// Adds a piece from the end of the last one, unless they've already reached `to`.
+fn extend(edit pieces: List<Piece>, to: Fraction, ice: Ice) {
+  proved require are_joined(pieces)
+
+  claim are_joined(pieces)
+  claim to.is_at_most(reached(pieces)) and reached(old pieces).is_at_most(reached(pieces))
+  claim every piece in pieces {
+    (old pieces).has(piece) or piece == Piece { span: Span { from: reached(old pieces), to }, ice }
+  }
+
+  from = reached(pieces)
+  if from.is_before(to) { pieces.push(Piece { span: Span { from, to }, ice }) }
+}
+
+fn reached(pieces: [Piece]) -> Fraction { pieces.last()?.span.to else leg_start }
+
+// The part of a leg that's in a triangle.
+data Visit { triangle: Triangle, span: Span }
+
+fn Leg.visit(self, triangle: Triangle) -> Visit? {
+  claim if result is some(visit) { visit.triangle == triangle }
+  claim every place: Fraction {
+    (result is some(visit) and visit.span.has(place)) == @is_inside(triangle, place)
+  }
+
+  (a, b, c) = (triangle.a.at, triangle.b.at, triangle.c.at)
+  left_of_two = try (try @where_left_of(a, b)).overlap(try @where_left_of(b, c))
+  Visit { triangle, span: try left_of_two.overlap(try @where_left_of(c, a)) }
+}
+
+fn Leg.where_left_of(self, from: Point, to: Point) -> Span? {
+  claim every place: Fraction {
+    is_in(result, place) == (weight(from, to, @x_at(place), @y_at(place), place.whole) >= 0)
+  }
+
+  Ramp { start: turn(from, to, @start), end: turn(from, to, @end) }.where_not_negative()
+}
+
+fn Leg.where_not_below(self, visit: Visit, threshold: Thickness) -> Span? {
+  claim if result is some(thick) { thick.from.is_at_most(thick.to) }
+  claim every place: Fraction {
+    is_in(result, place)
+      == (visit.span.has(place) and @excess_at(visit.triangle, place, threshold) >= 0)
+  }
+
+  visit.span.overlap(try @excess(visit.triangle, threshold).where_not_negative())
+}
+
+// The estimate along the leg, less `level`, times twice the triangle's area.
+fn Leg.excess(self, triangle: Triangle, level: Thickness) -> Ramp {
+  claim every place: Fraction { result.at(place) == @excess_at(triangle, place, level) }
+
+  Ramp {
+    start: excess_at_point(triangle, @start, level),
+    end: excess_at_point(triangle, @end, level),
+  }
+}
+
+fn excess_at_point(triangle: Triangle, point: Point, level: Thickness) -> Height {
+  (a, b, c) = (triangle.a, triangle.b, triangle.c)
+  i128(turn(b.at, c.at, point)) * (a.thickness - level)
+    + i128(turn(c.at, a.at, point)) * (b.thickness - level)
+    + i128(turn(a.at, b.at, point)) * (c.thickness - level)
+}
+
+// Each piece starts where the one before it ends, and has some length.
+spec fn are_joined(pieces: [Piece]) -> Bool {
+  every i, piece in pieces {
+    piece.span.from == (if i == 0 { leg_start } else { pieces[i - 1].span.to })
+      and not piece.span.to.is_at_most(piece.span.from)
+  }
+}
+
+// An estimate is only given for road that's inside its triangle, and every point of a
+// piece that isn't flagged is estimated at the threshold or more.
+spec fn Leg.is_true(self, piece: Piece, threshold: Int) -> Bool {
+  match piece.ice {
+    :unmeasured => true
+    :thin(triangle) => every place: Fraction {
+      if piece.span.has(place) { @is_inside(triangle, place) }
+    }
+    :not_below(triangle) => every place: Fraction {
+      if piece.span.has(place) {
+        @is_inside(triangle, place) and @excess_at(triangle, place, threshold) >= 0
+      }
+    }
+  }
+}
+
+spec fn Ice.is_from(self, triangles: [Triangle]) -> Bool {
+  match self {
+    :unmeasured => true
+    :thin(triangle) | :not_below(triangle) => triangles.has(triangle)
+  }
+}
+
+spec fn Leg.is_inside(self, triangle: Triangle, place: Fraction) -> Bool {
+  opaque
+  triangle.has(@x_at(place), @y_at(place), place.whole)
+}
+
+spec fn Leg.excess_at(self, triangle: Triangle, place: Fraction, level: Int) -> Int {
+  opaque
+  triangle.excess(@x_at(place), @y_at(place), place.whole, level)
+}
+
+// A place's coordinates, times its `whole`.
+spec fn Leg.x_at(self, place: Fraction) -> Int { Ramp { start: @start.x, end: @end.x }.at(place) }
+spec fn Leg.y_at(self, place: Fraction) -> Int { Ramp { start: @start.y, end: @end.y }.at(place) }
