@@ -1,0 +1,27 @@
+import random
+import ./delaunay
+import ./leg { Leg }
+import ./samples { hole, point, scatter }
+import ./survey { Survey }
+
+test "every triangle that a leg passes through is found" (seed: u64) {
+  var rng = random.new(seed)
+  width = each(8, 1_000)
+  triangles = delaunay.triangulate(Survey(scatter(edit rng, rng.below(70), width, 9)))
+  index = Index(triangles)
+  for _ in 0..5 {
+    ends = scatter(edit rng, 2, width, 1)
+    road = Leg { start: ends[0].at, end: ends[1].at }
+    found = index.near(road.start, road.end)
+    for triangle in triangles {
+      expect found.has(triangle) or road.split([triangle], 0).all(piece => piece.ice is :unmeasured)
+    }
+  }
+}
+
+test "a leg across a wide survey tries few of its triangles" {
+  holes = List.filled_by(2_500, i => hole(i / 50 * 10, i % 50 * 10, 40))
+  index = Index(delaunay.triangulate(Survey(holes)))
+  expect index.near(point(0, 3), point(490, 487)).size < 600
+  expect index.near(point(-9, 0), point(-9, 490)).is_empty()
+}
