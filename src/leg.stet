@@ -106,6 +106,13 @@ fn Leg.where_not_below(self, visit: Visit, threshold: Thickness) -> Span? {
   visit.span.overlap(try @excess(visit.triangle, threshold).where_not_negative())
 }
 
+// The triangle's estimate at a place that's inside it, in tenths, rounded down.
+pub fn Leg.tenths_at(self, triangle: Triangle, place: Fraction) -> i128 {
+  ramp = @excess(triangle, 0)
+  weighted = place.between(10 * ramp.start, 10 * ramp.end, :floor)
+  weighted.floor_div(turn(triangle.a.at, triangle.b.at, triangle.c.at))
+}
+
 // The estimate along the leg, less `level`, times twice the triangle's area.
 fn Leg.excess(self, triangle: Triangle, level: Thickness) -> Ramp {
   claim every place: Fraction { result.at(place) == @excess_at(triangle, place, level) }

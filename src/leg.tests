@@ -1,6 +1,6 @@
 import random
 import ./delaunay
-import ./samples { hole, point, scatter }
+import ./samples { hole, ice_at, point, scatter }
 import ./surface
 import ./survey { Survey }
 
@@ -43,21 +43,6 @@ test over_square {
   point(20, 0), point(20, 40), 41 => "thin 100"
 }
 
-// The model looks at one point, (x, y) / scale, and solves for the slope of each triangle in turn.
-fn model(triangles: [Triangle], x: i128, y: i128, scale: i128, threshold: Thickness) -> Str {
-  for triangle in triangles {
-    (a, b, c) = (triangle.a, triangle.b, triangle.c)
-    (ux, uy, vx, vy) = (b.at.x - a.at.x, b.at.y - a.at.y, c.at.x - a.at.x, c.at.y - a.at.y)
-    (px, py) = (x - scale * a.at.x, y - scale * a.at.y)
-    (u, v, all) = (px * vy - py * vx, py * ux - px * uy, scale * (ux * vy - uy * vx))
-    if u < 0 or v < 0 or u + v > all { continue }
-    estimate = all * a.thickness + u * (b.thickness - a.thickness) + v * (c.thickness - a.thickness)
-    return if estimate < all * threshold { "thin" } else { "not below" }
-  }
-
-  "unmeasured"
-}
-
 test "each piece agrees with the model in its middle, and just inside its ends" (seed: u64) {
   var rng = random.new(seed)
   width = each(6, 100)
@@ -75,7 +60,7 @@ test "each piece agrees with the model in its middle, and just inside its ends" 
         part = from.part * to.whole * (1_000_003 - share) + to.part * from.whole * share
         x = whole * start.x + part * (end.x - start.x)
         y = whole * start.y + part * (end.y - start.y)
-        expect name(piece.ice) == model(triangles, x, y, whole, 2)
+        expect name(piece.ice) == ice_at(triangles, x, y, whole, 2)
       }
     }
   }

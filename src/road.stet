@@ -55,13 +55,13 @@ fn fine_root(square: Area) -> Length {
 
 // The distance from the start of the road, rounded down.
 pub fn Road.distance_before(self, place: Place) -> Tenths {
-  distance = between(@starts[place.leg].low, @starts[place.leg + 1].low, place.along, :floor)
+  distance = place.along.between(@starts[place.leg].low, @starts[place.leg + 1].low, :floor)
   Tenths.units(Int(distance / (fine / 10)))
 }
 
 // The distance from the start of the road, rounded up.
 pub fn Road.distance_after(self, place: Place) -> Tenths {
-  distance = between(@starts[place.leg].high, @starts[place.leg + 1].high, place.along, :ceiling)
+  distance = place.along.between(@starts[place.leg].high, @starts[place.leg + 1].high, :ceiling)
   Tenths.units(Int((distance + fine / 10 - 1) / (fine / 10)))
 }
 
@@ -73,12 +73,7 @@ pub fn Road.length(self) -> Tenths {
 pub fn Road.point_near(self, place: Place) -> Point {
   Leg { start, end } = @legs[place.leg]
   Point {
-    x: Int(between(start.x, end.x, place.along, :half_even)),
-    y: Int(between(start.y, end.y, place.along, :half_even)),
+    x: Int(place.along.between(start.x, end.x, :half_even)),
+    y: Int(place.along.between(start.y, end.y, :half_even)),
   }
-}
-
-pub fn between(from: i128, to: i128, along: Fraction, rounding: Round) -> i128 {
-  step = (to - from).mul_div(along.part, along.whole, rounding) else panic("a share always fits")
-  from + step
 }

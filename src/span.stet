@@ -24,6 +24,14 @@ fn product(a: i128, b: i128) -> big.Integer {
   big.Integer.from_i128(a).mul(big.Integer.from_i128(b))
 }
 
+// The whole number that's this far along the way from `from` to `to`.
+pub fn Fraction.between(self, from: i128, to: i128, rounding: Round) -> i128 {
+  require -(1 << 120) <= from <= 1 << 120, -(1 << 120) <= to <= 1 << 120
+
+  step = (to - from).mul_div(@part, @whole, rounding) else panic("a share always fits")
+  from.checked_add(step) else panic("it's between the ends")
+}
+
 pub spec fn Fraction.is_at_most(self, other: Fraction) -> Bool {
   @part * other.whole <= other.part * @whole
 }
