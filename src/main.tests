@@ -1,0 +1,114 @@
+// These tests run the real main on a simulated machine.
+import random
+import server/scenarios { CommandResult, run_command, write_file }
+import ./samples { scatter }
+import ./survey { Hole }
+
+// Two groups of holes with a gap between them, and one thin hole that's far from the others.
+const holes_csv = """
+  x,y,thickness
+  0,-10,50
+  0,10,50
+  20,-10,30
+  20,10,30
+  20,10,45
+  40,-10,60
+  40,10,60
+  100,-10,55
+  100,10,55
+  120,-10,55
+  120,10,55
+  70,90,12
+  """
+
+const usual = "holes.csv road.csv --threshold 40 --max-side 30"
+
+fn with_tool(scene: fn()) {
+  files: List<(Str, [u8])> = [("holes.csv", holes_csv), ("road.csv", "x,y\n0,0\n120,0\n")]
+  scenarios.run(main, autostart: false, files: files, scene)
+}
+
+fn refused(message: Str) -> CommandResult {
+  CommandResult { exit_code: 2, stderr: "icemap: {message}\n" }
+}
+
+fn as_csv(holes: [Hole]) -> Text {
+  "x,y,thickness\n" + holes.map(hole => "{hole.at.x},{hole.at.y},{hole.thickness}\n").join("")
+}
+
+test "the whole report" with scenarios {
+  stdout = """
+    Holes:       11, from 12 readings (the thinnest at each position counts)
+    Triangles:   6 retained, 6 discarded for a side longer than 30
+    Road:        120.0 long
+    Thin:        16.7 in 1 stretch estimated below 40
+    Unmeasured:  60.0 in 1 stretch outside the retained triangles
+    Thinnest:    estimated 30.0 at 20.0 along the road, near (20, 0)
+
+    Stretches, by distance along the road
+    finding     from     to  length  thinnest  starts near  ends near
+    THIN        10.0   26.7    16.7      30.0  (10, 0)      (27, 0)
+    UNMEASURED  40.0  100.0    60.0   unknown  (40, 0)      (100, 0)
+
+    Holes measured below 40, on or off the road
+    position   thickness
+    (20, -10)         30
+    (20, 10)          30
+    (70, 90)          12
+
+    Thickness between holes is only an estimate. It doesn't show that the ice will bear a load.
+
+    """
+  with_tool(() => { expect run_command(usual) == CommandResult { stdout } })
+}
+
+test "with no holes, the whole road is unmeasured" with scenarios {
+  with_tool(() => {
+    write_file("holes.csv", "x,y,thickness\n")
+    printed = run_command(usual).stdout
+    expect printed.contains("Unmeasured:  120.0 in 1 stretch")
+    expect printed.contains("no estimate anywhere on the road")
+  })
+}
+
+test "a road with nothing to list is still not approved" with scenarios {
+  with_tool(() => {
+    printed = run_command("holes.csv road.csv --threshold 5 --max-side 500").stdout
+    expect printed.contains("Thin:        0.0 in 0 stretches")
+    expect printed.contains("Unmeasured:  0.0 in 0 stretches")
+    expect printed.contains(report.caution)
+    expect not ["safe", "ok", "good", "clear", "pass"].any(
+      word => printed.lower_ascii().contains(word)
+    )
+  })
+}
+
+test "the order of the rows changes nothing" (seed: u64) with scenarios {
+  var rng = random.new(seed)
+  var holes = scatter(edit rng, 30, 6, 4)
+  with_tool(() => {
+    write_file("road.csv", "x,y\n-1,1\n4,2\n1,6\n")
+    command = "holes.csv road.csv --threshold 2 --max-side 3"
+    write_file("holes.csv", as_csv(holes))
+    first = run_command(command)
+    rng.shuffle(edit holes)
+    write_file("holes.csv", as_csv(holes))
+    expect first.exit_code == 0 and run_command(command) == first
+  })
+}
+
+test "bad input gives no report" with scenarios {
+  with_tool(() => {
+    expect run_command("none.csv road.csv --threshold 40 --max-side 30")
+      == refused("none.csv: no such file or folder")
+    expect run_command("holes.csv road.csv --max-side 30").exit_code == 2
+    expect run_command("holes.csv road.csv --threshold 40 --max-side 0").exit_code == 2
+    expect run_command("{usual} --threshold 4").exit_code == 2
+
+    write_file("road.csv", "x,y\n5,5\n5,5\n")
+    expect run_command(usual) == refused("road.csv: a road needs at least two different points")
+
+    write_file("holes.csv", "x,y,thickness\n0,0,40\n9,9,4O\n")
+    expect run_command(usual) == refused("holes.csv: thickness: must be a whole number, on line 3")
+  })
+}

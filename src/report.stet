@@ -1,0 +1,104 @@
+// The text that the crew reads. It says what's thin and what's unknown, and approves nothing.
+import unicode
+import ./assessment { Assessment }
+import ./geometry { Point }
+import ./road { Road, Tenths }
+import ./stretches { Stretch }
+
+pub const caution =
+  "Thickness between holes is only an estimate. It doesn't show that the ice will bear a load."
+
+pub fn write(found: Assessment) -> Text {
+  sections = [summary(found), stretch_table(found), thin_holes(found), "{caution}\n"]
+  sections.filter(section => not section.is_empty()).join("\n")
+}
+
+fn summary(found: Assessment) -> Text {
+  (road, limits) = (found.road, found.limits)
+  var holes = "{found.holes.size}"
+  if found.repeated_readings > 0 {
+    holes.add(", from {found.holes.size + found.repeated_readings} readings")
+    holes.add(" (the thinnest at each position counts)")
+  }
+
+  thin = found.stretches.filter(each => each.finding is :thin(_))
+  unmeasured = found.stretches.filter(each => each.finding is :unmeasured)
+  """
+    Holes:       {holes}
+    Triangles:   {found.triangles.size} retained, {found.discarded_triangles} discarded for a side longer than {limits.max_side}
+    Road:        {road.length()} long
+    Thin:        {total(road, thin)} estimated below {limits.threshold}
+    Unmeasured:  {total(road, unmeasured)} outside the retained triangles
+    Thinnest:    {thinnest(found)}
+
+    """
+}
+
+fn total(road: Road, stretches: [Stretch]) -> Text {
+  "{stretches.sum(each => length(road, each))} in {stretches.size.with_noun("stretch", "stretches")}"
+}
+
+fn length(road: Road, stretch: Stretch) -> Tenths {
+  road.distance_after(stretch.to) - road.distance_before(stretch.from)
+}
+
+fn thinnest(found: Assessment) -> Text {
+  estimates = found.stretches.filter_map(each => each.thinnest())
+  least = estimates.min_by(each => each.thickness) else return "no estimate anywhere on the road"
+  distance = found.road.distance_before(least.place)
+  "estimated {least.thickness} at {distance} along the road, near {position(found.road.point_near(least.place))}"
+}
+
+fn stretch_table(found: Assessment) -> Text {
+  road = found.road
+  var rows = List<List<Text>>()
+  for stretch in found.stretches {
+    (label, least) = match stretch.finding {
+      :thin(estimate) => ("THIN", "{estimate.thickness}")
+      :unmeasured => ("UNMEASURED", "unknown")
+      :not_below(_) => continue
+    }
+
+    rows.push([
+      label,
+      "{road.distance_before(stretch.from)}",
+      "{road.distance_after(stretch.to)}",
+      "{length(road, stretch)}",
+      least,
+      position(road.point_near(stretch.from)),
+      position(road.point_near(stretch.to)),
+    ])
+  }
+
+  titled(
+    "Stretches, by distance along the road",
+    ["finding", "from", "to", "length", "thinnest", "starts near", "ends near"],
+    [:left, :right, :right, :right, :right],
+    rows,
+  )
+}
+
+// A thin reading matters even if it's beside the road, or in no retained triangle.
+fn thin_holes(found: Assessment) -> Text {
+  thin = found.holes.filter(hole => hole.thickness < found.limits.threshold)
+  titled(
+    "Holes measured below {found.limits.threshold}, on or off the road",
+    ["position", "thickness"],
+    [:left, :right],
+    thin.map(hole => [position(hole.at), "{hole.thickness}"]),
+  )
+}
+
+// A table with no rows is left out.
+fn titled(
+  title: Str,
+  header: List<Text>,
+  alignments: [unicode.Align],
+  take rows: List<List<Text>>,
+) -> Text {
+  if rows.is_empty() { return "" }
+  rows.insert(0, header)
+  "{title}\n{unicode.format_table(rows, alignments)}"
+}
+
+fn position(point: Point) -> Text { "({point.x}, {point.y})" }
