@@ -9,6 +9,7 @@ import ./assessment { Limits }
 import ./input
 import ./report
 import ./road { Road }
+import ./suggestions
 import ./surface { Side }
 import ./survey { Thickness }
 
@@ -19,6 +20,7 @@ data Options {
   road: cli.File,
   threshold: Thickness,  // ice below this thickness is thin
   max_side: Side,        // discard triangles with a longer side
+  suggest: Size = 100,   // list at most this many places for further holes
 }
 
 Options is cli.Cli { holes as "HOLES", road as "ROAD" }
@@ -38,7 +40,8 @@ fn run(options: Options) {
 
   limits = Limits { threshold: options.threshold, max_side: options.max_side }
   found = assessment.assess(readings, line, limits)
-  io.with_stdout(add => add(report.write(found))) catch e {
+  plan = suggestions.plan(found, options.suggest)
+  io.with_stdout(add => add(report.write(found, plan))) catch e {
     fail Failure.write_failed("the report is incomplete: {e}")
   }
 }

@@ -56,10 +56,19 @@ test "the whole report" with scenarios {
     (20, 10)          30
     (70, 90)          12
 
+    Suggested places for further holes
+    no.  position  along road  purpose
+      1  (20, 0)         20.0  check the thinnest estimate
+      2  (33, 8)         32.5  measure a gap
+      3  (33, -8)        32.5  measure a gap
+    More holes are needed. Raise --suggest to list them.
+
     Thickness between holes is only an estimate. It doesn't show that the ice will bear a load.
 
     """
-  with_tool(() => { expect run_command(usual) == CommandResult { stdout } })
+  with_tool(() => {
+    expect run_command("{usual} --suggest 3") == CommandResult { stdout }
+  })
 }
 
 test "with no holes, the whole road is unmeasured" with scenarios {

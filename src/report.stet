@@ -4,12 +4,13 @@ import ./assessment { Assessment }
 import ./geometry { Point }
 import ./road { Road, Tenths }
 import ./stretches { Stretch }
+import ./suggestions { Plan }
 
 pub const caution =
   "Thickness between holes is only an estimate. It doesn't show that the ice will bear a load."
 
-pub fn write(found: Assessment) -> Text {
-  sections = [summary(found), stretch_table(found), thin_holes(found), "{caution}\n"]
+pub fn write(found: Assessment, plan: Plan) -> Text {
+  sections = [summary(found), stretch_table(found), thin_holes(found), advice(plan), "{caution}\n"]
   sections.filter(section => not section.is_empty()).join("\n")
 }
 
@@ -87,6 +88,25 @@ fn thin_holes(found: Assessment) -> Text {
     [:left, :right],
     thin.map(hole => [position(hole.at), "{hole.thickness}"]),
   )
+}
+
+fn advice(plan: Plan) -> Text {
+  var rows = List<List<Text>>()
+  for index, each in plan.suggestions {
+    rows.push(["{index + 1}", position(each.at), "{each.distance}", each.reason.text])
+  }
+
+  var text = titled(
+    "Suggested places for further holes",
+    ["no.", "position", "along road", "purpose"],
+    [:right, :left, :right],
+    rows,
+  )
+  if plan.has_more {
+    text.add("More holes are needed. Raise --suggest to list them.\n")
+  }
+
+  text
 }
 
 // A table with no rows is left out.

@@ -5,6 +5,7 @@
 import ./geometry { Area, Coordinate, Point, squared_distance }
 import ./leg { Leg }
 import ./span { Fraction, leg_end }
+import ./vector { Vector }
 
 pub type Tenths = Decimal(1)
 
@@ -77,3 +78,14 @@ pub fn Road.point_near(self, place: Place) -> Point {
     y: Int(place.along.between(start.y, end.y, :half_even)),
   }
 }
+
+// About where the road is at a distance, and its heading there, which has length 1. Beyond its
+// ends, the road goes straight on.
+pub fn Road.station(self, distance: F64) -> (Vector, Vector) {
+  number = @starts[1..@legs.size].partition_point(start => start.in_units() <= distance)
+  (start, end) = (Vector.of(@legs[number].start), Vector.of(@legs[number].end))
+  heading = (end - start) / (end - start).length()
+  (start + heading * (distance - @starts[number].in_units()), heading)
+}
+
+fn Length.in_units(self) -> F64 { F64(@low) / F64(fine) }

@@ -1,0 +1,139 @@
+// Suggests where to drill next.
+//
+// A thin stretch gets one hole at its thinnest estimate. An unmeasured stretch gets a ladder: pairs
+// of holes on both sides of the road, since holes on the road's own line would make no triangles.
+// This is only advice, so it's worked out in floats.
+import math { tau }
+import ./assessment { Assessment }
+import ./geometry { Point }
+import ./road { Place, Road, Tenths }
+import ./span { leg_end }
+import ./vector { Grid, Vector }
+
+pub table Reason | text: Str {
+  check_thin     | "check the thinnest estimate"
+  fill_gap       | "measure a gap"
+}
+
+pub data Suggestion { at: Point, distance: Tenths, reason: Reason }
+
+// `has_more` says that the list was cut short.
+pub data Plan { suggestions: List<Suggestion>, has_more: Bool }
+
+// Thin stretches come first, and then the gaps, each in order along the road.
+pub fn plan(found: Assessment, most: Size) -> Plan {
+  // Limiting this by the road's length keeps the holes near it, even if any side is allowed.
+  side = min(F64(found.limits.max_side), max(as_float(found.road.length()), 12.0))
+  var planner = Planner { road: found.road, side, most, taken: Grid(side) }
+  for hole in found.holes { planner.taken.add(Vector.of(hole.at)) }
+
+  var drilled = Set.of(found.holes.map(hole => hole.at))
+  for stretch in found.stretches {
+    :thin(least) = stretch.finding else continue
+    at = found.road.point_near(least.place)
+    if drilled.has(at) { continue }
+    drilled.add(at)
+    distance = found.road.distance_before(least.place)
+    planner.add(Suggestion { at, distance, reason: :check_thin })
+  }
+
+  for gap in gaps(found, side / 2.0) {
+    first = planner.suggestions.size
+    planner.add_ladder(gap)
+    planner.surround_bends(gap)
+    planner.suggestions[first..].sort_by(each => each.distance)
+  }
+
+  Plan { suggestions: planner.suggestions, has_more: planner.has_more }
+}
+
+data Gap { from: Place, to: Place }
+
+// Unmeasured stretches that are within `reach` of each other share a ladder.
+fn gaps(found: Assessment, reach: F64) -> List<Gap> {
+  road = found.road
+  var joined = List<Gap>()
+  for stretch in found.stretches.filter(each => each.finding is :unmeasured) {
+    if edit joined.last() is some(last)
+        and as_float(road.distance_before(stretch.from) - road.distance_after(last.to)) <= reach {
+      last.to = stretch.to
+    } else {
+      joined.push(Gap { from: stretch.from, to: stretch.to })
+    }
+  }
+
+  joined
+}
+
+// The aim is that every circle which is `side` across and reaches a gap has a hole in it. Delaunay
+// circles are empty, so those over the gap are then smaller, and their triangles are retained.
+type Planner {
+  road: read Road,
+  side: F64,
+  most: Size,
+  taken: Grid,  // the holes that are drilled or suggested
+  suggestions: List<Suggestion> = [],
+  has_more: Bool = false,
+}
+
+// The rungs are half of `side` wide, and at most two thirds of it apart. On a straight road that
+// meets the aim, even if each hole is a twelfth of `side` out of place.
+fn Planner.add_ladder(edit self, gap: Gap) {
+  from = as_float(@road.distance_before(gap.from)) - @side / 4.0
+  to = as_float(@road.distance_after(gap.to)) + @side / 4.0
+  steps = ((to - from) * 1.5 / @side).ceil().to_int() else panic("a gap's length is finite")
+  for step in 0..=steps {
+    if @has_more { return }
+    distance = from + (to - from) * F64(step) / F64(steps)
+    (center, heading) = @road.station(distance)
+    across = heading.to_left() * (@side / 4.0)
+    on_road = Tenths.from_float(distance.clamp(0.0, as_float(@road.length())), :half_even)
+      else panic("it's no longer than the road")
+    @offer(center + across, on_road)
+    @offer(center - across, on_road)
+  }
+}
+
+// A ladder cuts the corner at a sharp bend. So this tries circles all around each bend and each end
+// of the gap, and puts a hole in any that's empty.
+fn Planner.surround_bends(edit self, gap: Gap) {
+  var places: List<Place> = [gap.from], last: Vector? = none
+  for leg in gap.from.leg..gap.to.leg { places.push(Place { leg, along: leg_end }) }
+  places.push(gap.to)
+
+  for place in places {
+    if @has_more { return }
+    bend = Vector.of(@road.point_near(place))
+    if last is some(tried) and (bend - tried).length() < @slack() { continue }
+    last = bend
+
+    for step in 0..32 {
+      angle = tau * F64(step) / 32.0
+      outward = Vector { x: angle.cos(), y: angle.sin() } * @side
+      if not @taken.has_within(bend + outward * 0.5, @side * 0.45) {
+        @offer(bend + outward * 0.25, @road.distance_before(place))
+      }
+    }
+  }
+}
+
+// Rounding moves a place by less than 0.75, so no point is ever suggested twice.
+fn Planner.slack(self) -> F64 { max(@side / 12.0, 0.75) }
+
+// A place is passed over if there's a hole close by, or if the holes' file couldn't hold it.
+fn Planner.offer(edit self, ideal: Vector, distance: Tenths) {
+  at = ideal.nearest_point() else return
+  if not @taken.has_within(ideal, @slack()) { @add(Suggestion { at, distance, reason: :fill_gap }) }
+}
+
+fn Planner.add(edit self, suggestion: Suggestion) {
+  if @suggestions.size == @most {
+    @has_more = true
+    return
+  }
+
+  @taken.add(Vector.of(suggestion.at))
+  @suggestions.push(suggestion)
+}
+
+fn as_float(distance: Tenths) -> F64 { F64(distance.units) / 10.0 }

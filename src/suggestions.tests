@@ -1,0 +1,80 @@
+import random
+import ./assessment { Limits, assess }
+import ./samples { hole, point, scatter }
+import ./surface { Side }
+import ./survey { Hole }
+
+fn assessed(holes: [Hole], points: [Point], max_side: Side) -> Assessment {
+  line = Road.through(points) else panic("the test's road has no length")
+  assess(holes, line, Limits { threshold: 40, max_side })
+}
+
+fn places(found: Assessment, most: Size = 1_000) -> List<Point> {
+  plan(found, most).suggestions.map(each => each.at)
+}
+
+fn has_gap(found: Assessment) -> Bool { found.stretches.any(each => each.finding is :unmeasured) }
+
+test "a gap gets pairs of holes, from before its start to after its end" {
+  expect places(assessed([], [point(0, 0), point(90, 0)], 60)) == [
+    point(-15, 15),
+    point(-15, -15),
+    point(25, 15),
+    point(25, -15),
+    point(65, 15),
+    point(65, -15),
+    point(105, 15),
+    point(105, -15),
+  ]
+}
+
+test "a thin stretch is checked at its thinnest, unless there's a hole there" {
+  holes = [hole(0, 0, 50), hole(30, -20, 20), hole(30, 20, 20), hole(60, 0, 50)]
+  road = [point(0, 0), point(60, 0)]
+  expect plan(assessed(holes, road, 60), 9).suggestions
+    == [Suggestion { at: point(30, 0), distance: 30.0, reason: :check_thin }]
+  expect places(assessed(holes + [hole(30, 0, 10)], road, 60)).is_empty()
+}
+
+test "a list that's cut short says so, however long the gap" {
+  short = assessed([], [point(0, 0), point(90, 0)], 60)
+  expect not plan(short, 8).has_more and plan(short, 7).has_more and plan(short, 0).has_more
+
+  far = 1_000_000_000
+  edge = assessed([], [point(-far, far), point(far, far)], each(1, 60))
+  expect plan(edge, 5).has_more and Set.of(places(edge, 5)).size == 5
+}
+
+test "holes stay near the road when any side is allowed" {
+  expect places(assessed([], [point(0, 0), point(80, 0)], 1_000_000_000))[0] == point(-20, 20)
+}
+
+test "drilling the suggestions measures all of a straight road" (seed: u64) {
+  var rng = random.new(seed)
+  ends = scatter(edit rng, 2, 300, 1).map(each => each.at)
+  if ends[0] == ends[1] { return }
+  max_side = 12 + rng.below(100)
+  var holes = scatter(edit rng, rng.below(60), 300, 90)
+  for at in places(assessed([], ends, max_side)) {
+    holes.push(Hole { at, thickness: rng.below(90) })
+  }
+
+  expect not has_gap(assessed(holes, ends, max_side))
+}
+
+test "a few rounds of drilling measure all of a winding road" (seed: u64) {
+  var rng = random.new(seed)
+  road = scatter(edit rng, 5, 300, 1).map(each => each.at)
+  max_side = 12 + rng.below(100)
+  var holes = scatter(edit rng, rng.below(60), 300, 90)
+  for _ in 0..6 {
+    found = assessed(holes, road, max_side)
+    if not has_gap(found) { break }
+    for at in places(found) {
+      expect not holes.any(each => each.at == at)
+      holes.push(Hole { at, thickness: rng.below(90) })
+    }
+  }
+
+  expect not has_gap(assessed(holes, road, max_side))
+}
