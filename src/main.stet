@@ -5,7 +5,9 @@
 import cli
 import io
 import system
-import ./assessment { Limits }
+import ./assessment { Assessment, Limits }
+import ./contour_file
+import ./contours { Interval }
 import ./input
 import ./report
 import ./road { Road }
@@ -20,6 +22,8 @@ data Options {
   road: cli.File,
   threshold: Thickness,  // ice below this thickness is thin
   max_side: Side,        // discard triangles with a longer side
+  contours: cli.File?,   // write the contours' exact points to this CSV file
+  interval: Interval?,   // thickness between contours (default: about a tenth of the range)
   suggest: Size = 100,   // list at most this many places for further holes
 }
 
@@ -27,16 +31,45 @@ Options is cli.Cli { holes as "HOLES", road as "ROAD" }
 
 type Failure = bad_input(Text) | write_failed(Text)
 
-fn read_file(file: cli.File) -> Text {
+fn read_input(file: cli.File) -> Text {
   io.read_text(file.path()) catch e { fail Failure.bad_input(e.unquoted()) }
 }
 
+// Refuses an output that's also one of the other files, under any name.
+fn check_output(output: cli.File, others: [cli.File]) {
+  for other in others {
+    (a, b) = (output.path(), other.path())
+    is_same = (io.is_same_file(a, b) or io.is_within(a, b)) catch e {
+      fail Failure.write_failed(e.unquoted())
+    }
+
+    if is_same {
+      fail Failure.bad_input("writing {output} would overwrite {other}")
+    }
+  }
+}
+
+fn save(file: cli.File, text: Str) {
+  io.save_or_print(file.path(), add => add(text)) catch e {
+    fail Failure.write_failed(e.unquoted())
+  }
+}
+
+fn save_contours(options: Options, found: Assessment) {
+  file = options.contours else return
+  interval = options.interval else contours.round_interval(found.triangles)
+  levels = contours.levels(found.triangles, interval, options.threshold)
+  save(file, contour_file.write(contours.trace_all(found.triangles, levels)))
+}
+
 fn run(options: Options) {
-  (holes_text, road_text) = (read_file(options.holes), read_file(options.road))
+  (holes_text, road_text) = (read_input(options.holes), read_input(options.road))
   readings = input.readings(holes_text) catch e { fail Failure.bad_input("{options.holes}: {e}") }
   points = input.road_points(road_text) catch e { fail Failure.bad_input("{options.road}: {e}") }
   line = Road.through(points)
     else fail Failure.bad_input("{options.road}: a road needs at least two different points")
+
+  if options.contours is some(file) { check_output(file, [options.holes, options.road]) }
 
   limits = Limits { threshold: options.threshold, max_side: options.max_side }
   found = assessment.assess(readings, line, limits)
@@ -44,6 +77,8 @@ fn run(options: Options) {
   io.with_stdout(add => add(report.write(found, plan))) catch e {
     fail Failure.write_failed("the report is incomplete: {e}")
   }
+
+  save_contours(options, found)
 }
 
 fn main() -> u8 {

@@ -1,6 +1,6 @@
 // These tests run the real main on a simulated machine.
 import random
-import server/scenarios { CommandResult, run_command, write_file }
+import server/scenarios { CommandResult, check_all_or_nothing, read_file, run_command, write_file }
 import ./samples { scatter }
 import ./survey { Hole }
 
@@ -120,4 +120,40 @@ test "bad input gives no report" with scenarios {
     write_file("holes.csv", "x,y,thickness\n0,0,40\n9,9,4O\n")
     expect run_command(usual) == refused("holes.csv: thickness: must be a whole number, on line 3")
   })
+}
+
+test "the contours' file has exact points" with scenarios {
+  expected = """
+    contour,thickness,x,y,x_numerator,y_numerator,denominator
+    1,35,1.667,0.000,5,0,3
+    1,35,0.000,2.500,0,5,2
+    2,40,3.333,0.000,10,0,3
+    2,40,0.000,5.000,0,5,1
+
+    """
+  with_tool(() => {
+    write_file("holes.csv", "x,y,thickness\n0,0,30\n10,0,60\n0,10,50\n")
+    expect run_command("{usual} --interval 35 --contours lines.csv").exit_code == 0
+    expect read_file("lines.csv") == expected
+  })
+}
+
+test "an output never overwrites an input" with scenarios {
+  with_tool(() => {
+    expect run_command("{usual} --contours ./holes.csv")
+      == refused("writing ./holes.csv would overwrite holes.csv")
+    expect run_command("{usual} --contours road.csv").exit_code == 2
+    expect read_file("holes.csv") == holes_csv
+  })
+}
+
+test "if an output can't be saved, the report is printed and the run fails" with scenarios {
+  with_tool(() => {
+    result = run_command("{usual} --contours nowhere/lines.csv")
+    expect result.exit_code == 3 and result.stdout == run_command(usual).stdout
+  })
+}
+
+test "an output is saved whole or not at all" with scenarios {
+  with_tool(() => check_all_or_nothing("{usual} --contours lines.csv"))
 }
