@@ -9,9 +9,10 @@ import ./assessment { Assessment, Limits }
 import ./contour_file
 import ./contours { Interval }
 import ./input
+import ./map
 import ./report
 import ./road { Road }
-import ./suggestions
+import ./suggestions { Plan }
 import ./surface { Side }
 import ./survey { Thickness }
 
@@ -22,6 +23,7 @@ data Options {
   road: cli.File,
   threshold: Thickness,  // ice below this thickness is thin
   max_side: Side,        // discard triangles with a longer side
+  map: cli.File?,        // draw the contour map in this SVG file
   contours: cli.File?,   // write the contours' exact points to this CSV file
   interval: Interval?,   // thickness between contours (default: about a tenth of the range)
   suggest: Size = 100,   // list at most this many places for further holes
@@ -36,17 +38,23 @@ fn read_input(file: cli.File) -> Text {
 }
 
 // Refuses an output that's also one of the other files, under any name.
-fn check_output(output: cli.File, others: [cli.File]) {
-  for other in others {
-    (a, b) = (output.path(), other.path())
-    is_same = (io.is_same_file(a, b) or io.is_within(a, b)) catch e {
-      fail Failure.write_failed(e.unquoted())
+fn check_outputs(options: Options) {
+  var others: List<cli.File> = [options.holes, options.road]
+  for wanted in [options.map, options.contours] {
+    output = wanted else continue
+    for other in others {
+      if is_same_file(output.path(), other.path()) {
+        fail Failure.bad_input("writing {output} would overwrite {other}")
+      }
     }
 
-    if is_same {
-      fail Failure.bad_input("writing {output} would overwrite {other}")
-    }
+    others.push(output)
   }
+}
+
+// `is_within` also matches two names for a file that doesn't exist yet.
+fn is_same_file(a: Path, b: Path) -> Bool {
+  (io.is_same_file(a, b) or io.is_within(a, b)) catch e { fail Failure.write_failed(e.unquoted()) }
 }
 
 fn save(file: cli.File, text: Str) {
@@ -55,11 +63,13 @@ fn save(file: cli.File, text: Str) {
   }
 }
 
-fn save_contours(options: Options, found: Assessment) {
-  file = options.contours else return
+fn save_outputs(options: Options, found: Assessment, plan: Plan) {
+  if options.map is none and options.contours is none { return }
   interval = options.interval else contours.round_interval(found.triangles)
   levels = contours.levels(found.triangles, interval, options.threshold)
-  save(file, contour_file.write(contours.trace_all(found.triangles, levels)))
+  lines = contours.trace_all(found.triangles, levels)
+  if options.map is some(file) { save(file, map.draw(found, lines, plan)) }
+  if options.contours is some(file) { save(file, contour_file.write(lines)) }
 }
 
 fn run(options: Options) {
@@ -69,7 +79,7 @@ fn run(options: Options) {
   line = Road.through(points)
     else fail Failure.bad_input("{options.road}: a road needs at least two different points")
 
-  if options.contours is some(file) { check_output(file, [options.holes, options.road]) }
+  check_outputs(options)
 
   limits = Limits { threshold: options.threshold, max_side: options.max_side }
   found = assessment.assess(readings, line, limits)
@@ -78,7 +88,7 @@ fn run(options: Options) {
     fail Failure.write_failed("the report is incomplete: {e}")
   }
 
-  save_contours(options, found)
+  save_outputs(options, found, plan)
 }
 
 fn main() -> u8 {

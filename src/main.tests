@@ -63,7 +63,7 @@ test "the whole report" with scenarios {
       3  (33, -8)        32.5  measure a gap
     More holes are needed. Raise --suggest to list them.
 
-    Thickness between holes is only an estimate. It doesn't show that the ice will bear a load.
+    Thickness between holes is only an estimate. It does not show that the ice will bear a load.
 
     """
   with_tool(() => {
@@ -97,12 +97,14 @@ test "the order of the rows changes nothing" (seed: u64) with scenarios {
   var holes = scatter(edit rng, 30, 6, 4)
   with_tool(() => {
     write_file("road.csv", "x,y\n-1,1\n4,2\n1,6\n")
-    command = "holes.csv road.csv --threshold 2 --max-side 3"
+    command = "holes.csv road.csv --threshold 2 --max-side 3 --map m.svg --contours c.csv"
     write_file("holes.csv", as_csv(holes))
     first = run_command(command)
+    files = (read_file("m.svg"), read_file("c.csv"))
     rng.shuffle(edit holes)
     write_file("holes.csv", as_csv(holes))
     expect first.exit_code == 0 and run_command(command) == first
+    expect (read_file("m.svg"), read_file("c.csv")) == files
   })
 }
 
@@ -138,11 +140,14 @@ test "the contours' file has exact points" with scenarios {
   })
 }
 
-test "an output never overwrites an input" with scenarios {
+test "an output never overwrites an input, or the other output" with scenarios {
   with_tool(() => {
     expect run_command("{usual} --contours ./holes.csv")
       == refused("writing ./holes.csv would overwrite holes.csv")
     expect run_command("{usual} --contours road.csv").exit_code == 2
+    expect run_command("{usual} --map holes.csv").exit_code == 2
+    expect run_command("{usual} --map new --contours ./new")
+      == refused("writing ./new would overwrite new")
     expect read_file("holes.csv") == holes_csv
   })
 }

@@ -7,7 +7,7 @@ import ./stretches { Stretch }
 import ./suggestions { Plan }
 
 pub const caution =
-  "Thickness between holes is only an estimate. It doesn't show that the ice will bear a load."
+  "Thickness between holes is only an estimate. It does not show that the ice will bear a load."
 
 pub fn write(found: Assessment, plan: Plan) -> Text {
   sections = [summary(found), stretch_table(found), thin_holes(found), advice(plan), "{caution}\n"]

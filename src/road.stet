@@ -79,6 +79,11 @@ pub fn Road.point_near(self, place: Place) -> Point {
   }
 }
 
+pub fn Road.position(self, place: Place) -> Vector {
+  (start, end) = (Vector.of(@legs[place.leg].start), Vector.of(@legs[place.leg].end))
+  start + (end - start) * (F64(place.along.part) / F64(place.along.whole))
+}
+
 // About where the road is at a distance, and its heading there, which has length 1. Beyond its
 // ends, the road goes straight on.
 pub fn Road.station(self, distance: F64) -> (Vector, Vector) {
