@@ -90,3 +90,14 @@ test "each thin or unmeasured point of the road is within such a stretch" (seed:
     so_far += length
   }
 }
+
+test "the largest coordinates and thicknesses are exact" {
+  far = 1_000_000_000
+  west = [hole(-far, -far, 0), hole(-far, far, 0)]
+  east = [hole(far, -far, 1_000_000), hole(far, far, 1_000_000)]
+  expect describe(west[..] + east, [point(-far, 7), point(far, 7), point(-far, 7)], 3 * far) == [
+    "thin 0.0-80000.0 0.0",
+    "not below 80000.0-3999920000.0 40.0",
+    "thin 3999920000.0-4000000000.0 0.0",
+  ]
+}

@@ -4,7 +4,8 @@ must only panic explicitly
 import ./geometry { Point, max_coordinate }
 import ./triangle { Triangle }
 
-pub type Side = Int where 1 <= it <= max_coordinate, "must be between 1 and 1,000,000,000"
+// The largest is longer than any side can be, so it retains every triangle.
+pub type Side = Int where 1 <= it <= 3 * max_coordinate, "must be between 1 and 3,000,000,000"
 
 // Discards each triangle that has a side longer than `max_side`.
 pub fn retained(triangles: [Triangle], max_side: Side) -> List<Triangle> {
