@@ -1,0 +1,33 @@
+#!/bin/sh
+# Runs the built program on real files, for what the simulated disk doesn't show.
+set -eu
+
+expect_exit() {
+  expected=$1
+  shift
+  code=0
+  "$PROGRAM" holes.csv road.csv --threshold 40 --max-side 30 "$@" > out 2> err || code=$?
+  [ "$code" = "$expected" ] || { echo "$*: expected $expected, got $code: $(cat err)"; exit 1; }
+}
+
+expect_text() {
+  grep -qF -- "$2" "$1" || { echo "expected '$2' in $1, but got: $(cat "$1")"; exit 1; }
+}
+
+printf 'x,y,thickness\n0,-10,50\n0,10,50\n20,-10,30\n20,10,30\n' > holes.csv
+printf 'x,y\n0,0\n50,0\n' > road.csv
+
+expect_exit 0 --map map.svg --contours lines.csv
+expect_text out 'THIN        10.0  20.0    10.0      30.0  (10, 0)      (20, 0)'
+expect_text out 'UNMEASURED  20.0  50.0    30.0   unknown  (20, 0)      (50, 0)'
+expect_text map.svg '</svg>'
+expect_text lines.csv ',40,10.000,-10.000,10,-10,1'
+
+# The measurements can't be overwritten through a link.
+cp holes.csv before.csv
+ln -s holes.csv soft.svg
+ln holes.csv hard.svg
+expect_exit 2 --map soft.svg
+expect_text err 'would overwrite holes.csv'
+expect_exit 2 --contours hard.svg
+cmp holes.csv before.csv
