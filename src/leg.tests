@@ -65,3 +65,21 @@ test "each piece agrees with the model in its middle, and just inside its ends" 
     }
   }
 }
+
+test "an estimate is rounded down to the tenth" (seed: u64) {
+  var rng = random.new(seed)
+  holes = scatter(edit rng, 12, 1_000, 1_000)
+  tenfold =
+    delaunay.triangulate(Survey(holes.map(each => hole(each.at.x, each.at.y, 10 * each.thickness))))
+  (start, end) = (holes[0].at, point(500, 500))
+  leg = Leg { start, end }
+  for piece in leg.split(delaunay.triangulate(Survey(holes)), 0) {
+    :not_below(triangle) = piece.ice else continue
+    Fraction { part, whole } = piece.span.to
+    (x, y) =
+      (whole * start.x + part * (end.x - start.x), whole * start.y + part * (end.y - start.y))
+    tenths = Int(leg.tenths_at(triangle, piece.span.to))
+    expect ice_at(tenfold, x, y, whole, tenths) == "not below"
+    expect ice_at(tenfold, x, y, whole, tenths + 1) == "thin"
+  }
+}
