@@ -56,7 +56,7 @@ test "the whole report" with scenarios {
     (20, 10)          30
     (70, 90)          12
 
-    Suggested places for further holes
+    Suggested places for further holes, which may be on thin ice or on land
     no.  position  along road  purpose
       1  (20, 0)         20.0  check the thinnest estimate
       2  (33, 8)         32.5  measure a gap

@@ -97,7 +97,7 @@ fn advice(plan: Plan) -> Text {
   }
 
   var text = titled(
-    "Suggested places for further holes",
+    "Suggested places for further holes, which may be on thin ice or on land",
     ["no.", "position", "along road", "purpose"],
     [:right, :left, :right],
     rows,
