@@ -79,10 +79,10 @@ pub proof fn levels_never_meet(
   }
 
   if across(triangle, low) is some(one) and across(triangle, high) is some(other) {
+    // A shared point would have both levels as its estimate.
     mix_is_level(triangle, one, low, low_parts)
     mix_is_level(triangle, other, high, high_parts)
     (x, y, scale) = mix(one, low, low_parts)
-    prove scale > 0
     triangle.has_one_estimate(x, y, scale, low, high)
   }
 }

@@ -45,6 +45,7 @@ fn fine_root(square: Area) -> Length {
   target = i128(square) * fine * fine
   var low: i128 = 0, high: i128 = 3 * fine * fine
   while high - low > 1 {
+    // The root stays between low and high.
     invariant 0 <= low < high <= 3 * fine * fine and low * low <= target < high * high
 
     middle = (low + high) / 2

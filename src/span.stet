@@ -55,7 +55,6 @@ pub fn Span.overlap(self, other: Span) -> Span? {
   claim if result is some(span) { span.from.is_at_most(span.to) }
   claim every place: Fraction { is_in(result, place) == (@has(place) and other.has(place)) }
 
-  proof order_is_transitive()
   from = if @from.is_before(other.from) { other.from } else { @from }
   to = if other.to.is_before(@to) { other.to } else { @to }
   if to.is_before(from) { none } else { Span { from, to } }

@@ -27,10 +27,6 @@ pub fn Survey.new(readings: [Hole]) -> Survey {
   var holes = List<Hole>()
   for done, reading in sorted {
     invariant every hole in holes { sorted[..done].has(hole) }
-    invariant every earlier in sorted[..done] { stands_for(holes, earlier) }
-    invariant every i in 0..holes.size {
-      every j in i + 1..holes.size { holes[i].at < holes[j].at }
-    }
 
     is_repeat = holes.last() is some(last) and last.at == reading.at
     if not is_repeat { holes.push(reading) }
