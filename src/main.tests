@@ -74,7 +74,8 @@ test "the whole report" with scenarios {
 test "with no holes, the whole road is unmeasured" with scenarios {
   with_tool(() => {
     write_file("holes.csv", "x,y,thickness\n")
-    printed = run_command(usual).stdout
+    printed = run_command("{usual} --map map.svg").stdout
+    expect read_file("map.svg") is some(picture) and picture.count(`class="road-unmeasured"`) == 2
     expect printed.contains("Unmeasured:  120.0 in 1 stretch")
     expect printed.contains("no estimate anywhere on the road")
   })
@@ -115,6 +116,10 @@ test "bad input gives no report" with scenarios {
     expect run_command("holes.csv road.csv --max-side 30").exit_code == 2
     expect run_command("holes.csv road.csv --threshold 40 --max-side 0").exit_code == 2
     expect run_command("{usual} --threshold 4").exit_code == 2
+
+    write_file("road.csv", "x,y\n0,0\n5,\n9,9\n")
+    expect run_command(usual)
+      == refused("road.csv: y: is empty, but must be a whole number, on line 3")
 
     write_file("road.csv", "x,y\n5,5\n5,5\n")
     expect run_command(usual) == refused("road.csv: a road needs at least two different points")
