@@ -17,3 +17,15 @@ The spec is a short brief. Each of these is decided on the cautious side, and th
 5. Contours of different thicknesses never cross.
 6. The triangles are the Delaunay triangles of my holes, and none that's retained has a side longer than I allowed.
 7. No reading is silently lost: a row that can't be read stops the run, and no output overwrites my files of measurements.
+
+## Other rules
+- Road along the side of a retained triangle is measured. Road that touches a triangle at just one point stays unmeasured.
+- Fewer than three holes, or holes that are all in a line, aren't an error. The whole road is then unmeasured.
+- A road needs two different points.
+- If four holes on a circle give the same estimates either way, the diagonal goes to the one with the least x, and then the least y.
+- A contour is the edge of the ice that's thinner than its level, and has that ice on its left. So ice that's exactly at a level has no contour unless there's thinner ice beside it. Lines of one level may touch at a hole.
+- Because stretches are rounded outward, neighbors may overlap by a tenth or two, and the totals add up the rounded lengths.
+- Every hole below the threshold is listed, even if it's far from the road or in no retained triangle.
+- Suggestions for thin stretches come first, one at each thinnest estimate that has no hole. Those for gaps are in pairs, a quarter of the longest side to each side of the road, with more at sharp bends. If the road is shorter than the longest side, its length sets that spacing instead.
+- The map grows until the readings have room, up to about 30,000 pixels. Beyond that they overlap.
+- The report is printed before any file is saved. Each file is saved whole or not at all, and replaces an earlier one of its name.
