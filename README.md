@@ -43,7 +43,7 @@ with 3 if an output couldn't be written.
 ## What's proved
 
 - The holes that are used are the same in any order of the rows: one for each position, with its
-  thinnest reading. Of the two diagonals between four holes, exactly one is allowed, even if the
+  thinnest reading. Where four holes have two diagonals, exactly one is allowed, even if the
   holes are on one circle.
 - A triangle is retained exactly when none of its sides is longer than the limit.
 - Each straight leg of the road is cut into pieces that cover it from end to end. Every point of a

@@ -16,7 +16,7 @@ pub data Piece { span: Span, ice: Ice }
 
 // Cuts the leg into pieces, in order from its start. The triangles' outlines count as measured.
 pub fn Leg.split(self, triangles: [Triangle], threshold: Thickness) -> List<Piece> {
-  claim are_joined(result) and leg_end.is_at_most(reached(result))
+  claim are_joined(result) and result.last() is some(last) and leg_end.is_at_most(last.span.to)
   claim every piece in result { @is_true(piece, threshold) and piece.ice.is_from(triangles) }
 
   var visits = triangles.filter_map(triangle => @visit(triangle))
