@@ -21,17 +21,31 @@ pub fn scatter(edit rng: random.Rng, count: Int, width: Int, thicknesses: Int) -
   holes
 }
 
-// The model looks at one point, (x, y) / scale, and solves for the slope of each triangle in turn.
+// The model looks at one point, (x, y) / scale.
 pub fn ice_at(triangles: [Triangle], x: i128, y: i128, scale: i128, threshold: Thickness) -> Str {
+  (estimate, divisor) = estimate_at(triangles, x, y, scale) else return "unmeasured"
+  if estimate < divisor * threshold { "thin" } else { "not below" }
+}
+
+// Solves for the slope of each triangle in turn, and gives the estimate as a ratio.
+pub fn estimate_at(triangles: [Triangle], x: i128, y: i128, scale: i128) -> (i128, i128)? {
   for triangle in triangles {
-    (a, b, c) = (triangle.a, triangle.b, triangle.c)
-    (ux, uy, vx, vy) = (b.at.x - a.at.x, b.at.y - a.at.y, c.at.x - a.at.x, c.at.y - a.at.y)
-    (px, py) = (x - scale * a.at.x, y - scale * a.at.y)
-    (u, v, all) = (px * vy - py * vx, py * ux - px * uy, scale * (ux * vy - uy * vx))
-    if u < 0 or v < 0 or u + v > all { continue }
-    estimate = all * a.thickness + u * (b.thickness - a.thickness) + v * (c.thickness - a.thickness)
-    return if estimate < all * threshold { "thin" } else { "not below" }
+    Solved { u, v, all, estimate } = solve(triangle, x, y, scale)
+    if u >= 0 and v >= 0 and u + v <= all { return (estimate, all) }
   }
 
-  "unmeasured"
+  none
+}
+
+// The point is u / all of the way along one side from the first corner, and v / all along the
+// other. The slope there is estimate / all thick, even outside the triangle.
+pub data Solved { u: i128, v: i128, all: i128, estimate: i128 }
+
+pub fn solve(triangle: Triangle, x: i128, y: i128, scale: i128) -> Solved {
+  (a, b, c) = (triangle.a, triangle.b, triangle.c)
+  (ux, uy, vx, vy) = (b.at.x - a.at.x, b.at.y - a.at.y, c.at.x - a.at.x, c.at.y - a.at.y)
+  (px, py) = (x - scale * a.at.x, y - scale * a.at.y)
+  (u, v, all) = (px * vy - py * vx, py * ux - px * uy, scale * (ux * vy - uy * vx))
+  estimate = all * a.thickness + u * (b.thickness - a.thickness) + v * (c.thickness - a.thickness)
+  Solved { u, v, all, estimate }
 }

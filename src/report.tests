@@ -1,0 +1,146 @@
+// These tests read the report's text back, as the crew would, and compare it with the model.
+import ./assessment { Limits }
+import ./model { Job, Run, Station, Terrain, random_job }
+import ./samples { hole, point }
+import ./suggestions
+import ./survey { Hole }
+
+fn printed(job: Job) -> Text {
+  found = job.assessed()
+  write(found, suggestions.plan(found, 5))
+}
+
+// The words and numbers of a line, without their punctuation.
+fn cells(line: Str) -> List<Text> {
+  line.split_in(ascii_set(" (),")).filter(cell => not cell.is_empty()).map(cell => "{cell}")
+}
+
+fn summary_line(text: Str, label: Str) -> List<Text> {
+  cells(text.lines().first_where(line => line.starts_with(label)) else panic("it has no {label}"))
+}
+
+// The rows below a title and its header.
+fn table_rows(text: Str, title: Str) -> List<List<Text>> {
+  section = text.split_text("\n\n").first_where(each => each.starts_with(title)) else return []
+  section.lines()[2..].map(line => cells(line))
+}
+
+fn number(cell: Str) -> F64 { cell.to_float() else panic("{cell} isn't a number") }
+
+fn tenths(cell: Str) -> Int {
+  Tenths.read(cell)?.units else panic("{cell} isn't in tenths")
+}
+
+// The model's floats are good to 1e-11. The code may go out by a billionth more for each leg.
+fn is_rounded_down(cell: Str, exact: F64) -> Bool { -1e-11 <= exact - number(cell) < 0.1 + 1e-8 }
+fn is_rounded_up(cell: Str, exact: F64) -> Bool { -1e-11 <= number(cell) - exact < 0.1 + 1e-8 }
+
+// A float holds the largest coordinates to about 1e-7.
+fn is_near(x: Str, y: Str, station: Station) -> Bool {
+  max((number(x) - station.x).abs(), (number(y) - station.y).abs()) <= 0.5 + 1e-6
+}
+
+test "the table has just the thin and unmeasured stretches, rounded outward" (seed: u64) {
+  job = random_job(seed, each(Terrain.all))
+  runs = job.runs().filter(run => run.ice != "not below")
+  rows = table_rows(printed(job), "Stretches")
+  expect rows.map(row => row[0]) == runs.map(run => run.ice.upper_ascii())
+
+  for i, run in runs {
+    [_, from, to, length, least, start_x, start_y, end_x, end_y] = rows[i] else panic("a bad row")
+    expect is_rounded_down(from, run.start().distance) and is_rounded_up(to, run.end().distance)
+    expect tenths(length) == tenths(to) - tenths(from) and tenths(length) > 0
+    expect least == if run.thinnest() is some(n) { "{n / 10}.{n % 10}" } else { "unknown" }
+    expect is_near(start_x, start_y, run.start()) and is_near(end_x, end_y, run.end())
+  }
+}
+
+test "the totals add up the table, and are never less than the true lengths" (seed: u64) {
+  job = random_job(seed, each(Terrain.all))
+  (text, runs) = (printed(job), job.runs())
+  expect is_rounded_up(summary_line(text, "Road:")[1], runs[runs.size - 1].end().distance)
+
+  for (label, ice) in [("Thin:", "thin"), ("Unmeasured:", "unmeasured")] {
+    [_, sum, "in", count, ..] = summary_line(text, label) else panic("a bad total")
+    rows = table_rows(text, "Stretches").filter(row => row[0] == ice.upper_ascii())
+    expect tenths(sum) == rows.sum(row => tenths(row[3]))
+
+    lengths =
+      runs.filter(run => run.ice == ice).map(run => run.end().distance - run.start().distance)
+    expect count == "{lengths.size}" and number(sum) >= lengths.sum() - 1e-9
+  }
+}
+
+test "the thinnest estimate on the whole road is given, with where it is" (seed: u64) {
+  job = random_job(seed, each(Terrain.all))
+  line = summary_line(printed(job), "Thinnest:")
+  measured = job.runs().filter(run => run.ice != "unmeasured")
+  least = measured.filter_map(run => run.thinnest()).min() else {
+    expect line.join(" ") == "Thinnest: no estimate anywhere on the road"
+    return
+  }
+
+  [_, "estimated", thickness, "at", distance, _, _, _, "near", x, y] = line else panic("a bad line")
+  expect tenths(thickness) == least
+  expect measured.flat_map(run => run.stations).any(station => {
+    station.tenths == least
+      and is_rounded_down(distance, station.distance)
+      and is_near(x, y, station)
+  })
+}
+
+test "the holes are counted, and just those below the threshold are listed" (seed: u64) {
+  job = random_job(seed, each(Terrain.all))
+  (text, holes) = (printed(job), job.holes())
+  thin = holes.filter(each => each.thickness <= job.limits.threshold - 1)
+  expect table_rows(text, "Holes measured below 3,").map(row => row.join(" "))
+    == thin.map(each => "{each.at.x} {each.at.y} {each.thickness}")
+
+  counts = summary_line(text, "Holes:").filter_map(cell => cell.to_int())
+  expect counts[0] == holes.size and counts.last() == job.readings.size
+  expect summary_line(text, "Triangles:")[1] == "{job.triangles().size}"
+}
+
+// The ice is 20 thick in the west and 60 in the east, and a row of holes is exactly at 40.
+fn over_slope(points: List<Point>) -> Text {
+  readings = [0, 20, 40].flat_map(x => [hole(x, 0, 20 + x), hole(x, 40, 20 + x)])
+  printed(Job { readings, points, limits: Limits { threshold: 40, max_side: 50 } })
+}
+
+fn listed(points: List<Point>) -> Text {
+  table_rows(over_slope(points), "Stretches").map(row => row[..5].join(" ")).join(", ")
+}
+
+test listed {
+  // The start is at 10.77 and the end at 21.54.
+  [point(30, 0), point(10, 8)]                           => "THIN 10.7 21.6 10.9 30.0"
+
+  // Of three legs, the thinnest estimate is on the first, the second or the last.
+  [point(1, 9), point(9, 9), point(9, 19), point(6, 19)] => "THIN 0.0 21.0 21.0 21.0"
+  [point(9, 9), point(1, 9), point(7, 17), point(9, 17)] => "THIN 0.0 20.0 20.0 21.0"
+  [point(6, 19), point(9, 19), point(9, 9), point(1, 9)] => "THIN 0.0 21.0 21.0 21.0"
+
+  // Exactly at the threshold.
+  [point(20, 0), point(20, 40)]                          => ""
+}
+
+test "a hole that's exactly at the threshold isn't listed" {
+  expect table_rows(over_slope([point(0, 0), point(40, 0)]), "Holes measured")
+      .map(row => row.join(" "))
+    == ["0 0 20", "0 40 20"]
+}
+
+test "a stretch that's far shorter than a tenth has its row, and counts in the totals" {
+  // The ice dips to 39 at one hole.
+  readings = [hole(0, 0, 39), hole(-9, -9, 900_000), hole(-9, 9, 900_000), hole(9, 0, 900_000)]
+  limits = Limits { threshold: 40, max_side: 3_000 }
+  dip = printed(Job { readings, points: [point(-5, 0), point(5, 0)], limits })
+  expect dip.contains("THIN      4.9  5.1     0.2      39.0  (0, 0)       (0, 0)\n")
+  expect dip.contains("Thin:        0.2 in 1 stretch ")
+
+  // This road starts a thousandth of a unit outside the triangle.
+  wedge: List<Hole> = [hole(0, 0, 50), hole(1_000, 1, 50), hole(0, 1_000, 50)]
+  gap = printed(Job { readings: wedge, points: [point(1, 0), point(1, 9)], limits })
+  expect gap.contains("UNMEASURED   0.0  0.1     0.1   unknown  (1, 0)       (1, 0)\n")
+  expect gap.contains("Unmeasured:  0.1 in 1 stretch ")
+}
