@@ -1,7 +1,10 @@
 import ./assessment { Limits, assess }
 import ./geometry { Point }
+import ./model { Job, Terrain, random_job }
+import ./picture { Picture }
 import ./road { Road }
 import ./samples { hole, point }
+import ./suggestions
 import ./survey { Hole }
 
 fn drawn(holes: [Hole], points: [Point]) -> Text {
@@ -36,4 +39,174 @@ test "the largest and smallest surveys fit on a map" {
   far = each(1, 1_000_000_000)
   picture = drawn([hole(0, 0, 0), hole(1, 0, 99), hole(0, 1, 9)], [point(-far, 0), point(far, 0)])
   expect picture.contains(if far == 1 { `<rect width="1000"` } else { `<rect width="30088"` })
+}
+
+// A job's map, read back from its SVG. The first test above pins down the frame's scale.
+data Drawing { picture: Picture, frame: Frame, lines: List<Contour>, plan: Plan }
+
+fn drawing_of(job: Job) -> Drawing {
+  found = job.assessed()
+  lines = contours.trace_all(found.triangles, [2, 3, 4])
+  plan = suggestions.plan(found, 4)
+  frame = Frame.around(found, plan.suggestions.map(each => each.at))
+  Drawing { picture: Picture.read(draw(found, lines, plan)), frame, lines, plan }
+}
+
+// Pixels are written to a thousandth.
+fn is_at(pixel: Vector, other: Vector) -> Bool { (pixel - other).length() < 0.002 }
+
+fn are_at(points: [Vector], others: [Vector]) -> Bool {
+  if points.size != others.size { return false }
+  for i, pixel in points {
+    if not is_at(pixel, others[i]) { return false }
+  }
+
+  true
+}
+
+test "each stretch of the model is drawn in its own style, through its bends" (seed: u64) {
+  job = random_job(seed, each(Terrain.all))
+  (Drawing { picture, frame, .. }, runs) = (drawing_of(job), job.runs())
+  styles = [
+    ("thin", "road-thin"),
+    ("unmeasured", "road-unmeasured"),
+    ("unmeasured", "dashes"),
+    ("not below", "road"),
+  ]
+
+  for (ice, class) in styles {
+    (paths, expected) = (picture.all_of([class]), runs.filter(run => run.ice == ice))
+    expect paths.size == expected.size
+    for i, run in expected {
+      expect are_at(paths[i].points, run.course()
+        .map(at => frame.pixel(Vector { x: at.x, y: at.y })))
+    }
+  }
+}
+
+test "no ice, contour or plain road is drawn over a warning, and all is in view" (seed: u64) {
+  picture = drawing_of(random_job(seed, each(Terrain.all))).picture
+  layers: List<List<Str>> = [
+    ["ice"],
+    ["thin-ice"],
+    ["contour", "threshold"],
+    ["level", "level-threshold"],
+    ["road"],
+    ["road-unmeasured", "dashes"],
+    ["road-thin"],
+    ["road-start", "start", "suggestion", "number"],
+    ["hole", "hole-thin", "reading", "reading-thin"],
+  ]
+
+  heights = picture.marks.map(mark => layers.find_where(layer => layer.has(mark.class)) else -1)
+  expect heights.is_sorted() and heights[0] >= 0
+
+  // The heading takes the first 150 pixels.
+  expect picture.marks.flat_map(mark => mark.points).all(at => {
+    10.0 < at.x < picture.size.x - 10.0 and 160.0 < at.y < picture.size.y - 10.0
+  })
+}
+
+test "a road that doubles back doesn't hide its warnings" {
+  // The ice is thin west of x = 20, and unmeasured south of y = 0. The far hole makes a unit about
+  // a pixel, and each road comes back one unit to the side, where it's plain.
+  holes = [hole(0, 0, 20), hole(40, 0, 60), hole(0, 40, 20), hole(40, 40, 60), hole(1_000, 0, 60)]
+  (class, points) = each(
+    ("road-thin", [point(19, 5), point(19, 35), point(20, 35), point(20, 5)]),
+    ("road-unmeasured", [point(22, -1), point(38, -1), point(38, 0), point(22, 0)]),
+  )
+  picture = Picture.read(drawn(holes, points))
+  [warning] = picture.all_of([class]) else panic("there's one warning")
+  expect warning.points.all(at => picture.top_line_at(at) == class)
+}
+
+// Walks around the triangle, and keeps its thin corners and the places where a side crosses the
+// level.
+fn corners_below(triangle: Triangle, level: Int) -> List<Vector> {
+  var kept = List<Vector>()
+  for (p, q) in [(triangle.a, triangle.b), (triangle.b, triangle.c), (triangle.c, triangle.a)] {
+    (from, to) = (Vector.of(p.at), Vector.of(q.at))
+    if p.thickness < level { kept.push(from) }
+    if (p.thickness < level) != (q.thickness < level) {
+      kept.push(from + (to - from) * (F64(level - p.thickness) / F64(q.thickness - p.thickness)))
+    }
+  }
+
+  kept
+}
+
+// Two outlines are the same if each side of one is a side of the other, or has no length.
+fn has_sides_of(corners: [Vector], others: [Vector]) -> Bool {
+  sides(others).all(((p, q)) => {
+    is_at(p, q) or sides(corners).any(((r, s)) => is_at(p, r) and is_at(q, s))
+  })
+}
+
+fn sides(corners: [Vector]) -> List<(Vector, Vector)> {
+  List.filled_by(corners.size, i => (corners[i], corners[(i + 1) % corners.size]))
+}
+
+test "just the retained triangles are ice, and just their thin parts are shaded" (seed: u64) {
+  job = random_job(seed, each(Terrain.all))
+  Drawing { picture, frame, .. } = drawing_of(job)
+  for (class, level) in [("ice", Int.max_value()), ("thin-ice", job.limits.threshold)] {
+    parts = job.triangles().map(each => corners_below(each, level)).filter(part => part.size > 0)
+    shapes = picture.all_of([class])
+    expect shapes.size == parts.size
+    for i, part in parts {
+      expected = part.map(corner => frame.pixel(corner))
+      expect has_sides_of(shapes[i].points, expected) and has_sides_of(expected, shapes[i].points)
+    }
+  }
+}
+
+test "a triangle whose three holes are all thin is shaded whole" {
+  picture =
+    drawn([hole(0, 0, 20), hole(40, 0, 39), hole(0, 40, 20)], [point(0, 10), point(114, 10)])
+  expect picture.contains(`<path class="thin-ice" d="M44 514L364 514L44 194Z"`)
+}
+
+test "each hole has its reading, and just those below the threshold are marked thin" (seed: u64) {
+  job = random_job(seed, each(Terrain.all))
+  (Drawing { picture, frame, .. }, holes) = (drawing_of(job), job.holes())
+  (dots, labels) =
+    (picture.all_of(["hole", "hole-thin"]), picture.all_of(["reading", "reading-thin"]))
+  expect dots.size == holes.size and labels.size == holes.size
+  for i, reading in holes {
+    at = frame.pixel(Vector.of(reading.at))
+    suffix = if reading.thickness >= job.limits.threshold { "" } else { "-thin" }
+    expect dots[i].class == "hole{suffix}" and is_at(dots[i].points[0], at)
+    expect labels[i].class == "reading{suffix}" and labels[i].text == "{reading.thickness}"
+    expect (labels[i].points[0] - at).length() < 10.0
+  }
+}
+
+test "the contours and the suggestions are in their places, with the right numbers" (seed: u64) {
+  Drawing { picture, frame, lines, plan } = drawing_of(random_job(seed, each(Terrain.all)))
+  paths = picture.all_of(["contour", "threshold"])
+  expect paths.map(mark => mark.class == "threshold") == lines.map(line => line.level == 3)
+  for i, line in lines {
+    spots =
+      line.spots.map(at => Vector { x: F64(at.x) / F64(at.scale), y: F64(at.y) / F64(at.scale) })
+    expect are_at(paths[i].points, spots.map(at => frame.pixel(at)))
+  }
+
+  // A label's letters stand on a point that's 3.5 pixels below its line.
+  for mark in picture.all_of(["level", "level-threshold"]) {
+    var under = List<Text>()
+    for i, line in lines {
+      if paths[i].distance_to(mark.points[0] + up * 3.5) < 0.002 { under.push("{line.level}") }
+    }
+
+    expect under.has(mark.text)
+  }
+
+  (rings, numbers) = (picture.all_of(["suggestion"]), picture.all_of(["number"]))
+  expect are_at(
+    rings.map(ring => ring.points[0]),
+    plan.suggestions.map(each => frame.pixel(Vector.of(each.at))),
+  )
+  for i, ring in rings {
+    expect numbers[i].text == "{i + 1}" and (numbers[i].points[0] - ring.points[0]).length() < 20.0
+  }
 }

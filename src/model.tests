@@ -67,7 +67,7 @@ pub fn Job.triangles(self) -> List<Triangle> {
 }
 
 // A place on the road. `tenths` is its estimate, rounded down.
-pub data Station { distance: F64, x: F64, y: F64, tenths: Int? }
+pub data Station { distance: F64, x: F64, y: F64, tenths: Int?, ends_leg: Bool }
 
 // A longest run of road with one answer from `ice_at`, and the places where it bends or meets a
 // cut.
@@ -75,6 +75,11 @@ pub data Run { ice: Text, stations: List<Station> }
 
 pub fn Run.start(self) -> Station { @stations[0] }
 pub fn Run.end(self) -> Station { @stations[@stations.size - 1] }
+
+// The two ends, and the bends between them.
+pub fn Run.course(self) -> List<Station> {
+  [@start()] + @stations[1..@stations.size - 1].filter(each => each.ends_leg) + [@end()]
+}
 
 pub fn Run.thinnest(self) -> Int? {
   if @ice == "unmeasured" { none } else { @stations.filter_map(each => each.tenths).min() }
@@ -148,5 +153,6 @@ fn station(triangles: [Triangle], start: Point, end: Point, share: Share, so_far
     y: F64(start.y) + along * dy,
     tenths: estimate_at(triangles, x, y, share.whole)
       .map(((top, bottom)) => Int(10 * top / bottom)),
+    ends_leg: share.part == share.whole,
   }
 }

@@ -1,0 +1,80 @@
+// Reads the map's SVG back, so that a test can ask what's drawn where, and what's on top.
+import ./vector { Vector }
+
+// A path, a circle or a text. Its points are in pixels.
+pub data Mark { class: Text, points: List<Vector>, text: Text }
+
+// The marks are in the order that they're drawn, and leave out the heading.
+pub data Picture { size: Vector, style: Text, marks: List<Mark> }
+
+pub fn Picture.read(svg: Str) -> Picture {
+  body = between(svg, "fill=\"#ffffff\"/>\n", "<g ")
+  Picture {
+    size: Vector { x: number(attribute(svg, "width")), y: number(attribute(svg, "height")) },
+    style: between(svg, "<style>\n", "</style>"),
+    marks: body.lines().map(line => Mark.read(line)),
+  }
+}
+
+fn Mark.read(line: Str) -> Mark {
+  class = attribute(line, "class")
+  if line.starts_with("<path ") {
+    steps = attribute(line, "d").trim_prefix("M").trim_suffix("Z")
+    points = steps.split('L').map(step => {
+      [x, y] = step.words().list() else panic("{step} isn't a point")
+      Vector { x: number(x), y: number(y) }
+    })
+
+    return Mark { class, points, text: "" }
+  }
+
+  (x, y, text) = if line.starts_with("<circle ") {
+    ("cx", "cy", "")
+  } else {
+    ("x", "y", between(line, ">", "<"))
+  }
+
+  Mark {
+    class,
+    points: [Vector { x: number(attribute(line, x)), y: number(attribute(line, y)) }],
+    text,
+  }
+}
+
+pub fn between(text: Str, before: Str, after: Str) -> Text {
+  (_, some(rest)) = text.cut_text(before) else panic("there's no {before} in {text}")
+  rest.cut_text(after).0
+}
+
+fn attribute(tag: Str, name: Str) -> Text { between(tag, " {name}=\"", "\"") }
+fn number(text: Str) -> F64 { text.to_float() else panic("{text} isn't a number") }
+
+pub fn Picture.all_of(self, classes: [Str]) -> List<Mark> {
+  @marks.filter(mark => classes.has(mark.class))
+}
+
+// What the style sheet's rule for a selector says, as in "stroke: #666666; stroke-width: 2.5".
+pub fn Picture.rule(self, selector: Str) -> Text { between("\n{@style}", "\n{selector} \{ ", " }") }
+
+pub fn Picture.line_width(self, class: Str) -> F64 {
+  number(between(@rule(".{class}"), "stroke-width: ", ";"))
+}
+
+// The style of road that shows at a pixel. Lines have round ends.
+pub fn Picture.top_line_at(self, pixel: Vector) -> Text {
+  lines = @all_of(["road", "road-unmeasured", "road-thin"])
+  top = lines.last_where(mark => mark.distance_to(pixel) <= @line_width(mark.class) / 2.0)
+  top?.class else "none"
+}
+
+pub fn Mark.distance_to(self, pixel: Vector) -> F64 {
+  var least = (pixel - @points[0]).length()
+  for i in 1..@points.size {
+    (step, offset) = (@points[i] - @points[i - 1], pixel - @points[i - 1])
+    if step.length() == 0.0 { continue }
+    along = (offset.x * step.x + offset.y * step.y) / step.length().powi(2)
+    least = min(least, (offset - step * along.clamp(0.0, 1.0)).length())
+  }
+
+  least
+}
