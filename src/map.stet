@@ -42,7 +42,8 @@ pub fn draw(found: Assessment, lines: [Contour], plan: Plan) -> Text {
 }
 
 // Warnings go on top, so that a road which doubles back can't hide them. Their round ends make even
-// the shortest one a visible dot.
+// the shortest one a visible dot. Unmeasured road is wider than thin road, so that it still shows
+// where the thin road's ends cover a short gap.
 fn road_lines(frame: Frame, found: Assessment) -> List<Html> {
   var plain = List<Html>(), unmeasured = List<Html>(), thin = List<Html>()
   for stretch in found.stretches {
@@ -152,7 +153,7 @@ fn heading(frame: Frame, found: Assessment) -> Html {
     <text class="title" x="0" y="34">Estimated ice thickness</text>
     <text class="key" x="0" y="56">{report.caution}</text>
     <path class="road-thin" d="M3 80h26"/><text class="key" x="38" y="84">road estimated below {threshold}</text>
-    <path class="road-unmeasured" d="M233 80h26"/><path class="dashes" d="M233 80h26"/><text class="key" x="268" y="84">unmeasured road</text>
+    <path class="road-unmeasured" d="M236 80h20"/><path class="dashes" d="M236 80h20"/><text class="key" x="268" y="84">unmeasured road</text>
     <path class="road" d="M420 80h28"/><text class="key" x="456" y="84">other road (an estimate only)</text>
     <path class="thin-ice" d="M680 73h28v14h-28Z"/><text class="key" x="716" y="84">ice estimated below {threshold}</text>
     <circle class="hole" cx="16" cy="102" r="2.5"/><text class="key" x="38" y="106">hole, with its reading</text>

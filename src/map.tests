@@ -120,6 +120,21 @@ test "a road that doubles back doesn't hide its warnings" {
   expect warning.points.all(at => picture.top_line_at(at) == class)
 }
 
+test "a short gap between two thin stretches shows on both sides of them" {
+  // Two thin triangles meet at the origin, and the road passes just north of there.
+  corners = [-500, 500].flat_map(x => [hole(x, -300, 30), hole(x, 300, 30)])
+  job = Job {
+    readings: corners + [hole(0, 0, 30)],
+    points: [point(-400, 1), point(400, 1)],
+    limits: Limits { threshold: 40, max_side: 700 },
+  }
+
+  picture = drawing_of(job).picture
+  [gap] = picture.all_of(["road-unmeasured"]) else panic("there's one gap")
+  offset = up * each(-6.0, -4.0, 4.0, 6.0)
+  expect gap.points.all(at => picture.top_line_at(at + offset) == "road-unmeasured")
+}
+
 // Walks around the triangle, and keeps its thin corners and the places where a side crosses the
 // level.
 fn corners_below(triangle: Triangle, level: Int) -> List<Vector> {

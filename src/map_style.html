@@ -7,7 +7,7 @@ text { font-family: sans-serif; font-size: 10px; text-anchor: middle; fill: #222
 .contour { stroke: #3a72a8; stroke-width: 1.1 }
 .threshold { stroke: #b3261e; stroke-width: 2 }
 .road { stroke: #666666; stroke-width: 2.5 }
-.road-unmeasured { stroke: #f5a800; stroke-width: 7 }
+.road-unmeasured { stroke: #f5a800; stroke-width: 13 }
 .dashes { stroke: #5c3d00; stroke-width: 1.5; stroke-dasharray: 4 7 }
 .road-thin { stroke: #d01010; stroke-width: 7 }
 .hole { fill: #222222 }
