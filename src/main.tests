@@ -1,6 +1,7 @@
 // These tests run the real main on a simulated machine.
 import random
 import server/scenarios { CommandResult, check_all_or_nothing, read_file, run_command, write_file }
+import ./model { Job, Terrain, random_job }
 import ./samples { scatter }
 import ./survey { Hole }
 
@@ -90,6 +91,70 @@ test "a road with nothing to list is still not approved" with scenarios {
     expect not ["safe", "ok", "good", "clear", "pass"].any(
       word => printed.lower_ascii().contains(word)
     )
+  })
+}
+
+// Writes the job's files, and runs the command with both outputs.
+fn run_job(job: Job) -> CommandResult {
+  write_file("holes.csv", as_csv(job.readings))
+  write_file("road.csv", "x,y\n" + job.points.map(at => "{at.x},{at.y}\n").join(""))
+  Limits { threshold, max_side } = job.limits
+  limits = "--threshold {threshold} --max-side {max_side} --suggest 9"
+  run_command("holes.csv road.csv {limits} --map m.svg --contours c.csv")
+}
+
+// report.tests and map.tests compare these functions with the model.
+test "the command prints and saves the report and the map of its files" (seed: u64) with scenarios {
+  job = random_job(seed, each(Terrain.all))
+  found = job.assessed()
+  plan = suggestions.plan(found, 9)
+  levels = contours.levels(found.triangles, contours.round_interval(found.triangles), 3)
+  lines = contours.trace_all(found.triangles, levels)
+  with_tool(() => {
+    expect run_job(job) == CommandResult { stdout: report.write(found, plan) }
+    expect read_file("m.svg") == map.draw(found, lines, plan)
+    expect read_file("c.csv") == contour_file.write(lines)
+  })
+}
+
+// A list of forbidden words would miss the next way to say "safe", so this lists the allowed ones.
+// Before you add a word, be sure that nobody could take its sentence for approval of the road.
+const vocabulary = """
+  a along an and anywhere are at be bear below between by check contour counts denominator discarded
+  distance does each ends estimate estimated finding for from further gap hole holes ice in is it its
+  land length list load long longer may measure measured more near needed no north not numerator off
+  on only or other outside places position purpose raise reading readings retained road show side
+  start starts stretch stretches suggest suggested than that the them thickness thin thinnest to
+  triangles unit units unknown unmeasured up which will with x y
+  """
+
+// A symbol such as a check mark counts as a word.
+fn unlisted_words(text: Str) -> List<Text> {
+  allowed = vocabulary.words().list()
+  lower = text.lower_ascii()
+  words = lower.split_in(ascii_set(" \n0123456789.,:()+-_"))
+  words.filter(word => not word.is_empty() and not allowed.has(word)).map(word => "{word}")
+}
+
+fn without_tags(svg: Str) -> Text {
+  (_, some(body)) = svg.cut_text("</style>") else panic("the map has no style sheet")
+  body.split('<').map(part => part.cut('>').1 else "").join(" ")
+}
+
+test "no output has a word that could approve of the road" (seed: u64) with scenarios {
+  var job = random_job(seed, each(Terrain.all))
+
+  // Half of the roads have nothing to list, which is where a word of approval would be likeliest.
+  if each(false, true) and job.readings.size > 1 and job.readings[0].at != job.readings[1].at {
+    job.points = job.readings.map(each => each.at)
+    job.limits = Limits { threshold: 0, max_side: 1_000 }
+  }
+
+  with_tool(() => {
+    result = run_job(job)
+    (some(svg), some(lines)) = (read_file("m.svg"), read_file("c.csv")) else panic("both are saved")
+    expect unlisted_words("{result.stdout} {result.stderr} {without_tags(svg)} {lines}") == []
+    expect result.stdout.ends_with("It does not show that the ice will bear a load.\n")
   })
 }
 

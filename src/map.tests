@@ -1,3 +1,4 @@
+import codec
 import ./assessment { Limits, assess }
 import ./geometry { Point }
 import ./model { Job, Terrain, random_job }
@@ -223,5 +224,48 @@ test "the contours and the suggestions are in their places, with the right numbe
   )
   for i, ring in rings {
     expect numbers[i].text == "{i + 1}" and (numbers[i].points[0] - ring.points[0]).length() < 20.0
+  }
+}
+
+test "the legend says what each style means, and approves of none" {
+  heading = picture.between(drawn([], [point(0, 0), point(114, 0)]), "<g ", "</g>")
+  entries = heading.lines()[1..].map(line => {
+    "{picture.between(line, "class=\"", "\"")}: {line.cut_text("</text>").0.cut_last('>').1 else ""}"
+  })
+
+  expect entries == [
+    "title: Estimated ice thickness",
+    "key: Thickness between holes is only an estimate. It does not show that the ice will bear a load.",
+    "road-thin: road estimated below 40",
+    "road-unmeasured: unmeasured road",
+    "road: other road (an estimate only)",
+    "thin-ice: ice estimated below 40",
+    "hole: hole, with its reading",
+    "suggestion: suggested hole",
+    "contour: contour",
+    "blank: no estimate",
+    "scale: 10 units. North (+y) is up.",
+  ]
+
+  // A unit is 8 pixels.
+  expect heading.contains(`<path class="scale" d="M0 116v6h80v-6"`)
+}
+
+test "warnings are red and amber, other road is gray, and nothing is green" {
+  svg = drawn([], [point(0, 0), point(114, 0)])
+  sheet = Picture.read(svg)
+  expect sheet.rule(".road-thin") == "stroke: #d01010; stroke-width: 7"
+  expect sheet.rule(".road-unmeasured") == "stroke: #f5a800; stroke-width: 13"
+  expect sheet.rule(".road") == "stroke: #666666; stroke-width: 2.5"
+  expect sheet.rule(".thin-ice") == "fill: #f7c6bf"
+
+  // A stretch that's too short to have a length on the map is still a dot.
+  expect sheet.rule("path").contains("stroke-linecap: round")
+
+  for setting in sheet.style.split_in(ascii_set("\{};")) {
+    (name, some(value)) = setting.trim().cut_text(": ") else continue
+    if not ["fill", "stroke"].has(name) or value == "none" { continue }
+    [red, green, blue] = codec.from_hex(value.trim_prefix("#")) else panic("{value} isn't #rrggbb")
+    expect green <= max(red, blue)
   }
 }
