@@ -22,3 +22,46 @@ test refusal {
   "x,y,thickness\n1,2,-1\n"         => "thickness: must be between 0 and 1,000,000, on line 2"
   "x,y,thickness\n1000000001,2,1\n" => "x: must be between -1,000,000,000 and 1,000,000,000, on line 2"
 }
+
+test "ditto marks don't swallow the rows between them" {
+  (text, line) = each(
+    ("x,y,thickness,note\n0,0,50,slush\n1,1,50,\"\n2,2,10,crack\n3,3,50,\"\n", 3),
+    ("x,y,thickness,note\r\n1,1,50,\"\r\n2,2,10,\"\r\n", 2),
+    ("note,x,y,thickness\n\",1,1,10\n\",2,2,50\n", 2),
+    ("x,note,y,thickness\n1,\",1,10\n2,\",2,50\n", 2),
+    ("x,y,thickness,\"note\n1,1,10,auger 6\"\n", 1),
+  )
+
+  expect refusal(text)
+    == "a quote on line {line} runs on over what looks like another row (remove any ditto marks)"
+}
+
+test "nor do they swallow a bend in the road" {
+  expect road_points("x,y,note\n0,0,\"\n5,5,\"\n9,0,\n") fails RowInQuotes { line: 2 }
+}
+
+test "a note may have several lines, or a list of numbers" {
+  text = "x,y,thickness,note\n1,2,30,\"slush,\n5, then 6\"\n3,4,50,\"50, 51, 52\"\n"
+  expect readings(text) == [hole(1, 2, 30), hole(3, 4, 50)]
+}
+
+table Note  | cell: Str {
+  blank     | ""
+  plain     | "slush"
+  quoted    | "\"slush, deep\""
+  two_lines | "\"slush\nby the shore\""
+  ditto     | "\""
+}
+
+test "every row is read, in order, or else the file is refused" (written: List<(Hole, Note)>) {
+  var text = "x,y,thickness,note"
+  for (reading, note) in written {
+    text.add("\n{reading.at.x},{reading.at.y},{reading.thickness},{note.cell}")
+  }
+
+  if written.any(row => row.1 is :ditto) {
+    expect refusal(text) != "accepted"
+  } else {
+    expect readings(text) == written.map(row => row.0)
+  }
+}
