@@ -16,23 +16,53 @@ data Length { low: i128, high: i128 }
 
 // `starts` has the distance to the start of each leg, and then to the end of the road.
 pub type Road { pub readonly legs: List<Leg>, starts: List<Length> }
+  claim @legs.size > 0 and @starts.size == @legs.size + 1
+  claim @starts[0] == Length { low: 0, high: 0 }
+  claim every i in 0..@legs.size { measures(@legs[i], @starts[i], @starts[i + 1]) }
+
+// The leg's true length is between what it adds to `low` and what it adds to `high`, and those are
+// at most a billionth apart.
+spec fn measures(leg: Leg, before: Length, after: Length) -> Bool {
+  opaque
+  (low, high) = (after.low - before.low, after.high - before.high)
+  (dx, dy) = (leg.end.x - leg.start.x, leg.end.y - leg.start.y)
+  before.low >= 0
+    and before.high >= 0
+    and 0 <= low <= high <= low + 1
+    and low * low <= (dx * dx + dy * dy) * fine * fine <= high * high
+}
 
 pub data Place { leg: Size, along: Fraction }
 
 // Returns none unless there are two different points. A point that repeats the last adds nothing.
 pub fn Road.through(points: [Point]) -> Road? {
+  claim (result is none) == every i in 1..points.size { points[i - 1] == points[i] }
+  claim if result is some(road) { road.legs == legs_through(points) }
+
   var legs = List<Leg>(), total = Length { low: 0, high: 0 }
   var starts: List<Length> = [total]
   for i in 1..points.size {
+    invariant legs == legs_through(points[..min(i, points.size)])
+    invariant starts.size == legs.size + 1 and starts[legs.size] == total
+    invariant starts[0] == Length { low: 0, high: 0 } and total.low >= 0 and total.high >= 0
+    invariant every j in 0..legs.size { measures(legs[j], starts[j], starts[j + 1]) }
+
     (start, end) = (points[i - 1], points[i])
     if start == end { continue }
     length = fine_root(squared_distance(start, end))
     total = Length { low: total.low + length.low, high: total.high + length.high }
+    prove measures(Leg { start, end }, starts[legs.size], total)
     legs.push(Leg { start, end })
     starts.push(total)
   }
 
   if legs.is_empty() { none } else { Road { legs, starts } }
+}
+
+pub spec fn legs_through(points: [Point]) -> [Leg] {
+  if points.size < 2 { return [] }
+  (start, end) = (points[points.size - 2], points[points.size - 1])
+  legs_through(points[..points.size - 1]) + if start == end { [] } else { [Leg { start, end }] }
 }
 
 // The square root in billionths, rounded down and up.
@@ -57,14 +87,34 @@ fn fine_root(square: Area) -> Length {
 
 // The distance from the start of the road, rounded down.
 pub fn Road.distance_before(self, place: Place) -> Tenths {
+  claim @rounds_down_to(place, result)
+
   distance = place.along.between(@starts[place.leg].low, @starts[place.leg + 1].low, :floor)
   Tenths.units(Int(distance / (fine / 10)))
 }
 
 // The distance from the start of the road, rounded up.
 pub fn Road.distance_after(self, place: Place) -> Tenths {
+  claim @rounds_up_to(place, result)
+
   distance = place.along.between(@starts[place.leg].high, @starts[place.leg + 1].high, :ceiling)
   Tenths.units(Int((distance + fine / 10 - 1) / (fine / 10)))
+}
+
+// This is the last tenth that's no further along than the low bound on the place's distance.
+pub spec fn Road.rounds_down_to(self, place: Place, distance: Tenths) -> Bool {
+  if place.leg >= @legs.size { return false }
+  Fraction { part, whole } = place.along
+  low = @starts[place.leg].low * (whole - part) + @starts[place.leg + 1].low * part
+  distance.units * fine * whole <= 10 * low < (distance.units + 1) * fine * whole
+}
+
+// This is the first tenth that's as far along as the high bound.
+pub spec fn Road.rounds_up_to(self, place: Place, distance: Tenths) -> Bool {
+  if place.leg >= @legs.size { return false }
+  Fraction { part, whole } = place.along
+  high = @starts[place.leg].high * (whole - part) + @starts[place.leg + 1].high * part
+  (distance.units - 1) * fine * whole < 10 * high <= distance.units * fine * whole
 }
 
 pub fn Road.length(self) -> Tenths {

@@ -28,6 +28,11 @@ fn product(a: i128, b: i128) -> big.Integer {
 pub fn Fraction.between(self, from: i128, to: i128, rounding: Round) -> i128 {
   require -(1 << 120) <= from <= 1 << 120, -(1 << 120) <= to <= 1 << 120
 
+  spec exact = from * (@whole - @part) + to * @part
+  claim min(from, to) <= result <= max(from, to)
+  claim if rounding is :floor { result * @whole <= exact < (result + 1) * @whole }
+  claim if rounding is :ceiling { (result - 1) * @whole < exact <= result * @whole }
+
   step = (to - from).mul_div(@part, @whole, rounding) else panic("a share always fits")
   from.checked_add(step) else panic("it's between the ends")
 }
