@@ -18,21 +18,60 @@ pub data Piece { span: Span, ice: Ice }
 pub fn Leg.split(self, triangles: [Triangle], threshold: Thickness) -> List<Piece> {
   claim are_joined(result) and result.last() is some(last) and leg_end.is_at_most(last.span.to)
   claim every piece in result { @is_true(piece, threshold) and piece.ice.is_from(triangles) }
+  claim every piece in result, triangle in triangles { @is_fair_to(piece, triangle) }
 
   var visits = triangles.filter_map(triangle => @visit(triangle))
-  visits.sort_with((a, b) => a.span.from.is_before(b.span.from))
+  sort_by_start(edit visits)
+  prove every triangle in triangles { @visit(triangle) is not some(visit) or visits.has(visit) }
 
   // Where the leg runs along a side, two visits overlap, and the second adds nothing.
   var pieces = List<Piece>()
-  for visit in visits {
+  for done, visit in visits {
     invariant are_joined(pieces)
     invariant every piece in pieces { @is_true(piece, threshold) and piece.ice.is_from(triangles) }
+    invariant every i in 0..done { visits[i].span.to.is_at_most(reached(pieces)) }
+    invariant every piece in pieces, other in visits { piece.is_clear_of(other.span) }
+
+    spec before = reached(pieces)
+    prove every other in visits {
+      other.span.to.is_at_most(before) or visit.span.from.is_at_most(other.span.from)
+    }
 
     @extend_through(edit pieces, visit, threshold)
+    prove every i in 0..done + 1 { visits[i].span.to.is_at_most(reached(pieces)) } by {
+      span.order_is_transitive()
+    }
   }
 
   extend(edit pieces, leg_end, :unmeasured)
+  prove every piece in pieces, other in visits { piece.is_clear_of(other.span) }
+  prove every piece in pieces, triangle in triangles { @is_fair_to(piece, triangle) } by {
+    @clear_is_fair(piece, triangle)
+  }
+
   pieces
+}
+
+fn sort_by_start(edit visits: List<Visit>) {
+  claim is_permutation(visits, old visits)
+  claim every j in 0..visits.size, i in 0..=j {
+    visits[i].span.from.is_at_most(visits[j].span.from)
+  }
+
+  proof span.order_is_transitive()
+  prove is_strict_weak_order(visits, (a, b) => a.span.from.is_before(b.span.from))
+  visits.sort_with((a, b) => a.span.from.is_before(b.span.from))
+  prove every j in 0..visits.size, i in 0..j {
+    not visits[j].span.from.is_before(visits[i].span.from)
+  }
+}
+
+proof fn Leg.clear_is_fair(self, piece: Piece, triangle: Triangle) {
+  require @visit(triangle) is not some(visit) or piece.is_clear_of(visit.span)
+
+  claim @is_fair_to(piece, triangle)
+
+  span.order_is_transitive()
 }
 
 // Adds the gap before a visit, and the visit's own pieces.
@@ -47,14 +86,37 @@ fn Leg.extend_through(self, edit pieces: List<Piece>, visit: Visit, threshold: T
     (old pieces).has(piece) or (@is_true(piece, threshold) and piece.ice.is_from([visit.triangle]))
   }
 
+  claim visit.span.to.is_at_most(reached(pieces))
+    and reached(old pieces).is_at_most(reached(pieces))
+  claim every piece in pieces {
+    if piece.ice is :unmeasured {
+      (old pieces).has(piece)
+        or piece.span == Span { from: reached(old pieces), to: visit.span.from }
+    }
+  }
+
   proof span.order_is_transitive()
   extend(edit pieces, visit.span.from, :unmeasured)
   if @where_not_below(visit, threshold) is some(thick) {
     prove thick.has(thick.from) and visit.span.has(thick.from)
+    prove reached(pieces).is_before(thick.from) == false
+      or @is_true(
+        Piece { span: Span { from: reached(pieces), to: thick.from }, ice: :thin(visit.triangle) },
+        threshold,
+      )
     extend(edit pieces, thick.from, :thin(visit.triangle))
+    prove @is_true(
+      Piece { span: Span { from: reached(pieces), to: thick.to }, ice: :not_below(visit.triangle) },
+      threshold,
+    )
     extend(edit pieces, thick.to, :not_below(visit.triangle))
   }
 
+  prove reached(pieces).is_before(visit.span.to) == false
+    or @is_true(
+      Piece { span: Span { from: reached(pieces), to: visit.span.to }, ice: :thin(visit.triangle) },
+      threshold,
+    )
   extend(edit pieces, visit.span.to, :thin(visit.triangle))
 }
 
@@ -65,7 +127,9 @@ fn extend(edit pieces: List<Piece>, to: Fraction, ice: Ice) {
   claim are_joined(pieces)
   claim to.is_at_most(reached(pieces)) and reached(old pieces).is_at_most(reached(pieces))
   claim every piece in pieces {
-    (old pieces).has(piece) or piece == Piece { span: Span { from: reached(old pieces), to }, ice }
+    (old pieces).has(piece)
+      or piece == Piece { span: Span { from: reached(old pieces), to }, ice }
+        and reached(old pieces).is_before(to)
   }
 
   from = reached(pieces)
@@ -103,14 +167,35 @@ fn Leg.where_not_below(self, visit: Visit, threshold: Thickness) -> Span? {
       == (visit.span.has(place) and @excess_at(visit.triangle, place, threshold) >= 0)
   }
 
+  claim if result is some(thick) {
+    every place: Fraction {
+      if @excess_at(visit.triangle, place, threshold) > 0 {
+        (thick.from.is_at_most(visit.span.from) or not place.is_at_most(thick.from))
+          and (visit.span.to.is_at_most(thick.to) or not thick.to.is_at_most(place))
+      }
+    }
+  }
+
   visit.span.overlap(try @excess(visit.triangle, threshold).where_not_negative())
 }
 
 // The triangle's estimate at a place that's inside it, in tenths, rounded down.
 pub fn Leg.tenths_at(self, triangle: Triangle, place: Fraction) -> i128 {
+  claim @is_at_least(triangle, place, result) and not @is_at_least(triangle, place, result + 1)
+
   ramp = @excess(triangle, 0)
   weighted = place.between(10 * ramp.start, 10 * ramp.end, :floor)
-  weighted.floor_div(turn(triangle.a.at, triangle.b.at, triangle.c.at))
+  area = turn(triangle.a.at, triangle.b.at, triangle.c.at)
+  prove weighted * place.whole <= 10 * ramp.at(place) < (weighted + 1) * place.whole
+  proof floor_twice(10 * ramp.at(place), place.whole, area, weighted, weighted.floor_div(area))
+  weighted.floor_div(area)
+}
+
+proof fn floor_twice(exact: Int, first: Int, second: Int, once: Int, twice: Int) {
+  require first > 0, once * first <= exact < (once + 1) * first
+  require second > 0, twice * second <= once < (twice + 1) * second
+
+  claim twice * second * first <= exact < (twice + 1) * second * first
 }
 
 // The estimate along the leg, less `level`, times twice the triangle's area.
@@ -144,7 +229,9 @@ spec fn Leg.is_true(self, piece: Piece, threshold: Int) -> Bool {
   match piece.ice {
     :unmeasured => true
     :thin(triangle) => every place: Fraction {
-      if piece.span.has(place) { @is_inside(triangle, place) }
+      if piece.span.has(place) {
+        @is_inside(triangle, place) and @excess_at(triangle, place, threshold) <= 0
+      }
     }
     :not_below(triangle) => every place: Fraction {
       if piece.span.has(place) {
@@ -152,6 +239,32 @@ spec fn Leg.is_true(self, piece: Piece, threshold: Int) -> Bool {
       }
     }
   }
+}
+
+// No road that runs through the triangle is called unmeasured.
+pub spec fn Leg.is_fair_to(self, piece: Piece, triangle: Triangle) -> Bool {
+  if piece.ice is not :unmeasured { return true }
+  every place: Fraction {
+    if piece.span.has(place) { not @runs_through(triangle, place) }
+  }
+}
+
+// Whether the leg is in the triangle both before and after the place.
+pub spec fn Leg.runs_through(self, triangle: Triangle, place: Fraction) -> Bool {
+  opaque
+  any from: Fraction, to: Fraction {
+    Span { from, to }.surrounds(place) and @is_inside(triangle, from) and @is_inside(triangle, to)
+  }
+}
+
+spec fn Piece.is_clear_of(self, visited: Span) -> Bool {
+  @ice is not :unmeasured or visited.to.is_at_most(@span.from) or @span.to.is_at_most(visited.from)
+}
+
+// Whether the triangle's estimate at the place is this many tenths or more.
+pub spec fn Leg.is_at_least(self, triangle: Triangle, place: Fraction, tenths: Int) -> Bool {
+  area = turn(triangle.a.at, triangle.b.at, triangle.c.at)
+  10 * @excess_at(triangle, place, 0) >= tenths * area * place.whole
 }
 
 spec fn Ice.is_from(self, triangles: [Triangle]) -> Bool {

@@ -1,8 +1,6 @@
 // Exact places along one straight leg of the road, and the spans between them.
 must only panic explicitly
 
-import big
-
 // How far along a leg a place is, from 0 at its start to 1 at its end. It needn't be in lowest
 // terms, so `==` doesn't tell whether two places are the same.
 pub data Fraction { part: i128, whole: i128 } where 0 <= part <= whole, whole > 0
@@ -17,11 +15,9 @@ pub fn Fraction.is_before(self, other: Fraction) -> Bool {
     return @part * other.whole < other.part * @whole
   }
 
-  product(@part, other.whole).compare(product(other.part, @whole)) < 0
-}
-
-fn product(a: i128, b: i128) -> big.Integer {
-  big.Integer.from_i128(a).mul(big.Integer.from_i128(b))
+  // Rounding down doesn't change whether a number is below a whole one.
+  scaled = other.whole.mul_div(@part, @whole, :floor) else never
+  scaled < other.part
 }
 
 // The whole number that's this far along the way from `from` to `to`.
@@ -38,6 +34,7 @@ pub fn Fraction.between(self, from: i128, to: i128, rounding: Round) -> i128 {
 }
 
 pub spec fn Fraction.is_at_most(self, other: Fraction) -> Bool {
+  opaque
   @part * other.whole <= other.part * @whole
 }
 
@@ -45,6 +42,9 @@ pub proof fn order_is_transitive() {
   claim every a: Fraction, b: Fraction, c: Fraction {
     if a.is_at_most(b) and b.is_at_most(c) { a.is_at_most(c) }
   }
+
+  claim every a: Fraction, b: Fraction { a.is_at_most(b) or b.is_at_most(a) }
+  claim every a: Fraction { leg_start.is_at_most(a) and a.is_at_most(leg_end) }
 }
 
 // A span includes both of its ends, which may be one place.
@@ -54,11 +54,19 @@ pub spec fn Span.has(self, place: Fraction) -> Bool {
   @from.is_at_most(place) and place.is_at_most(@to)
 }
 
+// Whether the place is in the span, and is neither of its ends.
+pub spec fn Span.surrounds(self, place: Fraction) -> Bool {
+  not place.is_at_most(@from) and not @to.is_at_most(place)
+}
+
 pub spec fn is_in(span: Span?, place: Fraction) -> Bool { span is some(found) and found.has(place) }
 
 pub fn Span.overlap(self, other: Span) -> Span? {
   claim if result is some(span) { span.from.is_at_most(span.to) }
   claim every place: Fraction { is_in(result, place) == (@has(place) and other.has(place)) }
+  claim if result is some(span) {
+    (span.from == @from or span.from == other.from) and (span.to == @to or span.to == other.to)
+  }
 
   from = if @from.is_before(other.from) { other.from } else { @from }
   to = if other.to.is_before(@to) { other.to } else { @to }
@@ -78,6 +86,16 @@ pub spec fn Ramp.at(self, place: Fraction) -> Int {
 
 pub fn Ramp.where_not_negative(self) -> Span? {
   claim every place: Fraction { is_in(result, place) == (@at(place) >= 0) }
+
+  // The span only ends before the leg does where the ramp is zero.
+  claim if result is some(span) {
+    every place: Fraction {
+      if @at(place) > 0 {
+        (span.from == leg_start or not place.is_at_most(span.from))
+          and (span.to == leg_end or not span.to.is_at_most(place))
+      }
+    }
+  }
 
   match (@start >= 0, @end >= 0) {
     (true, true) => Span { from: leg_start, to: leg_end }
