@@ -274,7 +274,7 @@ spec fn Ice.is_from(self, triangles: [Triangle]) -> Bool {
   }
 }
 
-spec fn Leg.is_inside(self, triangle: Triangle, place: Fraction) -> Bool {
+pub spec fn Leg.is_inside(self, triangle: Triangle, place: Fraction) -> Bool {
   opaque
   triangle.has(@x_at(place), @y_at(place), place.whole)
 }
@@ -285,5 +285,10 @@ spec fn Leg.excess_at(self, triangle: Triangle, place: Fraction, level: Int) -> 
 }
 
 // A place's coordinates, times its `whole`.
-spec fn Leg.x_at(self, place: Fraction) -> Int { Ramp { start: @start.x, end: @end.x }.at(place) }
-spec fn Leg.y_at(self, place: Fraction) -> Int { Ramp { start: @start.y, end: @end.y }.at(place) }
+pub spec fn Leg.x_at(self, place: Fraction) -> Int {
+  Ramp { start: @start.x, end: @end.x }.at(place)
+}
+
+pub spec fn Leg.y_at(self, place: Fraction) -> Int {
+  Ramp { start: @start.y, end: @end.y }.at(place)
+}
