@@ -216,7 +216,7 @@ fn excess_at_point(triangle: Triangle, point: Point, level: Thickness) -> Height
 }
 
 // Each piece starts where the one before it ends, and has some length.
-spec fn are_joined(pieces: [Piece]) -> Bool {
+pub spec fn are_joined(pieces: [Piece]) -> Bool {
   every i, piece in pieces {
     piece.span.from == (if i == 0 { leg_start } else { pieces[i - 1].span.to })
       and not piece.span.to.is_at_most(piece.span.from)
@@ -225,7 +225,7 @@ spec fn are_joined(pieces: [Piece]) -> Bool {
 
 // An estimate is only given for road that's inside its triangle, and every point of a
 // piece that isn't flagged is estimated at the threshold or more.
-spec fn Leg.is_true(self, piece: Piece, threshold: Int) -> Bool {
+pub spec fn Leg.is_true(self, piece: Piece, threshold: Int) -> Bool {
   match piece.ice {
     :unmeasured => true
     :thin(triangle) => every place: Fraction {
@@ -263,11 +263,42 @@ spec fn Piece.is_clear_of(self, visited: Span) -> Bool {
 
 // Whether the triangle's estimate at the place is this many tenths or more.
 pub spec fn Leg.is_at_least(self, triangle: Triangle, place: Fraction, tenths: Int) -> Bool {
+  opaque
   area = turn(triangle.a.at, triangle.b.at, triangle.c.at)
   10 * @excess_at(triangle, place, 0) >= tenths * area * place.whole
 }
 
-spec fn Ice.is_from(self, triangles: [Triangle]) -> Bool {
+pub proof fn Leg.is_at_least_less(self, triangle: Triangle, place: Fraction, more: Int, less: Int) {
+  require @is_at_least(triangle, place, more), less <= more
+
+  claim @is_at_least(triangle, place, less)
+
+  prove turn(triangle.a.at, triangle.b.at, triangle.c.at) * place.whole > 0
+}
+
+// The estimate changes evenly within a triangle, so a span is thinnest at one of its ends.
+pub proof fn Leg.is_at_least_between(
+  self,
+  triangle: Triangle,
+  ends: Span,
+  place: Fraction,
+  tenths: Int,
+) {
+  require @is_at_least(triangle, ends.from, tenths), @is_at_least(triangle, ends.to, tenths)
+  require ends.has(place)
+
+  claim @is_at_least(triangle, place, tenths)
+
+  (ramp, level) = (@excess(triangle, 0), tenths * turn(triangle.a.at, triangle.b.at, triangle.c.at))
+  (start, end) = (10 * ramp.start - level, 10 * ramp.end - level)
+  prove every at: Fraction {
+    @is_at_least(triangle, at, tenths) == (start * (at.whole - at.part) + end * at.part >= 0)
+  }
+
+  span.stays_above_zero(start, end, ends, place)
+}
+
+pub spec fn Ice.is_from(self, triangles: [Triangle]) -> Bool {
   match self {
     :unmeasured => true
     :thin(triangle) | :not_below(triangle) => triangles.has(triangle)
@@ -279,7 +310,7 @@ pub spec fn Leg.is_inside(self, triangle: Triangle, place: Fraction) -> Bool {
   triangle.has(@x_at(place), @y_at(place), place.whole)
 }
 
-spec fn Leg.excess_at(self, triangle: Triangle, place: Fraction, level: Int) -> Int {
+pub spec fn Leg.excess_at(self, triangle: Triangle, place: Fraction, level: Int) -> Int {
   opaque
   triangle.excess(@x_at(place), @y_at(place), place.whole, level)
 }

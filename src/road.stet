@@ -4,7 +4,7 @@
 // then be rounded outward, and never look shorter than it is.
 import ./geometry { Area, Coordinate, Point, squared_distance }
 import ./leg { Leg }
-import ./span { Fraction, leg_end }
+import ./span { Fraction, leg_end, leg_start }
 import ./vector { Vector }
 
 pub type Tenths = Decimal(1)
@@ -33,6 +33,15 @@ spec fn measures(leg: Leg, before: Length, after: Length) -> Bool {
 }
 
 pub data Place { leg: Size, along: Fraction }
+
+pub spec fn Place.is_at_most(self, other: Place) -> Bool {
+  @leg < other.leg or (@leg == other.leg and @along.is_at_most(other.along))
+}
+
+// Whether `next` is this place, or the same bend as it's seen from the next leg.
+pub spec fn Place.meets(self, next: Place) -> Bool {
+  next == self or (leg_end.is_at_most(@along) and next.leg == @leg + 1 and next.along == leg_start)
+}
 
 // Returns none unless there are two different points. A point that repeats the last adds nothing.
 pub fn Road.through(points: [Point]) -> Road? {

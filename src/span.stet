@@ -104,3 +104,16 @@ pub fn Ramp.where_not_negative(self) -> Span? {
     (false, false) => none
   }
 }
+
+pub proof fn stays_above_zero(start: Int, end: Int, ends: Span, place: Fraction) {
+  require start * (ends.from.whole - ends.from.part) + end * ends.from.part >= 0
+  require start * (ends.to.whole - ends.to.part) + end * ends.to.part >= 0
+  require ends.has(place)
+
+  claim start * (place.whole - place.part) + end * place.part >= 0
+
+  lower = if start <= end { ends.from } else { ends.to }
+  prove (end - start) * (place.part * lower.whole - lower.part * place.whole) >= 0
+  prove (start * (place.whole - place.part) + end * place.part) * lower.whole
+    >= (start * (lower.whole - lower.part) + end * lower.part) * place.whole
+}
