@@ -1,6 +1,7 @@
 // All that's worked out about one road, for the report and the map to show.
 import ./delaunay
-import ./road { Road }
+import ./road { Place, Road }
+import ./span { leg_start }
 import ./stretches { Stretch }
 import ./surface { Side }
 import ./survey { Hole, Survey, Thickness }
@@ -8,17 +9,26 @@ import ./triangle { Triangle }
 
 pub data Limits { threshold: Thickness, max_side: Side }
 
-pub data Assessment {
-  limits: Limits,
-  holes: List<Hole>,
-  repeated_readings: Size,
-  triangles: List<Triangle>,
-  discarded_triangles: Size,
-  road: Road,
-  stretches: List<Stretch>,
+pub type Assessment {
+  pub readonly limits: Limits,
+  pub readonly holes: List<Hole>,
+  pub readonly repeated_readings: Size,
+  pub readonly triangles: List<Triangle>,
+  pub readonly discarded_triangles: Size,
+  pub readonly road: Road,
+  pub readonly stretches: List<Stretch>,
 }
+  claim every triangle in @triangles { surface.is_small(triangle, @limits.max_side) }
+  claim stretches.are_joined(@stretches)
+  claim stretches.goes_on_at(@stretches, Place { leg: @road.legs.size, along: leg_start })
+  claim every stretch in @stretches { stretch.is_true(@road.legs, @triangles, @limits.threshold) }
 
 pub fn assess(readings: [Hole], take road: Road, limits: Limits) -> Assessment {
+  claim result.limits == limits and result.road == old road
+  claim result.holes == Survey(readings).holes
+  claim result.triangles
+    == surface.retained(delaunay.triangulate(Survey(readings)), limits.max_side)
+
   survey = Survey(readings)
   all = delaunay.triangulate(survey)
   triangles = surface.retained(all, limits.max_side)
@@ -32,4 +42,15 @@ pub fn assess(readings: [Hole], take road: Road, limits: Limits) -> Assessment {
     road,
     stretches: found,
   }
+}
+
+// The report, the map and the contours are worked out from an Assessment, and never see the rows.
+pub proof fn order_is_ignored(readings: [Hole], shuffled: [Hole], line: Road, limits: Limits) {
+  require is_permutation(readings, shuffled)
+
+  claim if assess(readings, line, limits) returns one {
+    if assess(shuffled, line, limits) returns other { one == other }
+  }
+
+  survey.order_is_ignored(readings, shuffled)
 }

@@ -17,7 +17,7 @@ pub fn retained(triangles: [Triangle], max_side: Side) -> List<Triangle> {
   triangles.filter(each => each.squared_longest_side() <= max_side * max_side)
 }
 
-spec fn is_small(triangle: Triangle, max_side: Int) -> Bool {
+pub spec fn is_small(triangle: Triangle, max_side: Int) -> Bool {
   (a, b, c) = (triangle.a.at, triangle.b.at, triangle.c.at)
   is_within(a, b, max_side) and is_within(b, c, max_side) and is_within(c, a, max_side)
 }
