@@ -2,19 +2,26 @@
 import unicode
 import ./assessment { Assessment }
 import ./geometry { Point }
-import ./road { Road, Tenths }
-import ./stretches { Stretch }
+import ./listing { Row }
+import ./road { Road }
 import ./suggestions { Plan }
 
 pub const caution =
   "Thickness between holes is only an estimate. It does not show that the ice will bear a load."
 
 pub fn write(found: Assessment, plan: Plan) -> Text {
-  sections = [summary(found), stretch_table(found), thin_holes(found), advice(plan), "{caution}\n"]
+  rows = listing.rows(found)
+  sections = [
+    summary(found, rows),
+    stretch_table(found.road, rows),
+    thin_holes(found),
+    advice(plan),
+    "{caution}\n",
+  ]
   sections.filter(section => not section.is_empty()).join("\n")
 }
 
-fn summary(found: Assessment) -> Text {
+fn summary(found: Assessment, rows: [Row]) -> Text {
   (road, limits) = (found.road, found.limits)
   var holes = "{found.holes.size}"
   if found.repeated_readings > 0 {
@@ -22,25 +29,21 @@ fn summary(found: Assessment) -> Text {
     holes.add(" (the thinnest at each position counts)")
   }
 
-  thin = found.stretches.filter(each => each.finding is :thin(_))
-  unmeasured = found.stretches.filter(each => each.finding is :unmeasured)
+  thin = rows.filter(row => row.warning is :thin(_))
+  unmeasured = rows.filter(row => row.warning is :unmeasured)
   """
     Holes:       {holes}
     Triangles:   {found.triangles.size} retained, {found.discarded_triangles} discarded for a side longer than {limits.max_side}
     Road:        {road.length()} long
-    Thin:        {total(road, thin)} estimated below {limits.threshold}
-    Unmeasured:  {total(road, unmeasured)} outside the retained triangles
+    Thin:        {total(thin)} estimated below {limits.threshold}
+    Unmeasured:  {total(unmeasured)} outside the retained triangles
     Thinnest:    {thinnest(found)}
 
     """
 }
 
-fn total(road: Road, stretches: [Stretch]) -> Text {
-  "{stretches.sum(each => length(road, each))} in {stretches.size.with_noun("stretch", "stretches")}"
-}
-
-fn length(road: Road, stretch: Stretch) -> Tenths {
-  road.distance_after(stretch.to) - road.distance_before(stretch.from)
+fn total(rows: [Row]) -> Text {
+  "{rows.sum(row => row.length)} in {rows.size.with_noun("stretch", "stretches")}"
 }
 
 fn thinnest(found: Assessment) -> Text {
@@ -50,43 +53,31 @@ fn thinnest(found: Assessment) -> Text {
   "estimated {least.thickness} at {distance} along the road, near {position(found.road.point_near(least.place))}"
 }
 
-fn stretch_table(found: Assessment) -> Text {
-  road = found.road
-  var rows = List<List<Text>>()
-  for stretch in found.stretches {
-    (label, least) = match stretch.finding {
-      :thin(estimate) => ("THIN", "{estimate.thickness}")
-      :unmeasured => ("UNMEASURED", "unknown")
-      :not_below(_) => continue
-    }
-
-    rows.push([
-      label,
-      "{road.distance_before(stretch.from)}",
-      "{road.distance_after(stretch.to)}",
-      "{length(road, stretch)}",
-      least,
-      position(road.point_near(stretch.from)),
-      position(road.point_near(stretch.to)),
-    ])
-  }
-
+fn stretch_table(road: Road, rows: [Row]) -> Text {
   titled(
     "Stretches, by distance along the road",
     ["finding", "from", "to", "length", "thinnest", "starts near", "ends near"],
     [:left, :right, :right, :right, :right],
-    rows,
+    rows.map(row => row_cells(road, row)),
   )
 }
 
-// A thin reading matters even if it's beside the road, or in no retained triangle.
+fn row_cells(road: Road, row: Row) -> List<Text> {
+  (label, least) = match row.warning {
+    :thin(thickness) => ("THIN", "{thickness}")
+    :unmeasured => ("UNMEASURED", "unknown")
+  }
+
+  (start, end) = (road.point_near(row.stretch.from), road.point_near(row.stretch.to))
+  [label, "{row.from}", "{row.to}", "{row.length}", least, position(start), position(end)]
+}
+
 fn thin_holes(found: Assessment) -> Text {
-  thin = found.holes.filter(hole => hole.thickness < found.limits.threshold)
   titled(
     "Holes measured below {found.limits.threshold}, on or off the road",
     ["position", "thickness"],
     [:left, :right],
-    thin.map(hole => [position(hole.at), "{hole.thickness}"]),
+    listing.thin_holes(found).map(hole => [position(hole.at), "{hole.thickness}"]),
   )
 }
 

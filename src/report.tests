@@ -1,6 +1,7 @@
 // These tests read the report's text back, as the crew would, and compare it with the model.
 import ./assessment { Limits }
 import ./model { Job, Run, Station, Terrain, random_job }
+import ./road { Tenths }
 import ./samples { hole, point }
 import ./suggestions
 import ./survey { Hole }

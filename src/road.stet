@@ -7,6 +7,8 @@ import ./leg { Leg }
 import ./span { Fraction, leg_end, leg_start }
 import ./vector { Vector }
 
+part proofs/road
+
 pub type Tenths = Decimal(1)
 
 // Lengths are worked out in billionths of a unit.
@@ -110,20 +112,32 @@ pub fn Road.distance_after(self, place: Place) -> Tenths {
   Tenths.units(Int((distance + fine / 10 - 1) / (fine / 10)))
 }
 
-// This is the last tenth that's no further along than the low bound on the place's distance.
+// This is the last tenth that's no further along than the place.
 pub spec fn Road.rounds_down_to(self, place: Place, distance: Tenths) -> Bool {
+  @has_passed(place, distance.units) and not @has_passed(place, distance.units + 1)
+}
+
+// This is the first tenth that's as far along as the place.
+pub spec fn Road.rounds_up_to(self, place: Place, distance: Tenths) -> Bool {
+  @is_within(place, distance.units) and not @is_within(place, distance.units - 1)
+}
+
+// Whether the place is at least this far along, even by the low bounds on the legs' lengths.
+pub spec fn Road.has_passed(self, place: Place, tenths: Int) -> Bool {
+  opaque
   if place.leg >= @legs.size { return false }
   Fraction { part, whole } = place.along
   low = @starts[place.leg].low * (whole - part) + @starts[place.leg + 1].low * part
-  distance.units * fine * whole <= 10 * low < (distance.units + 1) * fine * whole
+  tenths * fine * whole <= 10 * low
 }
 
-// This is the first tenth that's as far along as the high bound.
-pub spec fn Road.rounds_up_to(self, place: Place, distance: Tenths) -> Bool {
+// Whether the place is at most this far along, even by the high bounds.
+pub spec fn Road.is_within(self, place: Place, tenths: Int) -> Bool {
+  opaque
   if place.leg >= @legs.size { return false }
   Fraction { part, whole } = place.along
   high = @starts[place.leg].high * (whole - part) + @starts[place.leg + 1].high * part
-  (distance.units - 1) * fine * whole < 10 * high <= distance.units * fine * whole
+  10 * high <= tenths * fine * whole
 }
 
 pub fn Road.length(self) -> Tenths {

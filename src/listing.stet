@@ -1,0 +1,98 @@
+// What the report lists for the whole road, in the numbers that it prints.
+import ./assessment { Assessment }
+import ./road { Place, Road, Tenths }
+import ./span
+import ./stretches { Stretch }
+import ./survey { Hole }
+
+part proofs/listing
+
+pub type Warning = unmeasured | thin(thinnest: Tenths)
+
+// `from` and `to` are distances along the road.
+pub data Row { stretch: Stretch, warning: Warning, from: Tenths, to: Tenths, length: Tenths }
+
+pub fn rows(found: Assessment) -> List<Row> {
+  // There's a row for each thin or unmeasured stretch, and no other.
+  claim result.map(row => row.stretch)
+    == found.stretches.filter(each => each.finding is not :not_below(_))
+  claim every row in result { row.is_faithful(found.road) }
+
+  // Whatever the stretches are, no place that's unmeasured or thin is left out.
+  claim every place: Place {
+    place.leg >= found.road.legs.size or warns_of(result, found, place)
+  }
+
+  road = found.road
+  var listed = List<Row>()
+  for done, stretch in found.stretches {
+    invariant listed.map(row => row.stretch)
+      == found.stretches[..done].filter(each => each.finding is not :not_below(_))
+    invariant every row in listed { row.is_faithful(road) }
+    invariant every each in found.stretches[..done] {
+      each.finding is :not_below(_) or any row in listed { row.stretch == each }
+    }
+
+    warning: Warning = match stretch.finding {
+      :thin(estimate) => :thin(estimate.thickness)
+      :unmeasured => :unmeasured
+      :not_below(_) => continue
+    }
+
+    (from, to) = (road.distance_before(stretch.from), road.distance_after(stretch.to))
+    listed.push(Row { stretch, warning, from, to, length: to - from })
+  }
+
+  prove every place: Place {
+    if place.leg < road.legs.size { warns_of(listed, found, place) }
+  } by {
+    place_is_listed(listed, found, place)
+  }
+
+  listed
+}
+
+// The row says what its stretch's finding does, and its ends are rounded outward.
+pub spec fn Row.is_faithful(self, road: Road) -> Bool {
+  road.rounds_down_to(@stretch.from, @from)
+    and road.rounds_up_to(@stretch.to, @to)
+    and @length.units == @to.units - @from.units
+    and match @warning {
+      :unmeasured => @stretch.finding is :unmeasured
+      :thin(thinnest) => @stretch.finding is :thin(least) and least.thickness == thinnest
+    }
+}
+
+// This goes by the retained triangles alone. If they overlap, as they do along a side, it asks for
+// a row where they all say that the ice is thin.
+pub spec fn warns_of(listed: [Row], found: Assessment, place: Place) -> Bool {
+  opaque
+  if place.leg >= found.road.legs.size { return false }
+  (leg, along, triangles) = (found.road.legs[place.leg], place.along, found.triangles)
+  is_outside = every each in triangles { not leg.is_inside(each, along) }
+  is_crossed = any each in triangles { leg.runs_through(each, along) }
+  is_thick_enough = any each in triangles {
+    leg.is_inside(each, along) and leg.excess_at(each, along, found.limits.threshold) >= 0
+  }
+
+  // Where the road touches a triangle at just one point, either kind of row will do.
+  is_thick_enough or any row in listed {
+    found.road.has_passed(place, row.from.units)
+      and found.road.is_within(place, row.to.units)
+      and match row.warning {
+        :unmeasured => not is_crossed
+        :thin(thinnest) => not is_outside and any each in triangles {
+          leg.is_inside(each, along) and leg.is_at_least(each, along, thinnest.units)
+        }
+      }
+  }
+}
+
+// A thin reading matters even if it's beside the road, or in no retained triangle.
+pub fn thin_holes(found: Assessment) -> List<Hole> {
+  claim every hole: Hole {
+    result.has(hole) == (found.holes.has(hole) and hole.thickness + 1 <= found.limits.threshold)
+  }
+
+  found.holes.filter(hole => hole.thickness < found.limits.threshold)
+}
