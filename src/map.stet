@@ -5,7 +5,7 @@ import ./contour_segment { Spot }
 import ./contours { Contour }
 import ./frame { Frame, pixels }
 import ./report
-import ./stretches { Stretch }
+import ./stretches { Finding, Stretch }
 import ./suggestions { Plan }
 import ./survey { Thickness }
 import ./triangle { Triangle }
@@ -41,21 +41,37 @@ pub fn draw(found: Assessment, lines: [Contour], plan: Plan) -> Text {
   picture.xml()
 }
 
-// Warnings go on top, so that a road which doubles back can't hide them. Their round ends make even
-// the shortest one a visible dot. Unmeasured road is wider than thin road, so that it still shows
-// where the thin road's ends cover a short gap.
+// The lines' round ends make even the shortest one a visible dot. Unmeasured road is wider than
+// thin road, so that it still shows where the thin road's ends cover a short gap.
 fn road_lines(frame: Frame, found: Assessment) -> List<Html> {
-  var plain = List<Html>(), unmeasured = List<Html>(), thin = List<Html>()
-  for stretch in found.stretches {
+  var parts = List<Html>()
+  for stretch in in_drawing_order(found.stretches) {
     steps = frame.line(course(found, stretch))
     match stretch.finding {
-      :not_below(_) => plain.push(path("road", steps))
-      :unmeasured => unmeasured.extend([path("road-unmeasured", steps), path("dashes", steps)])
-      :thin(_) => thin.push(path("road-thin", steps))
+      :not_below(_) => parts.push(path("road", steps))
+      :unmeasured => parts.extend([path("road-unmeasured", steps), path("dashes", steps)])
+      :thin(_) => parts.push(path("road-thin", steps))
     }
   }
 
-  plain + unmeasured + thin
+  parts
+}
+
+// Warnings go on top, so that a road which doubles back can't hide them.
+fn in_drawing_order(all: [Stretch]) -> List<Stretch> {
+  claim is_permutation(result, all)
+  claim every later in 0..result.size, earlier in 0..later {
+    (result[later].finding is not :not_below(_) or result[earlier].finding is :not_below(_))
+      and (result[earlier].finding is not :thin(_) or result[later].finding is :thin(_))
+  }
+
+  all.sorted_by(stretch => layer(stretch.finding))
+}
+
+table layer(finding: Finding) -> Int {
+  :not_below(_) => 0
+  :unmeasured   => 1
+  :thin(_)      => 2
 }
 
 fn course(found: Assessment, stretch: Stretch) -> List<Vector> {
