@@ -33,6 +33,16 @@ Options is cli.Cli { holes as "HOLES", road as "ROAD" }
 
 type Failure = bad_input(Text) | write_failed(Text)
 
+// `save` is the only way to change a file. It never gets one that check_outputs didn't see, and
+// never runs unless the whole report has been printed.
+claim never uses files except [files.read, save]
+
+claim before save(file, _) {
+  any check_outputs(options) returned _ { options.map == file or options.contours == file }
+}
+
+claim before save(_, _) { io.with_stdout returned _ }
+
 fn read_input(file: cli.File) -> Text {
   io.read_text(file.path()) catch e { fail Failure.bad_input(e.unquoted()) }
 }
@@ -73,6 +83,22 @@ fn save_outputs(options: Options, found: Assessment, plan: Plan) {
 }
 
 fn run(options: Options) {
+  // Nothing is reported unless both files were read to their ends, and all that they hold is
+  // assessed.
+  claim before report.write(shown, _) {
+    any assessment.assess(_, _, _) returned assessed { assessed == shown }
+  }
+
+  claim before assessment.assess(given, way, asked) {
+    asked == Limits { threshold: options.threshold, max_side: options.max_side }
+      and (any input.readings(_) returned read_holes { read_holes == given })
+      and (any input.road_points(_) returned read_points {
+        way.legs == road.legs_through(read_points)
+      })
+  }
+
+  claim if succeeds { io.with_stdout returned _ and save never failed }
+
   (holes_text, road_text) = (read_input(options.holes), read_input(options.road))
   readings = input.readings(holes_text) catch e { fail Failure.bad_input("{options.holes}: {e}") }
   points = input.road_points(road_text) catch e { fail Failure.bad_input("{options.road}: {e}") }
