@@ -68,6 +68,7 @@ pub fn Span.overlap(self, other: Span) -> Span? {
     (span.from == @from or span.from == other.from) and (span.to == @to or span.to == other.to)
   }
 
+  proof order_is_transitive()
   from = if @from.is_before(other.from) { other.from } else { @from }
   to = if other.to.is_before(@to) { other.to } else { @to }
   if to.is_before(from) { none } else { Span { from, to } }
