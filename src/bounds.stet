@@ -53,19 +53,13 @@ pub proof fn Bounds.is_touched_first(self, triangle: Triangle, leg: Leg, place: 
 
   // The place is a mean of the triangle's corners, so it's in the rectangle.
   area = turn(a, b, c)
-  prove u + v + w == area * scale
-  prove u * a.x + v * b.x + w * c.x == area * x
-  prove u * a.y + v * b.y + w * c.y == area * y
   mean_is_between(@low.x, @high.x, u, a.x, v, b.x, w, c.x, area, x, scale)
   mean_is_between(@low.y, @high.y, u, a.y, v, b.y, w, c.y, area, y, scale)
 
   // It's also on the leg, so the rectangle's corners aren't all to one side of that.
   (start, end) = (leg.start, leg.end)
-  prove min(start.x, end.x) * scale <= x <= max(start.x, end.x) * scale
-  prove min(start.y, end.y) * scale <= y <= max(start.y, end.y) * scale
   prove min(start.x, end.x) <= @high.x and max(start.x, end.x) >= @low.x
   prove min(start.y, end.y) <= @high.y and max(start.y, end.y) >= @low.y
-  prove weight(start, end, x, y, scale) == 0
   @has_corner_on_each_side(start, end, x, y, scale)
 }
 
@@ -91,9 +85,6 @@ proof fn mean_is_between(
   require low <= a <= high, low <= b <= high, low <= c <= high
 
   claim low * scale <= x <= high * scale
-
-  prove (u + v + w) * low <= u * a + v * b + w * c <= (u + v + w) * high
-  prove area * (low * scale) <= area * x <= area * (high * scale)
 }
 
 proof fn Bounds.has_corner_on_each_side(self, a: Point, b: Point, x: Int, y: Int, scale: Int) {
@@ -111,10 +102,6 @@ proof fn Bounds.has_corner_on_each_side(self, a: Point, b: Point, x: Int, y: Int
 
   claim turn(a, b, left) >= 0 and turn(a, b, right) <= 0
 
-  prove turn(a, b, left) * scale
-    == (b.x - a.x) * (left.y * scale - y) - (b.y - a.y) * (left.x * scale - x)
-  prove turn(a, b, right) * scale
-    == (b.x - a.x) * (right.y * scale - y) - (b.y - a.y) * (right.x * scale - x)
   prove (b.x - a.x) * (left.y * scale - y) >= 0 and (b.y - a.y) * (left.x * scale - x) <= 0
   prove (b.x - a.x) * (right.y * scale - y) <= 0 and (b.y - a.y) * (right.x * scale - x) >= 0
 }

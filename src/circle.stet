@@ -60,6 +60,8 @@ pub proof fn one_diagonal_wins(a: Hole, b: Hole, c: Hole, d: Hole) {
 
   // Starting from the next hole changes the sign of both sums.
   prove circle_sum(a.at, b.at, c.at, d.at) == -circle_sum(b.at, c.at, d.at, a.at)
+
+  // This is the one that breaks a tie on the circle.
   prove thickness_sum(a, b, c, d) == -thickness_sum(b, c, d, a)
   prove turn(d.at, b.at, c.at) > 0 and turn(d.at, c.at, a.at) < 0 and turn(d.at, a.at, b.at) > 0
   prove turn(a.at, c.at, d.at) > 0 and turn(a.at, d.at, b.at) < 0 and turn(a.at, b.at, c.at) > 0

@@ -59,11 +59,7 @@ fn sort_by_start(edit visits: List<Visit>) {
   }
 
   proof span.order_is_transitive()
-  prove is_strict_weak_order(visits, (a, b) => a.span.from.is_before(b.span.from))
   visits.sort_with((a, b) => a.span.from.is_before(b.span.from))
-  prove every j in 0..visits.size, i in 0..j {
-    not visits[j].span.from.is_before(visits[i].span.from)
-  }
 }
 
 proof fn Leg.clear_is_fair(self, piece: Piece, triangle: Triangle) {
@@ -186,7 +182,6 @@ pub fn Leg.tenths_at(self, triangle: Triangle, place: Fraction) -> i128 {
   ramp = @excess(triangle, 0)
   weighted = place.between(10 * ramp.start, 10 * ramp.end, :floor)
   area = turn(triangle.a.at, triangle.b.at, triangle.c.at)
-  prove weighted * place.whole <= 10 * ramp.at(place) < (weighted + 1) * place.whole
   proof floor_twice(10 * ramp.at(place), place.whole, area, weighted, weighted.floor_div(area))
   weighted.floor_div(area)
 }
@@ -272,8 +267,6 @@ pub proof fn Leg.is_at_least_less(self, triangle: Triangle, place: Fraction, mor
   require @is_at_least(triangle, place, more), less <= more
 
   claim @is_at_least(triangle, place, less)
-
-  prove turn(triangle.a.at, triangle.b.at, triangle.c.at) * place.whole > 0
 }
 
 // The estimate changes evenly within a triangle, so a span is thinnest at one of its ends.
@@ -291,9 +284,6 @@ pub proof fn Leg.is_at_least_between(
 
   (ramp, level) = (@excess(triangle, 0), tenths * turn(triangle.a.at, triangle.b.at, triangle.c.at))
   (start, end) = (10 * ramp.start - level, 10 * ramp.end - level)
-  prove every at: Fraction {
-    @is_at_least(triangle, at, tenths) == (start * (at.whole - at.part) + end * at.part >= 0)
-  }
 
   span.stays_above_zero(start, end, ends, place)
 }

@@ -25,14 +25,7 @@ pub fn rows(found: Assessment) -> List<Row> {
 
   road = found.road
   var listed = List<Row>()
-  for done, stretch in found.stretches {
-    invariant listed.map(row => row.stretch)
-      == found.stretches[..done].filter(each => each.finding is not :not_below(_))
-    invariant every row in listed { row.is_faithful(road) }
-    invariant every each in found.stretches[..done] {
-      each.finding is :not_below(_) or any row in listed { row.stretch == each }
-    }
-
+  for stretch in found.stretches {
     warning: Warning = match stretch.finding {
       :thin(estimate) => :thin(estimate.thickness)
       :unmeasured => :unmeasured

@@ -56,6 +56,8 @@ pub fn Road.through(points: [Point]) -> Road? {
     invariant legs == legs_through(points[..min(i, points.size)])
     invariant starts.size == legs.size + 1 and starts[legs.size] == total
     invariant starts[0] == Length { low: 0, high: 0 } and total.low >= 0 and total.high >= 0
+
+    // Each leg so far has its length between two starts.
     invariant every j in 0..legs.size { measures(legs[j], starts[j], starts[j + 1]) }
 
     (start, end) = (points[i - 1], points[i])

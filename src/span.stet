@@ -112,9 +112,4 @@ pub proof fn stays_above_zero(start: Int, end: Int, ends: Span, place: Fraction)
   require ends.has(place)
 
   claim start * (place.whole - place.part) + end * place.part >= 0
-
-  lower = if start <= end { ends.from } else { ends.to }
-  prove (end - start) * (place.part * lower.whole - lower.part * place.whole) >= 0
-  prove (start * (place.whole - place.part) + end * place.part) * lower.whole
-    >= (start * (lower.whole - lower.part) + end * lower.part) * place.whole
 }

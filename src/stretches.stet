@@ -35,7 +35,6 @@ pub fn follow(road: Road, triangles: [Triangle], threshold: Thickness) -> List<S
     }
 
     for done, piece in pieces {
-      invariant are_joined(stretches)
       invariant done > 0 or goes_on_at(stretches, Place { leg: number, along: leg_start })
       invariant done == 0
         or stretches.last()?.to == Place { leg: number, along: pieces[done - 1].span.to }
@@ -45,7 +44,6 @@ pub fn follow(road: Road, triangles: [Triangle], threshold: Thickness) -> List<S
       to = Place { leg: number, along: piece.span.to }
       next = Stretch { from, to, finding: finding_of(piece.ice, leg, from, to) }
       proof piece_is_true(piece, next, road.legs, triangles, threshold)
-      prove goes_on_at(stretches, from)
       spec before = stretches
       add(edit stretches, next)
       prove every stretch in stretches { stretch.is_true(road.legs, triangles, threshold) } by {
@@ -97,7 +95,6 @@ fn thinner_end(triangle: Triangle, leg: Leg, from: Place, to: Place) -> Estimate
   spec tenths = least.thickness.units
   spec ends = Span { from: from.along, to: to.along }
   proof leg.is_at_least_less(triangle, from.along, first.thickness.units, tenths)
-  proof leg.is_at_least_less(triangle, to.along, last.thickness.units, tenths)
   prove every along: Fraction {
     if ends.has(along) { leg.is_at_least(triangle, along, tenths) }
   } by {

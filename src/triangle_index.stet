@@ -30,11 +30,10 @@ pub fn Index.new(take triangles: List<Triangle>) -> Index {
   triangles.sort_by_int(each => z_order(each.a.at))
   var layer = leaves(triangles), layers = List<List<Bounds>>()
   while layer.size > 1 {
+    // Each layer has a rectangle around every triangle.
     invariant covers(layer, layers.size, triangles)
-    invariant every depth, below in layers { covers(below, depth, triangles) }
 
     above = parents(layer)
-    prove covers(above, layers.size + 1, triangles)
     layers.push(replace(edit layer, above))
   }
 
@@ -48,9 +47,6 @@ fn leaves(triangles: [Triangle]) -> List<Bounds> {
   var layer = List<Bounds>()
   for at in 0..triangles.size.ceil_div(leaf_size) {
     invariant layer.size == at
-    invariant every i in 0..min(at * leaf_size, triangles.size) {
-      layer[i / leaf_size].holds(triangles[i])
-    }
 
     layer.push(bounds_around(triangles[at * leaf_size..].first_items(leaf_size)))
   }
@@ -103,8 +99,6 @@ fn Index.search(self, depth: Size, at: Size, a: Point, b: Point, edit found: Lis
   }
 
   for child in 2 * at..min(2 * at + 2, @layers[depth - 1].size) {
-    invariant every triangle in found { (old found).has(triangle) or @triangles.has(triangle) }
-    invariant every triangle in old found { found.has(triangle) }
     invariant every i, triangle in @triangles {
       if 2 * at <= ancestor(i, depth - 1) < child and is_entered(triangle, a, b) {
         found.has(triangle)

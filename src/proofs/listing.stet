@@ -10,17 +10,13 @@ proof fn place_is_listed(listed: [Row], found: Assessment, place: Place) {
 
   claim warns_of(listed, found, place)
 
-  span.order_is_transitive()
   stretches.none_is_skipped(found.stretches, place)
   (road, threshold) = (found.road, found.limits.threshold)
   if found.stretches.first_where(each => each.has(place)) is some(stretch) {
-    prove stretch.is_true(road.legs, found.triangles, threshold)
-    prove stretch.to.leg < road.legs.size
     prove stretch.finding.holds_at(road.legs[place.leg], place.along, found.triangles, threshold)
     if listed.first_where(each => each.stretch == stretch) is some(row) {
       road.distance_grows(stretch.from, place, row.from.units)
       road.distance_grows(place, stretch.to, row.to.units)
-      prove road.has_passed(place, row.from.units) and road.is_within(place, row.to.units)
     }
   }
 }

@@ -7,22 +7,9 @@ pub proof fn Road.distance_grows(self, first: Place, second: Place, tenths: Int)
   claim if @has_passed(first, tenths) { @has_passed(second, tenths) }
   claim if @is_within(second, tenths) { @is_within(first, tenths) }
 
-  (a, b, c, d) =
-    (@starts[first.leg], @starts[first.leg + 1], @starts[second.leg], @starts[second.leg + 1])
   @starts_grow(first.leg, first.leg + 1)
   @starts_grow(second.leg, second.leg + 1)
-  mark = tenths * fine
-  if first.leg == second.leg {
-    is_further(10 * a.low, 10 * b.low, first.along, second.along, mark)
-    is_further(10 * a.high, 10 * b.high, first.along, second.along, mark)
-  } else {
-    @starts_grow(first.leg + 1, second.leg)
-    span.order_is_transitive()
-    is_further(10 * a.low, 10 * b.low, first.along, leg_end, mark)
-    is_further(10 * c.low, 10 * d.low, leg_start, second.along, mark)
-    is_further(10 * a.high, 10 * b.high, first.along, leg_end, mark)
-    is_further(10 * c.high, 10 * d.high, leg_start, second.along, mark)
-  }
+  if first.leg < second.leg { @starts_grow(first.leg + 1, second.leg) }
 }
 
 proof fn Road.starts_grow(self, first: Int, last: Int) {
@@ -31,20 +18,5 @@ proof fn Road.starts_grow(self, first: Int, last: Int) {
 
   claim @starts[first].low <= @starts[last].low and @starts[first].high <= @starts[last].high
 
-  if first < last {
-    @starts_grow(first, last - 1)
-    prove measures(@legs[last - 1], @starts[last - 1], @starts[last])
-  }
-}
-
-proof fn is_further(start: Int, end: Int, first: Fraction, second: Fraction, mark: Int) {
-  require start <= end, first.is_at_most(second)
-
-  spec near = start * (first.whole - first.part) + end * first.part
-  spec far = start * (second.whole - second.part) + end * second.part
-  claim if mark * first.whole <= near { mark * second.whole <= far }
-  claim if far <= mark * second.whole { near <= mark * first.whole }
-
-  prove (end - start) * (second.part * first.whole - first.part * second.whole) >= 0
-  prove near * second.whole <= far * first.whole
+  if first < last { @starts_grow(first, last - 1) }
 }

@@ -62,15 +62,6 @@ proof fn piece_is_true(
   require stretch.finding.is_from(piece.ice, legs[stretch.to.leg], stretch.from, stretch.to)
 
   claim stretch.is_true(legs, triangles, threshold)
-
-  leg = legs[stretch.to.leg]
-  span.order_is_transitive()
-  prove piece.span.has(piece.span.from) and piece.span.has(piece.span.to)
-  prove every along: Fraction {
-    if piece.span.has(along) { stretch.finding.holds_at(leg, along, triangles, threshold) }
-  }
-
-  prove stretch.thinnest() is not some(least) or least.is_found(leg, triangles)
 }
 
 spec fn Stretch.is_join_of(self, first: Stretch, second: Stretch) -> Bool {
@@ -101,15 +92,6 @@ proof fn Finding.holds_too(
   require @takes_in(other), other.holds_at(leg, along, triangles, threshold)
 
   claim @holds_at(leg, along, triangles, threshold)
-
-  if (self, other) is (:thin(a), :thin(b)) | (:not_below(a), :not_below(b)) {
-    (less, more) = (a.thickness.units, b.thickness.units)
-    prove every triangle in triangles {
-      if leg.is_at_least(triangle, along, more) { leg.is_at_least(triangle, along, less) }
-    } by {
-      leg.is_at_least_less(triangle, along, more, less)
-    }
-  }
 }
 
 proof fn join_is_true(
@@ -126,10 +108,6 @@ proof fn join_is_true(
   claim both.is_true(legs, triangles, threshold)
 
   span.order_is_transitive()
-  prove first.from.is_at_most(first.to)
-    and second.from.is_at_most(second.to)
-    and second.to.leg < legs.size
-  prove every place: Place { both.has(place) == (first.has(place) or second.has(place)) }
   prove every place: Place {
     if both.has(place) {
       both.finding.holds_at(legs[place.leg], place.along, triangles, threshold)
@@ -146,11 +124,8 @@ pub proof fn none_is_skipped(stretches: [Stretch], place: Place) {
 
   claim any stretch in stretches { stretch.has(place) }
 
-  span.order_is_transitive()
   count = stretches.size
   if count > 1 and place.is_at_most(stretches[count - 2].to) {
     none_is_skipped(stretches[..count - 1], place)
-  } else {
-    prove stretches[count - 1].has(place)
   }
 }
