@@ -16,6 +16,11 @@ test rules_out_flat {
   hole(5, 0, 40)  => false  // one of the triangle's own corners
 }
 
+test "a full tie is settled the same way from each corner" {
+  (a, b, c, other) = (hole(5, 0, 40), hole(0, 5, 40), hole(-3, -4, 40), hole(3, 4, 40))
+  expect rules_out(a, b, c, other) and rules_out(b, c, a, other) and rules_out(c, a, b, other)
+}
+
 test "one unit decides, at the largest coordinates" {
   far = 1_000_000_000
   (a, b, c) = (hole(-far, -far, 0), hole(far, -far, 0), hole(far, far, 0))

@@ -269,3 +269,23 @@ test "warnings are red and amber, other road is gray, and nothing is green" {
     expect green <= max(red, blue)
   }
 }
+
+test "no style or dot can cover a warning, or pass for one" {
+  svg = drawn([hole(0, 0, 20), hole(9, 0, 60)], [point(0, 0), point(114, 0)])
+  sheet = Picture.read(svg)
+  expect sheet.rule(".ice").starts_with("fill: #e2edf6;") and sheet.line_width("dashes") < 2.0
+  expect ["path", ".suggestion", ".road-start"].all(
+    name => sheet.rule(name).starts_with("fill: none;")
+  )
+
+  // A hole's dot is smaller than the shortest thin stretch.
+  dots = svg.lines().filter(line => line.starts_with(`<circle class="hole`))
+  expect dots.size > 2 and dots.all(line => line.contains(` r="2.5"`))
+
+  // Nothing sets an opacity, a display or a visibility.
+  for setting in sheet.style.split_in(ascii_set("\{};")) {
+    (name, some(_)) = setting.trim().cut_text(": ") else continue
+    expect ["fill", "stroke", "font", "text", "paint"].has(name.cut('-').0)
+      and not name.contains("opacity")
+  }
+}

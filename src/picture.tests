@@ -17,6 +17,12 @@ pub fn Picture.read(svg: Str) -> Picture {
 }
 
 fn Mark.read(line: Str) -> Mark {
+  // Another attribute, such as an opacity or a transform, could hide a mark or move it.
+  names = line.cut('>').0.words().filter_map(word => word.cut('=').1.map(_ => word.cut('=').0))
+  if not ["class d", "class cx cy r", "class x y"].has(names.join(" ")) {
+    panic("{line} has attributes that these tests don't know")
+  }
+
   class = attribute(line, "class")
   if line.starts_with("<path ") {
     steps = attribute(line, "d").trim_prefix("M").trim_suffix("Z")

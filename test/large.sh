@@ -28,3 +28,11 @@ Unmeasured:  2000.0 in 50 stretches outside the retained triangles
 END
 diff expected summary
 [ "$(grep -c 'class="road-thin"' map.svg)" = 501 ]  # The legend has one too.
+
+# However many there are, each stretch and each thin hole has its row, and each is drawn.
+[ "$(grep -c '^THIN ' out)" = 500 ]
+[ "$(grep -c '^UNMEASURED ' out)" = 50 ]
+[ "$(grep -c '^(.*) *30$' out)" = 1503 ]
+[ "$(grep -c 'class="road-unmeasured"' map.svg)" = 51 ]
+[ "$(grep -c 'class="hole-thin"' map.svg)" = 1503 ]
+[ "$(grep -c 'class="thin-ice"' map.svg)" = 4005 ]  # 8 at each thin row, 4 at the last, and the legend's.
