@@ -95,7 +95,7 @@ fn Leg.extend_through(self, edit pieces: List<Piece>, visit: Visit, threshold: T
   extend(edit pieces, visit.span.from, :unmeasured)
   if @where_not_below(visit, threshold) is some(thick) {
     prove thick.has(thick.from) and visit.span.has(thick.from)
-    prove reached(pieces).is_before(thick.from) == false
+    prove not reached(pieces).is_before(thick.from)
       or @is_true(
         Piece { span: Span { from: reached(pieces), to: thick.from }, ice: :thin(visit.triangle) },
         threshold,
@@ -108,7 +108,7 @@ fn Leg.extend_through(self, edit pieces: List<Piece>, visit: Visit, threshold: T
     extend(edit pieces, thick.to, :not_below(visit.triangle))
   }
 
-  prove reached(pieces).is_before(visit.span.to) == false
+  prove not reached(pieces).is_before(visit.span.to)
     or @is_true(
       Piece { span: Span { from: reached(pieces), to: visit.span.to }, ice: :thin(visit.triangle) },
       threshold,
@@ -218,8 +218,8 @@ pub spec fn are_joined(pieces: [Piece]) -> Bool {
   }
 }
 
-// An estimate is only given for road that's inside its triangle, and every point of a
-// piece that isn't flagged is estimated at the threshold or more.
+// An estimate is only given for road that's inside its triangle. Every point of a thin piece is
+// estimated at the threshold or less, and of one that isn't flagged, at the threshold or more.
 pub spec fn Leg.is_true(self, piece: Piece, threshold: Int) -> Bool {
   match piece.ice {
     :unmeasured => true

@@ -18,7 +18,7 @@ pub fn rows(found: Assessment) -> List<Row> {
     == found.stretches.filter(each => each.finding is not :not_below(_))
   claim every row in result { row.is_faithful(found.road) }
 
-  // Whatever the stretches are, no place that's unmeasured or thin is left out.
+  // No place that's unmeasured or thin is left out, however short its stretch.
   claim every place: Place {
     place.leg >= found.road.legs.size or warns_of(result, found, place)
   }
