@@ -42,29 +42,72 @@ with 3 if an output couldn't be written.
 
 ## What's proved
 
-- The holes that are used are the same in any order of the rows: one for each position, with its
-  thinnest reading. Where four holes have two diagonals, exactly one is allowed, even if the
-  holes are on one circle.
+These hold for every run that doesn't stop with an error. They take the triangles as they're
+built, since building them is only tested.
+
+**The stretches that the report lists,** for the whole road and however short they are:
+
+- Every place that's outside the retained triangles is between the "from" and the "to" of an
+  unmeasured row.
+- Every place that's estimated below the threshold is within a thin row, whose "thinnest" is no
+  more than the estimate there. The one exception is a place where a leg only touches a triangle,
+  or enters or leaves it, which may be in an unmeasured row instead.
+- Nothing is listed without cause. No road runs through a retained triangle in an unmeasured
+  stretch, and none in a thin stretch is estimated above the threshold. A row's "thinnest" is a
+  real estimate on its stretch, rounded down to the tenth.
+- "From" is rounded down and "to" is rounded up, to the next tenth outside bounds that are at most
+  a billionth apart for each leg. The length is their difference.
+- The thin holes are just those below the threshold.
+
+Where two triangles share a side, the estimate in these proofs is from one of them. That they agree
+there, and overlap nowhere else, is part of the triangles' tests. The proofs stop at the rows'
+numbers, in src/listing.stet. Laying them out as text and adding up the totals are only tested.
+
+**The map's road:** the stretches cover the road from end to end, and are put in order with none
+lost: plain road first, then unmeasured, then thin. Drawing them in that order is only tested.
+
+**The holes, triangles and contours:**
+
+- There's one hole for each position, with its thinnest reading. The holes, the triangles and the
+  stretches are the same in any order of the rows.
+- Where four holes have two diagonals, exactly one is allowed, even if the holes are on one circle.
 - A triangle is retained exactly when none of its sides is longer than the limit.
-- Each straight leg of the road is cut into pieces that cover it from end to end. Every point of a
-  piece is inside one of the triangles that were looked at, unless the piece is marked unmeasured.
-  Every point of a piece that's neither unmeasured nor thin is estimated at the threshold or more.
 - In each triangle, a contour's ends are exactly at its thickness, and contours of different
-  thicknesses share no point.
+  thicknesses share no point. Whole contours are only tested.
 - The circle test and the cutting of legs can't overflow.
+
+**The command:** the report is made from all the readings and road points that were parsed, with
+your threshold and longest side. No file is changed but the two outputs, and neither is saved until
+the report is printed and the check against overwriting has passed. The parsing and that check
+itself are only tested.
 
 ## What's only tested
 
 These are compared with slow models, or checked against their rule, on generated surveys:
 
 - The triangles are the Delaunay triangles, and they cover the holes' outline.
+- The report's text is read back and compared with a model of the whole road: each row, the totals,
+  the thinnest estimate and the thin holes. The model also checks that a stretch goes on across
+  triangles and bends.
+- The map's SVG is read back too: the road's stretches, the order of the layers, the shading of thin
+  ice, the holes, the contours and the suggestions.
+- Nothing is called safe: the report, the map and the contours' file use only a fixed list of words.
 - Shuffling the rows changes no byte of the report, the map or the contours' file.
 - Whole contours of different thicknesses never cross or touch. That's of the exact points: on the
   map they're rounded to a thousandth of a pixel.
-- The triangles near each leg are found, and no road is called thin or unmeasured without cause.
-- Pieces are joined into stretches, and distances and estimates are rounded, as described above.
+- Every row of the holes' file is read, or else the file is refused.
 - Drilling the suggested holes closes the gaps, in a few rounds at most, if `--max-side` is 12 or
   more.
 
-These have example tests: reading the files, the report's numbers and wording (nothing is called
-safe), the map, and the refusal to overwrite an input.
+These have example tests: the map's legend, colors and scale, a short gap showing between two thin
+stretches, the messages for bad files, saving whole files, and the refusal to overwrite an input.
+
+No test looks at the map as a browser draws it. A hole's reading or a suggestion's number can cover
+a warning that's only a dot, and several passes of thin road can cover a gap, so go by the report
+for the full list.
+
+## What's checked as it runs
+
+The ranges of the numbers are checked as they're read, and each triangle is checked to have an area
+as it's built. Outside the circle test and the cutting of legs, an index or a sum that isn't proved
+to fit is checked too, and would stop the run.
