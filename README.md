@@ -50,8 +50,8 @@ built, since building them is only tested.
 - Every place that's outside the retained triangles is between the "from" and the "to" of an
   unmeasured row.
 - Every place that's estimated below the threshold is within a thin row, whose "thinnest" is no
-  more than the estimate there. The one exception is a place where a leg only touches a triangle,
-  or enters or leaves it, which may be in an unmeasured row instead.
+  more than the estimate there. A single point where a leg starts, ends or meets a triangle's
+  outline may be in an unmeasured row instead.
 - Nothing is listed without cause. No road runs through a retained triangle in an unmeasured
   stretch, and none in a thin stretch is estimated above the threshold. A row's "thinnest" is a
   real estimate on its stretch, rounded down to the tenth.
@@ -108,6 +108,5 @@ for the full list.
 
 ## What's checked as it runs
 
-The ranges of the numbers are checked as they're read, and each triangle is checked to have an area
-as it's built. Outside the circle test and the cutting of legs, an index or a sum that isn't proved
-to fit is checked too, and would stop the run.
+The ranges of the numbers are checked as they're read. Outside the circle test and the cutting of
+legs, an index or a sum that isn't proved to fit is checked too, and would stop the run.

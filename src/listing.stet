@@ -68,7 +68,7 @@ pub spec fn warns_of(listed: [Row], found: Assessment, place: Place) -> Bool {
     leg.is_inside(each, along) and leg.excess_at(each, along, found.limits.threshold) >= 0
   }
 
-  // Where the road touches a triangle at just one point, either kind of row will do.
+  // At a point where the leg starts, ends or meets a triangle's outline, either kind of row may do.
   is_thick_enough or any row in listed {
     found.road.has_passed(place, row.from.units)
       and found.road.is_within(place, row.to.units)
