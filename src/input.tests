@@ -36,6 +36,11 @@ test "ditto marks don't swallow the rows between them" {
     == "a quote on line {line} runs on over what looks like another row (remove any ditto marks)"
 }
 
+test "nor do they swallow a reading that isn't written as a plain whole number" {
+  row = each("\n4,4,10.0,", "\n4,4,10.5,", "\n4,4,10cm,", "\n4,4,,", "\r4,4,10,")
+  expect readings("x,y,thickness,note\n9,0,50,\"{row}\"\n0,9,50,\n") fails RowInQuotes { line: 2 }
+}
+
 test "nor do they swallow a bend in the road" {
   expect road_points("x,y,note\n0,0,\"\n5,5,\"\n9,0,\n") fails RowInQuotes { line: 2 }
 }
