@@ -1,3 +1,4 @@
+import random
 import ./samples { hole, point }
 
 test "columns are found by name, as a spreadsheet might save them" {
@@ -69,4 +70,31 @@ test "every row is read, in order, or else the file is refused" (written: List<(
   } else {
     expect readings(text) == written.map(row => row.0)
   }
+}
+
+// This doesn't go by what the check looks for. Each line is a row, however badly it's written.
+test "no file is accepted with fewer readings than it has rows" (seed: u64) {
+  var rng = random.new(seed)
+  var names: List<Str> = ["x", "y", "thickness"] + ["note", "crew", "auger"][..1 + rng.below(3)]
+  rng.shuffle(edit names)
+
+  row_count = 1 + rng.below(4)
+  var text = names.join(",")
+  for _ in 0..row_count {
+    var cells = List<Str>()
+    for name in names {
+      choices: List<Str> = if ["x", "y", "thickness"].has(name) {
+        ["4", "4", "4", "-0", "10.0", "10.0", "10.5", "10cm", "", "\""]
+      } else {
+        ["", "slush", "\"", "\""]
+      }
+
+      cells.push(choices[rng.below(choices.size)])
+    }
+
+    text.add(["\n", "\n", "\r\n", "\r"][rng.below(4)] + cells.join(","))
+  }
+
+  found = readings(text) catch _ { return }
+  expect found.size == row_count
 }
