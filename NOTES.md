@@ -21,7 +21,8 @@ The spec is a short brief. Each of these is decided on the cautious side, and th
 ## Other rules
 - Road along the side of a retained triangle is measured. Road that touches a triangle at just one point stays unmeasured.
 - Fewer than three holes, or holes that are all in a line, aren't an error. The whole road is then unmeasured.
-- A quoted cell that runs over several lines and has as many whole numbers as a row stops the run, since two ditto marks (") in a column of notes would otherwise swallow the rows between them. Other notes may have several lines.
+- A quoted cell that runs over several lines stops the run if it has as many numbers as a row, or if its row's cells hold as many commas as a row has. Two ditto marks (") in a column of notes would otherwise swallow the rows between them. Other notes may have several lines.
+- A whole number may be written with a zero fraction, as in 10.0.
 - A road needs two different points.
 - If four holes on a circle give the same estimates either way, the diagonal goes to the one with the least x, and then the least y.
 - A contour is the edge of the ice that's thinner than its level, and has that ice on its left. So ice that's exactly at a level has no contour unless there's thinner ice beside it. Lines of one level may touch at a hole.

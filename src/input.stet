@@ -21,7 +21,8 @@ pub data RowInQuotes { line: Size }
 
 pub RowInQuotes is Shown {
   fn text(self) -> Text {
-    "a quote on line {@line} runs on over what looks like another row (remove any ditto marks)"
+    "a quote on line {@line} runs on over what looks like another row"
+      + " (remove any ditto marks, or put the note on one line)"
   }
 }
 
@@ -44,26 +45,28 @@ fn rows<T: csv.Csv + Owned>(text: Str) -> List<T> {
     if not reader.names.has(name) { fail MissingColumn { name } }
   }
 
-  if reader.names.any(name => hides_row(name, needed.size)) {
-    fail RowInQuotes { line: reader.line }
-  }
+  if hides_row(reader.names, needed.size) { fail RowInQuotes { line: reader.line } }
 
   var found = List<T>()
   while reader.next() {
     found.push(reader.decode<T>(csv.RecordOptions { trim_cells: true }))
-    if reader.row.any(cell => hides_row(cell, needed.size)) {
-      fail RowInQuotes { line: reader.line }
-    }
+    if hides_row(reader.row, needed.size) { fail RowInQuotes { line: reader.line } }
   }
 
   found
 }
 
 // Two stray quotes in a column of notes, such as ditto marks, are valid CSV. They make one cell of
-// all that's between them, and so join several rows into one. Such a cell has a line break, and at
-// least as many numbers as a row.
-fn hides_row(cell: Str, row_numbers: Size) -> Bool {
-  cell.has('\n')
-    and cell.split_in(ascii_set(",\n")).count(part => part.trim().to_int() is not none)
-      >= row_numbers
+// all that's between them, and so join several rows into one. That leaves a line break and a row's
+// worth of commas inside the cells, whatever the rows held. If they left off their empty columns,
+// it still leaves a row's worth of numbers.
+fn hides_row(cells: [Text], row_numbers: Size) -> Bool {
+  cells.any(cell => {
+    (cell.has('\n') or cell.has('\r'))
+      and (cells.sum(each => each.count(",")) >= cells.size - 1 or numbers_in(cell) >= row_numbers)
+  })
+}
+
+fn numbers_in(cell: Str) -> Size {
+  cell.split_in(ascii_set(",\r\n")).count(part => part.trim().to_float() is not none)
 }

@@ -31,10 +31,12 @@ test "ditto marks don't swallow the rows between them" {
     ("note,x,y,thickness\n\",1,1,10\n\",2,2,50\n", 2),
     ("x,note,y,thickness\n1,\",1,10\n2,\",2,50\n", 2),
     ("x,y,thickness,\"note\n1,1,10,auger 6\"\n", 1),
+    ("x,y,thickness,note,crew\n1,1,50,\"\n2,2,10.5,\",Ann\n", 2),
   )
 
   expect refusal(text)
-    == "a quote on line {line} runs on over what looks like another row (remove any ditto marks)"
+    == "a quote on line {line} runs on over what looks like another row"
+      + " (remove any ditto marks, or put the note on one line)"
 }
 
 test "nor do they swallow a reading that isn't written as a plain whole number" {
