@@ -62,6 +62,30 @@ test "drilling the suggestions measures all of a straight road" (seed: u64) {
   expect not has_gap(assessed(holes, ends, max_side))
 }
 
+// Drills every suggestion and runs again, and says whether six rounds of that left no gap.
+fn closes_gaps(take holes: List<Hole>, road: [Point], max_side: Side) -> Bool {
+  for _ in 0..6 {
+    found = assessed(holes, road, max_side)
+    if not has_gap(found) { return true }
+    for at in places(found) { holes.push(Hole { at, thickness: 50 }) }
+  }
+
+  not has_gap(assessed(holes, road, max_side))
+}
+
+test "a gap that the pairs of holes leave beside a bend still gets a suggestion" {
+  road = [point(423, 378), point(418, 384), point(580, 601), point(247, 624), point(339, 23)]
+  holes: List<Hole> = [
+    hole(728, 306, 50),
+    hole(288, -51, 50),
+    hole(161, 898, 50),
+    hole(818, 456, 50),
+    hole(762, -61, 50),
+  ]
+
+  expect closes_gaps(holes, road, 134)
+}
+
 test "a few rounds of drilling measure all of a winding road" (seed: u64) {
   var rng = random.new(seed)
   road = scatter(edit rng, 5, 300, 1).map(each => each.at)
