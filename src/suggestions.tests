@@ -102,3 +102,32 @@ test "a few rounds of drilling measure all of a winding road" (seed: u64) {
 
   expect not has_gap(assessed(holes, road, max_side))
 }
+
+// The hardest gap to find is where a sharp bend reaches just inside a clearing that's barely too
+// wide, with holes everywhere else.
+test "while there's a gap, there's a new hole to drill for it" (seed: u64) {
+  var rng = random.new(seed)
+  max_side = 2 + rng.below(each(6, 24))
+  center = Vector { x: rng.float(), y: rng.float() }
+  radius = F64(max_side) * (0.5 + 0.05 * rng.float())
+  var holes = List<Hole>()
+  for x in -max_side..=2 * max_side {
+    for y in -max_side..=max_side {
+      if (Vector.of(point(x, y)) - center).length() >= radius and rng.below(max_side) < 4 {
+        holes.push(hole(x, y, 50))
+      }
+    }
+  }
+
+  bend = point(max_side / 2 - rng.below(2 + max_side / 8), rng.below(3) - 1)
+  road = [point(max_side, rng.below(3) - 1), bend, point(max_side, rng.below(3) - 1)]
+  for _ in 0..3 {
+    found = assessed(holes, road, max_side)
+    next = places(found)
+    expect next.is_empty() == not has_gap(found)
+    for at in next {
+      expect not holes.any(each => each.at == at)
+      holes.push(Hole { at, thickness: 50 })
+    }
+  }
+}
