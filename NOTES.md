@@ -28,7 +28,8 @@ The spec is a short brief. Each of these is decided on the cautious side, and th
 - A contour is the edge of the ice that's thinner than its level, and has that ice on its left. So ice that's exactly at a level has no contour unless there's thinner ice beside it. Lines of one level may touch at a hole.
 - Because stretches are rounded outward, neighbors may overlap by a tenth or two, and the totals add up the rounded lengths.
 - Every hole below the threshold is listed, even if it's far from the road or in no retained triangle.
-- Suggestions for thin stretches come first, one at each thinnest estimate that has no hole. Those for gaps are in pairs, a quarter of the longest side to each side of the road, with more at sharp bends. If the road is shorter than the longest side, its length sets that spacing instead.
+- Suggestions for thin stretches come first, one at each thinnest estimate that has no hole. Those for gaps are in pairs, a quarter of the longest side to each side of the road, with more at sharp bends. If the road is shorter than the longest side, its length sets that spacing instead. A gap that would get no suggestion that way gets one in the middle of the empty ice around it.
+- No suggestion can close a gap if the longest side is 1, since no triangle is that small. None is made beyond the range of the coordinates.
 - On the map, thin road is drawn over unmeasured road, and both over other road. Unmeasured road is the widest, so that a short gap shows beside the thin road that covers it.
 - The map grows until the readings have room, up to about 30,000 pixels. Beyond that they overlap.
 - The report is printed before any file is saved. Each file is saved whole or not at all, and replaces an earlier one of its name.

@@ -96,8 +96,8 @@ These are compared with slow models, or checked against their rule, on generated
 - Whole contours of different thicknesses never cross or touch. That's of the exact points: on the
   map they're rounded to a thousandth of a pixel.
 - Every row of the holes' file is read, or else the file is refused.
-- Drilling the suggested holes closes the gaps, in a few rounds at most, if `--max-side` is 12 or
-  more.
+- While there's a gap, there's a suggestion, if `--max-side` is 2 or more. If it's 12 or more,
+  drilling the suggestions closes the gaps in a few rounds at most.
 
 These have example tests: the map's legend, colors and scale, a short gap showing between two thin
 stretches, the messages for bad files, saving whole files, and the refusal to overwrite an input.

@@ -41,6 +41,7 @@ pub fn plan(found: Assessment, most: Size) -> Plan {
     first = planner.suggestions.size
     planner.add_ladder(gap)
     planner.surround_bends(gap)
+    if planner.suggestions.size == first { planner.fill_circles_over(gap.from) }
     planner.suggestions[first..].sort_by(each => each.distance)
   }
 
@@ -114,6 +115,26 @@ fn Planner.surround_bends(edit self, gap: Gap) {
         @offer(bend + outward * 0.25, @road.distance_before(place))
       }
     }
+  }
+}
+
+// A gap always lies in an empty circle that's `side` across, but the ladder and the bends can both
+// miss it. So this tries every circle over the place, from the nearest, and puts a hole in the
+// middle of any that's empty. Each such circle has one of these centers within a twentieth of
+// `side` of its own.
+fn Planner.fill_circles_over(edit self, place: Place) {
+  if @has_more { return }
+  var offsets = List<Vector>()
+  for x in -7..=7 {
+    for y in -7..=7 {
+      offsets.push(Vector { x: F64(x), y: F64(y) } * (@side / 15.0))
+    }
+  }
+
+  offsets.retain(offset => offset.length() <= @side * 0.55)
+  for offset in offsets.sorted_by(each => each.length()) {
+    center = @road.position(place) + offset
+    if not @taken.has_within(center, @side * 0.45) { @offer(center, @road.distance_before(place)) }
   }
 }
 
