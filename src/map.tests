@@ -136,6 +136,36 @@ test "a short gap between two thin stretches shows on both sides of them" {
   expect gap.points.all(at => picture.top_line_at(at + offset) == "road-unmeasured")
 }
 
+// One mistyped hole makes the map so small that the other holes run together along the road. The
+// ice is thin at x = 200, and unmeasured from 380 to 420.
+fn crowded_map() -> Picture {
+  rungs = List.filled_by(31, i => 20 * i).filter(x => x != 400)
+  holes = rungs.flat_map(x => [-15, 15].map(y => hole(x, y, if x == 200 { 30 } else { 55 })))
+  job = Job {
+    readings: holes + [hole(1_000_000, 0, 55)],
+    points: [point(0, 0), point(600, 0)],
+    limits: Limits { threshold: 40, max_side: 40 },
+  }
+
+  drawing_of(job).picture
+}
+
+test "holes and suggestions that run together don't hide the road's warnings" {
+  (picture, class) = (crowded_map(), each("road-thin", "road-unmeasured"))
+  [warning] = picture.all_of([class]) else panic("there's one warning")
+  middle = (warning.points[0] + warning.points[1]) * 0.5
+  expect picture.share_at(middle + up * 2.0, [class]) > 0.5
+}
+
+test "holes that run together don't hide a thin one" {
+  picture = crowded_map()
+  for mark in picture.all_of(["hole-thin"]) {
+    dots =
+      picture.all_of(["hole", "hole-thin"]).filter(dot => dot.distance_to(mark.points[0]) < 2.5)
+    expect dots.last()?.class == "hole-thin"
+  }
+}
+
 // Walks around the triangle, and keeps its thin corners and the places where a side crosses the
 // level.
 fn corners_below(triangle: Triangle, level: Int) -> List<Vector> {

@@ -73,6 +73,37 @@ pub fn Picture.top_line_at(self, pixel: Vector) -> Text {
   top?.class else "none"
 }
 
+// How much of a pixel's color comes from marks whose class starts with one of the prefixes.
+pub fn Picture.share_at(self, pixel: Vector, prefixes: [Str]) -> F64 {
+  var share = 0.0
+  for mark in @marks {
+    if not @covers(mark, pixel) { continue }
+    opacity = @setting(mark.class, "stroke-opacity") else 1.0
+    share *= 1.0 - opacity
+    if prefixes.any(prefix => mark.class.starts_with(prefix)) { share += opacity }
+  }
+
+  share
+}
+
+// A text is taken to fill its box, and a ring or an area to be solid.
+fn Picture.covers(self, mark: Mark, pixel: Vector) -> Bool {
+  offset = pixel - mark.points[0]
+  if not mark.text.is_empty() {
+    offset.x.abs() <= 4.0 * F64(mark.text.size) + 1.5 and -10.5 <= offset.y <= 1.5
+  } else if mark.points.size == 1 {
+    offset.length() <= if mark.class.starts_with("hole") { 2.5 } else { 7.0 }
+  } else {
+    mark.class.ends_with("ice") or mark.distance_to(pixel) <= @line_width(mark.class) / 2.0
+  }
+}
+
+fn Picture.setting(self, class: Str, name: Str) -> F64? {
+  if not @style.contains("\n.{class} \{") { return none }
+  rule = @rule(".{class}")
+  if rule.contains("{name}: ") { number(between(rule, "{name}: ", ";")) } else { none }
+}
+
 pub fn Mark.distance_to(self, pixel: Vector) -> F64 {
   var least = (pixel - @points[0]).length()
   for i in 1..@points.size {
