@@ -166,6 +166,25 @@ test "holes that run together don't hide a thin one" {
   }
 }
 
+test "whatever is drawn near a warning, most of the color there is a warning's" (seed: u64) {
+  var job = random_job(seed, each(Terrain.all))
+  if each(false, true) { job.readings.push(hole(-900_000_000, 0, 9)) }
+  picture = drawing_of(job).picture
+
+  // Thin road may cover a gap, but never the other way around.
+  for class in ["road-thin", "road-unmeasured"] {
+    for at in picture.all_of([class]).flat_map(mark => mark.points) {
+      expect picture.share_at(at + up * 2.0, ["road-thin", class]) > 0.5
+    }
+  }
+}
+
+test "no reading is drawn over a thinner one" (seed: u64) {
+  labels =
+    drawing_of(random_job(seed, each(Terrain.all))).picture.all_of(["reading", "reading-thin"])
+  expect labels.map(label => label.text.to_int() else panic("it's a number")).reversed().is_sorted()
+}
+
 // Walks around the triangle, and keeps its thin corners and the places where a side crosses the
 // level.
 fn corners_below(triangle: Triangle, level: Int) -> List<Vector> {
