@@ -8,6 +8,7 @@ The spec is a short brief. Each of these is decided on the cautious side, and th
 - **Is ice exactly at the threshold thin?** The spec says "below", so it isn't.
 - **How wide is the road?** The spec gives no width, so only the line in the road's file is followed. Thin ice beside that line shows on the map and in the list of thin holes, and not as a stretch.
 - **How long is "overly long"?** That's for the crew to say, so neither the longest side nor the threshold has a default.
+- **Which warning wins where the map can't show both?** Thin road does. So where a thin road passes a short gap several times within a few pixels, the gap is only a faint orange patch, and the report is the place to find it. The alternative is for gaps to win, which could hide thin road.
 
 ## Rules that must always hold
 1. Road that's outside the retained triangles is always marked unmeasured, however short the stretch.
@@ -30,6 +31,6 @@ The spec is a short brief. Each of these is decided on the cautious side, and th
 - Every hole below the threshold is listed, even if it's far from the road or in no retained triangle.
 - Suggestions for thin stretches come first, one at each thinnest estimate that has no hole. Those for gaps are in pairs, a quarter of the longest side to each side of the road, with more at sharp bends. If the road is shorter than the longest side, its length sets that spacing instead. A gap that would get no suggestion that way gets one in the middle of the empty ice around it.
 - No suggestion can close a gap if the longest side is 1, since no triangle is that small. None is made beyond the range of the coordinates.
-- On the map, thin road is drawn over unmeasured road, and both over other road. Unmeasured road is the widest, so that a short gap shows beside the thin road that covers it.
+- On the map, thin road is drawn over unmeasured road, and both over other road. Unmeasured road is the widest, so that a short gap shows beside the thin road that covers it. Both tint any hole, number or ring that's drawn on them, and where readings overlap, the thinnest is on top.
 - The map grows until the readings have room, up to about 30,000 pixels. Beyond that they overlap.
 - The report is printed before any file is saved. Each file is saved whole or not at all, and replaces an earlier one of its name.

@@ -90,7 +90,8 @@ These are compared with slow models, or checked against their rule, on generated
   the thinnest estimate and the thin holes. The model also checks that a stretch goes on across
   triangles and bends.
 - The map's SVG is read back too: the road's stretches, the order of the layers, the shading of thin
-  ice, the holes, the contours and the suggestions.
+  ice, the holes, the contours and the suggestions. However crowded the holes are, they don't hide
+  thin or unmeasured road.
 - Nothing is called safe: the report, the map and the contours' file use only a fixed list of words.
 - Shuffling the rows changes no byte of the report, the map or the contours' file.
 - Whole contours of different thicknesses never cross or touch. That's of the exact points: on the
@@ -102,9 +103,8 @@ These are compared with slow models, or checked against their rule, on generated
 These have example tests: the map's legend, colors and scale, a short gap showing between two thin
 stretches, the messages for bad files, saving whole files, and the refusal to overwrite an input.
 
-No test looks at the map as a browser draws it. A hole's reading or a suggestion's number can cover
-a warning that's only a dot, and several passes of thin road can cover a gap, so go by the report
-for the full list.
+No test looks at the map as a browser draws it. Several passes of thin road can all but cover a gap,
+so go by the report for the full list.
 
 ## What's checked as it runs
 

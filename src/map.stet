@@ -30,6 +30,7 @@ pub fn draw(found: Assessment, lines: [Contour], plan: Plan) -> Text {
   parts.append(level_labels(frame, found, lines, plan))
   parts.append(road_lines(frame, found))
   parts.append(marks(frame, found, plan))
+  parts.append(top_coat(frame, found))
 
   (width, height) = (pixels(frame.width), pixels(frame.height))
   picture: Html = """
@@ -52,6 +53,23 @@ fn road_lines(frame: Frame, found: Assessment) -> List<Html> {
       :unmeasured => parts.extend([path("road-unmeasured", steps), path("dashes", steps)])
       :thin(_) => parts.push(path("road-thin", steps))
     }
+  }
+
+  parts
+}
+
+// Paints the warnings again, translucent and over all else. Holes that run together then can't hide
+// a warning, and a reading on one can still be read.
+fn top_coat(frame: Frame, found: Assessment) -> List<Html> {
+  var parts = List<Html>()
+  for stretch in in_drawing_order(found.stretches) {
+    class = match stretch.finding {
+      :not_below(_) => continue
+      :unmeasured => "road-unmeasured-coat"
+      :thin(_) => "road-thin-coat"
+    }
+
+    parts.push(path(class, frame.line(course(found, stretch))))
   }
 
   parts
@@ -131,7 +149,7 @@ fn occupy_line(edit occupied: Grid, from: Vector, to: Vector) {
   }
 }
 
-// The rings are hollow, so that they hide none of the road, and the readings go over all else.
+// The rings are hollow, so that they hide little of the road, and the thinnest readings go on top.
 fn marks(frame: Frame, found: Assessment, plan: Plan) -> List<Html> {
   start = frame.pixel(Vector.of(found.road.legs[0].start))
   var parts: List<Html> = [
@@ -145,7 +163,7 @@ fn marks(frame: Frame, found: Assessment, plan: Plan) -> List<Html> {
     parts.push(label("number", at - up * 16.0, "{index + 1}"))
   }
 
-  for hole in found.holes {
+  for hole in found.holes.sorted_by(each => -each.thickness) {
     at = frame.pixel(Vector.of(hole.at))
     is_thin = hole.thickness < found.limits.threshold
     parts.push(dot(if is_thin { "hole-thin" } else { "hole" }, at, 2.5))
@@ -169,7 +187,7 @@ fn heading(frame: Frame, found: Assessment) -> Html {
     <text class="title" x="0" y="34">Estimated ice thickness</text>
     <text class="key" x="0" y="56">{report.caution}</text>
     <path class="road-thin" d="M3 80h26"/><text class="key" x="38" y="84">road estimated below {threshold}</text>
-    <path class="road-unmeasured" d="M236 80h20"/><path class="dashes" d="M236 80h20"/><text class="key" x="268" y="84">unmeasured road</text>
+    <path class="road-unmeasured" d="M236 80h20"/><path class="dashes" d="M236 80h20"/><path class="road-unmeasured-coat" d="M236 80h20"/><text class="key" x="268" y="84">unmeasured road</text>
     <path class="road" d="M420 80h28"/><text class="key" x="456" y="84">other road (an estimate only)</text>
     <path class="thin-ice" d="M680 73h28v14h-28Z"/><text class="key" x="716" y="84">ice estimated below {threshold}</text>
     <circle class="hole" cx="16" cy="102" r="2.5"/><text class="key" x="38" y="106">hole, with its reading</text>

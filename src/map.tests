@@ -73,6 +73,8 @@ test "each stretch of the model is drawn in its own style, through its bends" (s
     ("unmeasured", "road-unmeasured"),
     ("unmeasured", "dashes"),
     ("not below", "road"),
+    ("thin", "road-thin-coat"),
+    ("unmeasured", "road-unmeasured-coat"),
   ]
 
   for (ice, class) in styles {
@@ -97,6 +99,8 @@ test "no ice, contour or plain road is drawn over a warning, and all is in view"
     ["road-thin"],
     ["road-start", "start", "suggestion", "number"],
     ["hole", "hole-thin", "reading", "reading-thin"],
+    ["road-unmeasured-coat"],
+    ["road-thin-coat"],
   ]
 
   heights = picture.marks.map(mark => layers.find_where(layer => layer.has(mark.class)) else -1)
@@ -233,7 +237,8 @@ test "a triangle whose three holes are all thin is shaded whole" {
 
 test "each hole has its reading, and just those below the threshold are marked thin" (seed: u64) {
   job = random_job(seed, each(Terrain.all))
-  (Drawing { picture, frame, .. }, holes) = (drawing_of(job), job.holes())
+  (Drawing { picture, frame, .. }, holes) =
+    (drawing_of(job), job.holes().sorted_by(each => -each.thickness))
   (dots, labels) =
     (picture.all_of(["hole", "hole-thin"]), picture.all_of(["reading", "reading-thin"]))
   expect dots.size == holes.size and labels.size == holes.size
@@ -305,6 +310,9 @@ test "warnings are red and amber, other road is gray, and nothing is green" {
   sheet = Picture.read(svg)
   expect sheet.rule(".road-thin") == "stroke: #d01010; stroke-width: 7"
   expect sheet.rule(".road-unmeasured") == "stroke: #f5a800; stroke-width: 13"
+  expect sheet.rule(".road-thin-coat") == sheet.rule(".road-thin") + "; stroke-opacity: 0.6"
+  expect sheet.rule(".road-unmeasured-coat")
+    == sheet.rule(".road-unmeasured") + "; stroke-opacity: 0.55"
   expect sheet.rule(".road") == "stroke: #666666; stroke-width: 2.5"
   expect sheet.rule(".thin-ice") == "fill: #f7c6bf"
 
@@ -331,8 +339,9 @@ test "no style or dot can cover a warning, or pass for one" {
   dots = svg.lines().filter(line => line.starts_with(`<circle class="hole`))
   expect dots.size > 2 and dots.all(line => line.contains(` r="2.5"`))
 
-  // Nothing sets an opacity, a display or a visibility.
-  for setting in sheet.style.split_in(ascii_set("\{};")) {
+  // Nothing but the warnings' top coat sets an opacity, a display or a visibility.
+  rules = sheet.style.lines().filter(line => not line.cut(' ').0.ends_with("-coat")).join("\n")
+  for setting in rules.split_in(ascii_set("\{};")) {
     (name, some(_)) = setting.trim().cut_text(": ") else continue
     expect ["fill", "stroke", "font", "text", "paint"].has(name.cut('-').0)
       and not name.contains("opacity")

@@ -10,6 +10,8 @@ text { font-family: sans-serif; font-size: 10px; text-anchor: middle; fill: #222
 .road-unmeasured { stroke: #f5a800; stroke-width: 13 }
 .dashes { stroke: #5c3d00; stroke-width: 1.5; stroke-dasharray: 4 7 }
 .road-thin { stroke: #d01010; stroke-width: 7 }
+.road-unmeasured-coat { stroke: #f5a800; stroke-width: 13; stroke-opacity: 0.55 }
+.road-thin-coat { stroke: #d01010; stroke-width: 7; stroke-opacity: 0.6 }
 .hole { fill: #222222 }
 .hole-thin { fill: #b3261e }
 .suggestion { fill: none; stroke: #6a35a8; stroke-width: 2 }
