@@ -31,3 +31,9 @@ expect_exit 2 --map soft.svg
 expect_text err 'would overwrite holes.csv'
 expect_exit 2 --contours hard.svg
 cmp holes.csv before.csv
+
+# Nor can the map be overwritten through a link that leads nowhere until the map is saved.
+ln -s later.csv ahead.svg
+expect_exit 2 --map ahead.svg --contours later.csv
+expect_text err 'writing later.csv would overwrite ahead.svg'
+expect_text ahead.svg '</svg>'
