@@ -43,6 +43,11 @@ claim before save(file, _) {
 
 claim before save(_, _) { io.with_stdout returned _ }
 
+// Two names may only turn out to be one file once it exists, so each save outdates the check.
+claim before save(_, _) {
+  after save(_, _) returned _ { check_outputs returned _ }
+}
+
 fn read_input(file: cli.File) -> Text {
   io.read_text(file.path()) catch e { fail Failure.bad_input(e.unquoted()) }
 }
