@@ -33,4 +33,4 @@ The spec is a short brief. Each of these is decided on the cautious side, and th
 - No suggestion can close a gap if the longest side is 1, since no triangle is that small. None is made beyond the range of the coordinates.
 - On the map, thin road is drawn over unmeasured road, and both over other road. Unmeasured road is the widest, so that a short gap shows beside the thin road that covers it. Both tint any hole, number or ring that's drawn on them, and where readings overlap, the thinnest is on top.
 - The map grows until the readings have room, up to about 30,000 pixels. Beyond that they overlap.
-- The report is printed before any file is saved. Each file is saved whole or not at all, and replaces an earlier one of its name.
+- The report is printed before any file is saved. Each file is saved whole or not at all, and replaces an earlier one of its name. If the two outputs only turn out to be one file once the map is saved, the map stays, and the run exits with 2.

@@ -67,7 +67,7 @@ fn check_outputs(options: Options) {
   }
 }
 
-// `is_within` also matches two names for a file that doesn't exist yet.
+// `is_within` also matches most pairs of names for a file that doesn't exist yet.
 fn is_same_file(a: Path, b: Path) -> Bool {
   (io.is_same_file(a, b) or io.is_within(a, b)) catch e { fail Failure.write_failed(e.unquoted()) }
 }
@@ -84,7 +84,10 @@ fn save_outputs(options: Options, found: Assessment, plan: Plan) {
   levels = contours.levels(found.triangles, interval, options.threshold)
   lines = contours.trace_all(found.triangles, levels)
   if options.map is some(file) { save(file, map.draw(found, lines, plan)) }
-  if options.contours is some(file) { save(file, contour_file.write(lines)) }
+  if options.contours is some(file) {
+    check_outputs(options)
+    save(file, contour_file.write(lines))
+  }
 }
 
 fn run(options: Options) {
