@@ -138,7 +138,8 @@ fn Planner.fill_circles_over(edit self, place: Place) {
   }
 }
 
-// Rounding moves a place by less than 0.75, so no point is ever suggested twice.
+// Rounding moves a place by less than 0.75, and the grid only merges holes if `side` is over 32,
+// where this has room for both. So no point is ever suggested twice.
 fn Planner.slack(self) -> F64 { max(@side / 12.0, 0.75) }
 
 // A place is passed over if there's a hole close by, or if the holes' file couldn't hold it.

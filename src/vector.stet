@@ -19,15 +19,27 @@ pub fn Vector.nearest_point(self) -> Point? {
   }
 }
 
-// Positions that are filed by square cells, to find those near a place.
-pub type Grid { cell_width: F64, cells: Map<(Int, Int), List<Vector>> }
+const squares_across_cell = 32.0
 
-pub fn Grid.new(cell_width: F64) -> Grid { Grid { cell_width, cells: Map() } }
+// Positions that are filed by square cells, to find those near a place. Each cell is divided into
+// small squares, and keeps only the first position in each, so that a crowd can't slow a search.
+pub type Grid {
+  cell_width: F64,
+  cells: Map<(Int, Int), List<Vector>>,
+  filled_squares: Set<(Int, Int)>,
+}
+
+pub fn Grid.new(cell_width: F64) -> Grid {
+  Grid { cell_width, cells: Map(), filled_squares: Set() }
+}
 
 pub fn Grid.add(edit self, position: Vector) {
+  enlarged = position * squares_across_cell
+  if not @filled_squares.add((@cell(enlarged.x), @cell(enlarged.y))) { return }
   @cells.get_or_insert((@cell(position.x), @cell(position.y)), []).push(position)
 }
 
+// This may miss a position that's within a twentieth of a cell of the radius.
 pub fn Grid.has_within(self, place: Vector, radius: F64) -> Bool {
   for column in @cell(place.x - radius)..=@cell(place.x + radius) {
     for row in @cell(place.y - radius)..=@cell(place.y + radius) {
