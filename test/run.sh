@@ -37,3 +37,12 @@ ln -s later.csv ahead.svg
 expect_exit 2 --map ahead.svg --contours later.csv
 expect_text err 'writing later.csv would overwrite ahead.svg'
 expect_text ahead.svg '</svg>'
+
+# If nobody reads the report, as after `| head`, no map is saved, so the run has to say that it failed.
+mkfifo unread
+exec 3<> unread 4> unread 3<&-
+code=0
+"$PROGRAM" holes.csv road.csv --threshold 40 --max-side 30 --map unsaved.svg >&4 2> err || code=$?
+[ "$code" = 3 ] || { echo "a closed pipe: expected 3, got $code"; exit 1; }
+expect_text err 'the report is incomplete'
+[ ! -e unsaved.svg ]
