@@ -41,7 +41,7 @@ claim before save(file, _) {
   any check_outputs(options) returned _ { options.map == file or options.contours == file }
 }
 
-claim before save(_, _) { io.with_stdout returned _ }
+claim before save(_, _) { io.write_stdout returned _ }
 
 // Two names may only turn out to be one file once it exists, so each save outdates the check.
 claim before save(_, _) {
@@ -105,7 +105,7 @@ fn run(options: Options) {
       })
   }
 
-  claim if succeeds { io.with_stdout returned _ and save never failed }
+  claim if succeeds { io.write_stdout returned _ and save never failed }
 
   (holes_text, road_text) = (read_input(options.holes), read_input(options.road))
   readings = input.readings(holes_text) catch e { fail Failure.bad_input("{options.holes}: {e}") }
@@ -118,7 +118,7 @@ fn run(options: Options) {
   limits = Limits { threshold: options.threshold, max_side: options.max_side }
   found = assessment.assess(readings, line, limits)
   plan = suggestions.plan(found, options.suggest)
-  io.with_stdout(add => add(report.write(found, plan))) catch e {
+  io.write_stdout(report.write(found, plan)) catch e {
     fail Failure.write_failed("the report is incomplete: {e}")
   }
 
