@@ -76,10 +76,11 @@ lost: plain road first, then unmeasured, then thin. Drawing them in that order i
   thicknesses share no point. Whole contours are only tested.
 - The circle test and the cutting of legs can't overflow.
 
-**The command:** the report is made from all the readings and road points that were parsed, with
-your threshold and longest side. No file is changed but the two outputs, and neither is saved until
-the report is printed and the check against overwriting has passed. The parsing and that check
-itself are only tested.
+**The command:** each file's whole text is parsed, and the report is made from all the readings and
+road points that come of that, with your threshold and longest side. No file is changed but the two
+outputs, and neither is saved until the whole report is printed and the check against overwriting
+has passed, which it has to do again after a save. The parsing, that check itself and what's put in
+the two outputs are only tested.
 
 ## What's only tested
 

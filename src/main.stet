@@ -41,15 +41,27 @@ claim before save(file, _) {
   any check_outputs(options) returned _ { options.map == file or options.contours == file }
 }
 
-claim before save(_, _) { io.write_stdout returned _ }
+claim before save(_, _) { is_report_printed() }
 
 // Two names may only turn out to be one file once it exists, so each save outdates the check.
 claim before save(_, _) {
   after save(_, _) returned _ { check_outputs returned _ }
 }
 
+spec fn is_report_printed() -> Bool {
+  any report.write(_, _) returned text { io.write_stdout(text.bytes) returned _ }
+}
+
 fn read_input(file: cli.File) -> Text {
+  claim if succeeds {
+    any io.read_text(_) returned text { text == result }
+  }
+
   io.read_text(file.path()) catch e { fail Failure.bad_input(e.unquoted()) }
+}
+
+spec fn is_read_from(file: cli.File, text: Str) -> Bool {
+  any read_input(asked) returned contents { asked == file and contents == text }
 }
 
 // Refuses an output that's also one of the other files, under any name.
@@ -99,13 +111,15 @@ fn run(options: Options) {
 
   claim before assessment.assess(given, way, asked) {
     asked == Limits { threshold: options.threshold, max_side: options.max_side }
-      and (any input.readings(_) returned read_holes { read_holes == given })
-      and (any input.road_points(_) returned read_points {
-        way.legs == road.legs_through(read_points)
+      and (any input.readings(text) returned read_holes {
+        read_holes == given and is_read_from(options.holes, text)
+      })
+      and (any input.road_points(text) returned read_points {
+        way.legs == road.legs_through(read_points) and is_read_from(options.road, text)
       })
   }
 
-  claim if succeeds { io.write_stdout returned _ and save never failed }
+  claim if succeeds { is_report_printed() and save never failed }
 
   (holes_text, road_text) = (read_input(options.holes), read_input(options.road))
   readings = input.readings(holes_text) catch e { fail Failure.bad_input("{options.holes}: {e}") }
