@@ -8,6 +8,7 @@ The spec is a short brief. Each of these is decided on the cautious side, and th
 - **Is ice exactly at the threshold thin?** The spec says "below", so it isn't.
 - **How wide is the road?** The spec gives no width, so only the line in the road's file is followed. Thin ice beside that line shows on the map and in the list of thin holes, and not as a stretch.
 - **How long is "overly long"?** That's for the crew to say, so neither the longest side nor the threshold has a default.
+- **What if the road touches a retained triangle at just one point, and that point is thin?** It's part of an unmeasured stretch, and doesn't count for the report's "Thinnest". So a road can pass over a hole of 5 at a triangle's corner while that line says 50. The hole is still in the list of thin holes. The alternative is a thin row with no length.
 - **Which warning wins where the map can't show both?** Thin road does. So where a thin road passes a short gap several times within a few pixels, the gap is only a faint orange patch, and the report is the place to find it. The alternative is for gaps to win, which could hide thin road.
 
 ## Rules that must always hold
