@@ -97,9 +97,10 @@ These are compared with slow models, or checked against their rule, on generated
 - Shuffling the rows changes no byte of the report, the map or the contours' file.
 - Whole contours of different thicknesses never cross or touch. That's of the exact points: on the
   map they're rounded to a thousandth of a pixel.
-- Every row of the holes' file is read, or else the file is refused, even if its cells are mistyped.
-- While there's a gap, there's a suggestion, if `--max-side` is 2 or more. If it's 12 or more,
-  drilling the suggestions closes the gaps in a few rounds at most.
+- Every row of the holes' file is read, or else the file is refused, even if cells are mistyped.
+- Away from the limits of the coordinates, there's a suggestion while there's a gap, if
+  `--max-side` is 2 or more. If it's 12 or more, drilling the suggestions closes the gaps in a few
+  rounds at most.
 
 These have example tests: the map's legend, colors and scale, a short gap showing between two thin
 stretches, the messages for bad files, saving whole files, a closed pipe, the refusal to overwrite an

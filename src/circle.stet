@@ -64,6 +64,8 @@ pub proof fn one_diagonal_wins(a: Hole, b: Hole, c: Hole, d: Hole) {
   // This is the one that breaks a tie on the circle.
   prove thickness_sum(a, b, c, d) == -thickness_sum(b, c, d, a)
   prove turn(d.at, b.at, c.at) > 0 and turn(d.at, c.at, a.at) < 0 and turn(d.at, a.at, b.at) > 0
+
+  // The weights have the same signs when we start from the next hole.
   prove turn(a.at, c.at, d.at) > 0 and turn(a.at, d.at, b.at) < 0 and turn(a.at, b.at, c.at) > 0
 }
 

@@ -24,8 +24,11 @@ pub fn follow(road: Road, triangles: [Triangle], threshold: Thickness) -> List<S
   index = Index(triangles)
   var stretches = List<Stretch>()
   for number, leg in road.legs {
+    // The stretches so far reach this leg without a break.
     invariant are_joined(stretches)
       and goes_on_at(stretches, Place { leg: number, along: leg_start })
+
+    // Each of them is true at every place.
     invariant every stretch in stretches { stretch.is_true(road.legs, triangles, threshold) }
 
     near = index.near(leg.start, leg.end)

@@ -38,7 +38,7 @@ expect_exit 2 --map ahead.svg --contours later.csv
 expect_text err 'writing later.csv would overwrite ahead.svg'
 expect_text ahead.svg '</svg>'
 
-# If nobody reads the report, as after `| head`, no map is saved, so the run has to say that it failed.
+# If nobody reads the report, as after `| head`, no map is saved, and the run has to say so.
 mkfifo unread
 exec 3<> unread 4> unread 3<&-
 code=0
