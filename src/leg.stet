@@ -300,6 +300,11 @@ pub spec fn Leg.is_inside(self, triangle: Triangle, place: Fraction) -> Bool {
   triangle.has(@x_at(place), @y_at(place), place.whole)
 }
 
+pub spec fn Leg.is_at(self, point: Point, place: Fraction) -> Bool {
+  opaque
+  @x_at(place) == point.x * place.whole and @y_at(place) == point.y * place.whole
+}
+
 pub spec fn Leg.excess_at(self, triangle: Triangle, place: Fraction, level: Int) -> Int {
   opaque
   triangle.excess(@x_at(place), @y_at(place), place.whole, level)

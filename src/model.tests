@@ -113,6 +113,30 @@ pub fn Job.runs(self) -> List<Run> {
   runs
 }
 
+// Steps along the road from one whole point to the next, and stops at each hole. A station's
+// `tenths` is the reading.
+pub fn Job.holes_passed(self) -> List<Station> {
+  holes = @holes()
+  var passed = List<Station>(), so_far = 0.0
+  for i in 1..@points.size {
+    (start, end) = (@points[i - 1], @points[i])
+    if start == end { continue }
+    steps = (end.x - start.x).gcd(end.y - start.y)
+    for step in 0..=steps {
+      here = station([], start, end, Share { part: step, whole: steps }, so_far)
+      x = start.x + (end.x - start.x) / steps * step
+      y = start.y + (end.y - start.y) / steps * step
+      if holes.first_where(each => each.at == point(x, y)) is some(drilled) {
+        passed.push(Station { ..here, tenths: 10 * drilled.thickness })
+      }
+
+      if step == steps { so_far = here.distance }
+    }
+  }
+
+  passed
+}
+
 data Share { part: i128, whole: i128 }
 
 fn Share.is_less(self, other: Share) -> Bool { @part * other.whole < other.part * @whole }

@@ -5,6 +5,7 @@ import ./geometry { Point }
 import ./listing { Row }
 import ./road { Road }
 import ./suggestions { Plan }
+import ./thinnest
 
 pub const caution =
   "Thickness between holes is only an estimate. It does not show that the ice will bear a load."
@@ -37,7 +38,7 @@ fn summary(found: Assessment, rows: [Row]) -> Text {
     Road:        {road.length()} long
     Thin:        {total(thin)} estimated below {limits.threshold}
     Unmeasured:  {total(unmeasured)} outside the retained triangles
-    Thinnest:    {thinnest(found)}
+    Thinnest:    {thinnest_ice(found)}
 
     """
 }
@@ -46,9 +47,8 @@ fn total(rows: [Row]) -> Text {
   "{rows.sum(row => row.length)} in {rows.size.with_noun("stretch", "stretches")}"
 }
 
-fn thinnest(found: Assessment) -> Text {
-  estimates = found.stretches.filter_map(each => each.thinnest())
-  least = estimates.min_by(each => each.thickness) else return "no estimate anywhere on the road"
+fn thinnest_ice(found: Assessment) -> Text {
+  least = thinnest.on_road(found) else return "no estimate anywhere on the road"
   distance = found.road.distance_before(least.place)
   "estimated {least.thickness} at {distance} along the road, near {position(found.road.point_near(least.place))}"
 }

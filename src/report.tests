@@ -72,22 +72,41 @@ test "the totals add up the table, and are never less than the true lengths" (se
   }
 }
 
-test "the thinnest estimate on the whole road is given, with where it is" (seed: u64) {
-  job = random_job(seed, each(Terrain.all))
+fn is_at(distance: Str, x: Str, y: Str, station: Station) -> Bool {
+  is_rounded_down(distance, station.distance) and is_near(x, y, station)
+}
+
+test "the thinnest reading or estimate on the whole road is given, with where it is" (seed: u64) {
+  var job = random_job(seed, each(Terrain.all))
+
+  // Smaller triangles leave more lone points, and some crews give their holes as the road.
+  job.limits.max_side = job.limits.max_side.ceil_div(each(1, 2))
+  if each(false, true) {
+    job.points.append(job.readings.first_items(3).map(each => each.at))
+  }
+
   line = summary_line(printed(job), "Thinnest:")
-  measured = job.runs().filter(run => run.ice != "unmeasured")
-  least = measured.filter_map(run => run.thinnest()).min() else {
+  (runs, holes) = (job.runs(), job.holes_passed())
+  measured = runs.filter(run => run.ice != "unmeasured").flat_map(run => run.stations)
+  touches = runs.filter(run => run.ice == "unmeasured").flat_map(run => run.stations)
+  least = (measured[..] + touches + holes).filter_map(station => station.tenths).min() else {
     expect line.join(" ") == "Thinnest: no estimate anywhere on the road"
     return
   }
 
-  [_, "estimated", thickness, "at", distance, _, _, _, "near", x, y] = line else panic("a bad line")
-  expect tenths(thickness) == least
-  expect measured.flat_map(run => run.stations).any(station => {
-    station.tenths == least
-      and is_rounded_down(distance, station.distance)
-      and is_near(x, y, station)
-  })
+  [_, word, thickness, "at", distance, _, _, _, "near", x, y] = line else panic("a bad line")
+  estimated = "estimated {least / 10}.{least % 10}"
+  if measured.any(station => station.tenths == least) {
+    expect "{word} {thickness}" == estimated
+    expect measured.any(station => station.tenths == least and is_at(distance, x, y, station))
+    return
+  }
+
+  first = (touches[..] + holes).filter(each => each.tenths == least).min_by(each => each.distance)
+    else panic("one of them is the least")
+  is_hole = holes.any(each => (each.distance - first.distance).abs() < 1e-9)
+  expect "{word} {thickness}" == if is_hole { "measured {least / 10}" } else { estimated }
+  expect is_at(distance, x, y, first)
 }
 
 test "the holes are counted, and just those below the threshold are listed" (seed: u64) {
