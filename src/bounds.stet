@@ -30,10 +30,21 @@ pub fn Bounds.is_touched(self, a: Point, b: Point) -> Bool {
   corners.any(corner => turn(a, b, corner) >= 0) and corners.any(corner => turn(a, b, corner) <= 0)
 }
 
-pub spec fn Bounds.holds(self, triangle: Triangle) -> Bool {
-  @has(triangle.a.at.x, triangle.a.at.y, 1)
-    and @has(triangle.b.at.x, triangle.b.at.y, 1)
-    and @has(triangle.c.at.x, triangle.c.at.y, 1)
+pub fn Bounds.around(triangle: Triangle) -> Bounds {
+  Bounds.between(triangle.a.at, triangle.b.at).including(triangle.c.at)
+}
+
+pub spec fn Bounds.holds(self, other: Bounds) -> Bool {
+  @low.x <= other.low.x
+    and other.high.x <= @high.x
+    and @low.y <= other.low.y
+    and other.high.y <= @high.y
+}
+
+// Whether some place on the leg is in the rectangle.
+pub spec fn Bounds.is_entered(self, leg: Leg) -> Bool {
+  opaque
+  any place: Fraction { @has(leg.x_at(place), leg.y_at(place), place.whole) }
 }
 
 // Whether it has the point (x / scale, y / scale).
@@ -41,26 +52,54 @@ pub spec fn Bounds.has(self, x: Int, y: Int, scale: Int) -> Bool {
   @low.x * scale <= x <= @high.x * scale and @low.y * scale <= y <= @high.y * scale
 }
 
-// A leg can't enter a triangle without touching each rectangle around it.
-pub proof fn Bounds.is_touched_first(self, triangle: Triangle, leg: Leg, place: Fraction) {
-  require @holds(triangle), leg.is_inside(triangle, place)
+// A place in a triangle is a mean of its corners, so it's in the rectangle around them.
+pub proof fn is_entered_around(triangle: Triangle, leg: Leg, place: Fraction) {
+  require leg.is_inside(triangle, place)
 
-  claim @is_touched(leg.start, leg.end)
+  claim Bounds.around(triangle).is_entered(leg)
 
   (x, y, scale) = (leg.x_at(place), leg.y_at(place), place.whole)
   (a, b, c) = (triangle.a.at, triangle.b.at, triangle.c.at)
   (u, v, w) = (weight(b, c, x, y, scale), weight(c, a, x, y, scale), weight(a, b, x, y, scale))
+  (area, around) = (turn(a, b, c), Bounds.around(triangle))
+  mean_is_between(around.low.x, around.high.x, u, a.x, v, b.x, w, c.x, area, x, scale)
+  mean_is_between(around.low.y, around.high.y, u, a.y, v, b.y, w, c.y, area, y, scale)
+  prove around.has(x, y, scale)
+}
 
-  // The place is a mean of the triangle's corners, so it's in the rectangle.
-  area = turn(a, b, c)
-  mean_is_between(@low.x, @high.x, u, a.x, v, b.x, w, c.x, area, x, scale)
-  mean_is_between(@low.y, @high.y, u, a.y, v, b.y, w, c.y, area, y, scale)
+// A leg can't enter a rectangle without touching each one around it.
+pub proof fn Bounds.is_touched_first(self, leg: Leg) {
+  claim every inner: Bounds {
+    if @holds(inner) and inner.is_entered(leg) { @is_touched(leg.start, leg.end) }
+  }
 
-  // It's also on the leg, so the rectangle's corners aren't all to one side of that.
+  prove every inner: Bounds, place: Fraction {
+    if @holds(inner) and inner.has(leg.x_at(place), leg.y_at(place), place.whole) {
+      @is_touched(leg.start, leg.end)
+    }
+  } by {
+    @is_touched_at(leg, place)
+  }
+}
+
+proof fn Bounds.is_touched_at(self, leg: Leg, place: Fraction) {
+  require @has(leg.x_at(place), leg.y_at(place), place.whole)
+
+  claim @is_touched(leg.start, leg.end)
+
+  // The place is on the leg, so the rectangle's corners aren't all to one side of that.
   (start, end) = (leg.start, leg.end)
-  prove min(start.x, end.x) <= @high.x and max(start.x, end.x) >= @low.x
-  prove min(start.y, end.y) <= @high.y and max(start.y, end.y) >= @low.y
-  @has_corner_on_each_side(start, end, x, y, scale)
+  ramp_reaches(@low.x, @high.x, start.x, end.x, place)
+  ramp_reaches(@low.y, @high.y, start.y, end.y, place)
+  @has_corner_on_each_side(start, end, leg.x_at(place), leg.y_at(place), place.whole)
+}
+
+proof fn ramp_reaches(low: Int, high: Int, start: Int, end: Int, place: Fraction) {
+  require low * place.whole
+    <= start * (place.whole - place.part) + end * place.part
+    <= high * place.whole
+
+  claim min(start, end) <= high and max(start, end) >= low
 }
 
 proof fn mean_is_between(

@@ -1,10 +1,11 @@
 // Follows the whole road, and joins its legs' pieces into stretches.
+import ./bounds { Bounds }
 import ./leg { Ice, Leg, Piece }
 import ./road { Place, Road, Tenths }
+import ./shape_index { Index }
 import ./span { Fraction, Span, leg_start }
 import ./survey { Thickness }
 import ./triangle { Triangle }
-import ./triangle_index { Index, is_entered }
 
 part proofs/stretches
 
@@ -31,7 +32,7 @@ pub fn follow(road: Road, triangles: [Triangle], threshold: Thickness) -> List<S
     // Each of them is true at every place.
     invariant every stretch in stretches { stretch.is_true(road.legs, triangles, threshold) }
 
-    near = index.near(leg.start, leg.end)
+    near = index.near(leg)
     pieces = leg.split(near, threshold)
     prove every piece in pieces { is_sound(piece, leg, triangles, threshold) } by {
       near_is_enough(piece, leg, near, triangles, threshold)

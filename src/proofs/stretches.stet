@@ -13,13 +13,15 @@ proof fn near_is_enough(piece: Piece, leg: Leg, near: [Triangle], all: [Triangle
   require leg.is_true(piece, threshold), piece.ice.is_from(near)
   require every triangle in near { all.has(triangle) and leg.is_fair_to(piece, triangle) }
   require every triangle in all {
-    near.has(triangle) or not is_entered(triangle, leg.start, leg.end)
+    near.has(triangle) or not Bounds.around(triangle).is_entered(leg)
   }
 
   claim is_sound(piece, leg, all, threshold)
 
   prove every triangle: Triangle, along: Fraction {
-    if leg.runs_through(triangle, along) { is_entered(triangle, leg.start, leg.end) }
+    if leg.is_inside(triangle, along) { Bounds.around(triangle).is_entered(leg) }
+  } by {
+    bounds.is_entered_around(triangle, leg, along)
   }
 }
 

@@ -12,7 +12,7 @@ test "every triangle that a leg passes through is found" (seed: u64) {
   for _ in 0..5 {
     ends = scatter(edit rng, 2, width, 1)
     road = Leg { start: ends[0].at, end: ends[1].at }
-    found = index.near(road.start, road.end)
+    found = index.near(road)
     for triangle in triangles {
       expect found.has(triangle) or road.split([triangle], 0).all(piece => piece.ice is :unmeasured)
     }
@@ -22,6 +22,12 @@ test "every triangle that a leg passes through is found" (seed: u64) {
 test "a leg across a wide survey tries few of its triangles" {
   holes = List.filled_by(2_500, i => hole(i / 50 * 10, i % 50 * 10, 40))
   index = Index(delaunay.triangulate(Survey(holes)))
-  expect index.near(point(0, 3), point(490, 487)).size < 600
-  expect index.near(point(-9, 0), point(-9, 490)).is_empty()
+  expect index.near(Leg { start: point(0, 3), end: point(490, 487) }).size < 600
+  expect index.near(Leg { start: point(-9, 0), end: point(-9, 490) }).is_empty()
+}
+
+test "a leg across a wide survey finds the holes on it, and tries few others" {
+  index = Index(List.filled_by(2_500, i => hole(i / 50 * 10, i % 50 * 10, 40)))
+  found = index.near(Leg { start: point(0, 0), end: point(490, 490) })
+  expect found.count(each => each.at.x == each.at.y) == 50 and found.size < 600
 }

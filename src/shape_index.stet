@@ -1,0 +1,137 @@
+// Finds the triangles or the holes near a leg of the road, so that a leg needn't try them all.
+import ./bounds { Bounds }
+import ./geometry { Point, max_coordinate }
+import ./leg { Leg }
+import ./span { Fraction }
+import ./survey { Hole }
+import ./triangle { Triangle }
+
+pub trait Shape: Plain + Equal {
+  corner(self) -> Point uses nothing
+  bounds(self) -> Bounds uses nothing
+}
+
+pub Triangle is Shape {
+  fn corner(self) -> Point { @a.at }
+  fn bounds(self) -> Bounds { Bounds.around(self) }
+}
+
+pub Hole is Shape {
+  fn corner(self) -> Point { @at }
+  fn bounds(self) -> Bounds { Bounds { low: @at, high: @at } }
+}
+
+const leaf_size = 8
+
+// A tree of rectangles. The first layer has one around each run of `leaf_size` shapes, and each
+// later layer has one around each pair in the layer before it, up to a layer with just one.
+pub type Index<T: Shape> { pub readonly shapes: List<T>, layers: List<List<Bounds>> }
+  claim every depth, layer in @layers { covers(layer, depth, @shapes) }
+  claim @shapes.is_empty() or (@layers.last() is some(top) and top.size == 1)
+
+spec fn covers<T: Shape>(layer: [Bounds], depth: Int, shapes: [T]) -> Bool {
+  every i, shape in shapes {
+    0 <= ancestor(i, depth) < layer.size and layer[ancestor(i, depth)].holds(shape.bounds())
+  }
+}
+
+// Which of a layer's rectangles is around a shape.
+spec fn ancestor(shape: Int, depth: Int) -> Int {
+  if depth <= 0 { shape / leaf_size } else { ancestor(shape, depth - 1) / 2 }
+}
+
+pub fn Index.new(take shapes: List<T>) -> Index<T> {
+  claim is_permutation(result.shapes, old shapes)
+
+  shapes.sort_by_int(each => z_order(each.corner()))
+  var layer = leaves(shapes), layers = List<List<Bounds>>()
+  while layer.size > 1 {
+    // Each layer has a rectangle around every shape.
+    invariant covers(layer, layers.size, shapes)
+
+    above = parents(layer)
+    layers.push(replace(edit layer, above))
+  }
+
+  if layer.size == 1 { layers.push(layer) }
+  Index { shapes, layers }
+}
+
+fn leaves<T: Shape>(shapes: [T]) -> List<Bounds> {
+  claim covers(result, 0, shapes)
+
+  var layer = List<Bounds>()
+  for at in 0..shapes.size.ceil_div(leaf_size) {
+    invariant layer.size == at
+
+    layer.push(bounds_around(shapes[at * leaf_size..].first_items(leaf_size)))
+  }
+
+  layer
+}
+
+fn parents(layer: [Bounds]) -> List<Bounds> {
+  claim result.size == (layer.size + 1) / 2
+  claim every i in 0..layer.size, inner: Bounds {
+    if layer[i].holds(inner) { result[i / 2].holds(inner) }
+  }
+
+  List.filled_by(
+    (layer.size + 1) / 2,
+    at => layer[2 * at].union(layer[min(2 * at + 1, layer.size - 1)]),
+  )
+}
+
+// Returns every shape that the leg touches, and a few that it doesn't.
+pub fn Index.near(self, leg: Leg) -> List<T> {
+  claim every shape in result { @shapes.has(shape) }
+  claim every shape in @shapes {
+    if shape.bounds().is_entered(leg) { result.has(shape) }
+  }
+
+  var found = List<T>()
+  if not @layers.is_empty() { @search(@layers.size - 1, 0, leg, edit found) }
+  found
+}
+
+fn Index.search(self, depth: Size, at: Size, leg: Leg, edit found: List<T>) {
+  claim every shape in found { (old found).has(shape) or @shapes.has(shape) }
+  claim every shape in old found { found.has(shape) }
+  claim every i, shape in @shapes {
+    if ancestor(i, depth) == at and shape.bounds().is_entered(leg) { found.has(shape) }
+  }
+
+  bounds = @layers[depth][at]
+  proof bounds.is_touched_first(leg)
+  if not bounds.is_touched(leg.start, leg.end) { return }
+  if depth == 0 {
+    found.extend(@shapes[at * leaf_size..].first_items(leaf_size))
+    return
+  }
+
+  for child in 2 * at..min(2 * at + 2, @layers[depth - 1].size) {
+    invariant every i, shape in @shapes {
+      if 2 * at <= ancestor(i, depth - 1) < child and shape.bounds().is_entered(leg) {
+        found.has(shape)
+      }
+    }
+
+    @search(depth - 1, child, leg, edit found)
+  }
+}
+
+fn bounds_around<T: Shape>(shapes: [T]) -> Bounds {
+  claim every shape in shapes { result.holds(shape.bounds()) }
+
+  var all = shapes[0].bounds()
+  for each in shapes { all = all.union(each.bounds()) }
+  all
+}
+
+// Interleaves the bits of x and y, so that points which sort together tend to be close.
+fn z_order(point: Point) -> Int {
+  (x, y) = (point.x + max_coordinate, point.y + max_coordinate)
+  var code = 0
+  for bit in reverse 0..31 { code = 4 * code + 2 * ((y >> bit) & 1) + ((x >> bit) & 1) }
+  code
+}
