@@ -11,6 +11,8 @@ None.
 5. Contours of different thicknesses never cross.
 6. The triangles are the Delaunay triangles of my holes, and none that's retained has a side longer than I allowed.
 7. No reading is silently lost: a row that can't be read stops the run, and no output overwrites my files of measurements.
+8. The summary's "Thinnest" is never above an estimate at any point of the road, nor above the reading of any hole that the road passes over.
+9. "Thinnest" is always a real reading or estimate, at the place that it names.
 
 ## Other rules
 - Four holes on one circle are joined by the diagonal that gives the thinner estimate. If the estimates are the same either way, it goes to the hole with the least x, and then the least y.
@@ -19,6 +21,7 @@ None.
 - Neither the threshold nor the longest side has a default.
 - The road is its line alone, with no width. Thin ice beside that line shows on the map and in the list of thin holes, and not as a stretch.
 - Road along the side of a retained triangle is measured. Road that touches a triangle at just one point stays unmeasured, and no row is without length.
+- "Thinnest" is the measured stretches' thinnest estimate, unless a hole that's exactly on the road, or a lone point where the road touches a retained triangle, is thinner as printed. Of such points that tie, it gives the first along the road. If that's a hole, even a triangle's corner, it says "measured".
 - Fewer than three holes, or holes that are all in a line, aren't an error. The whole road is then unmeasured.
 - A quoted cell that runs over several lines stops the run if it has as many numbers as a row, or if its row's cells hold as many commas as a row has. Two ditto marks (") in a column of notes would otherwise swallow the rows between them. Other notes may have several lines.
 - A whole number may be written with a zero fraction, as in 10.0.

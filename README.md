@@ -33,6 +33,9 @@ arithmetic is exact, coordinates are within ±1,000,000,000, and thicknesses fro
 | `--interval N` | The thickness between contours. The default gives up to ten, and the threshold is always traced too. |
 | `--suggest N` | List at most this many places for further holes. The default is 100. |
 
+The summary's "Thinnest" is the least of the estimates on the road and the readings of the holes
+that are exactly on it. So it may name a point in an unmeasured stretch.
+
 Stretches are rounded outward to a tenth of a unit, and estimates are rounded down. The suggestions
 know nothing of the shore, or of whether a place can be reached. Drill, add the readings and run it
 again, since new holes change the triangles near them.
@@ -63,6 +66,12 @@ Where two triangles share a side, the estimate in these proofs is from one of th
 there, and overlap nowhere else, is part of the triangles' tests. The proofs stop at the rows'
 numbers, in src/listing.stet. Laying them out as text and adding up the totals are only tested.
 
+**The summary's "Thinnest"** is never above any retained triangle's estimate at any point of the
+road, nor above the reading of any hole that the road passes over, and it's only missing if there's
+neither. It's the reading of a hole that's exactly at its place, or an estimate there, rounded down
+to the tenth. Which place is given in a tie, whether a hole is called "measured" or "estimated", and
+printing the figure and its place are only tested.
+
 **The map's road:** the stretches cover the road from end to end, and are put in order with none
 lost: plain road first, then unmeasured, then thin. Drawing them in that order is only tested.
 
@@ -88,7 +97,7 @@ These are compared with slow models, or checked against their rule, on generated
 
 - The triangles are the Delaunay triangles, and they cover the holes' outline.
 - The report's text is read back and compared with a model of the whole road: each row, the totals,
-  the thinnest estimate and the thin holes. The model also checks that a stretch goes on across
+  the thinnest reading or estimate and the thin holes. The model also checks that a stretch goes on across
   triangles and bends.
 - The map's SVG is read back too: the road's stretches, the order of the layers, the shading of thin
   ice, the holes, the contours and the suggestions. However crowded the holes are, they don't hide

@@ -135,10 +135,13 @@ fn extend(edit pieces: List<Piece>, to: Fraction, ice: Ice) {
 fn reached(pieces: [Piece]) -> Fraction { pieces.last()?.span.to else leg_start }
 
 // The part of a leg that's in a triangle.
-data Visit { triangle: Triangle, span: Span }
+pub data Visit { triangle: Triangle, span: Span }
 
-fn Leg.visit(self, triangle: Triangle) -> Visit? {
-  claim if result is some(visit) { visit.triangle == triangle }
+pub fn Leg.visit(self, triangle: Triangle) -> Visit? {
+  claim if result is some(visit) {
+    visit.triangle == triangle and visit.span.has(visit.span.from)
+  }
+
   claim every place: Fraction {
     (result is some(visit) and visit.span.has(place)) == @is_inside(triangle, place)
   }
@@ -146,6 +149,27 @@ fn Leg.visit(self, triangle: Triangle) -> Visit? {
   (a, b, c) = (triangle.a.at, triangle.b.at, triangle.c.at)
   left_of_two = try (try @where_left_of(a, b)).overlap(try @where_left_of(b, c))
   Visit { triangle, span: try left_of_two.overlap(try @where_left_of(c, a)) }
+}
+
+// Where the leg passes exactly over the point.
+pub fn Leg.place_of(self, point: Point) -> Fraction? {
+  claim if result is some(place) { @is_at(point, place) }
+  claim every place: Fraction {
+    if @is_at(point, place) { result is not none }
+  }
+
+  prove every place: Fraction {
+    if @is_at(point, place) { turn(@start, @end, point) == 0 }
+  } by {
+    prove weight(@start, @end, @x_at(place), @y_at(place), place.whole) == 0
+    prove weight(@start, @end, point.x * place.whole, point.y * place.whole, place.whole)
+      == turn(@start, @end, point) * place.whole
+  }
+
+  if turn(@start, @end, point) != 0 { return none }
+  same_x = try Ramp { start: @start.x - point.x, end: @end.x - point.x }.where_zero()
+  same_y = try Ramp { start: @start.y - point.y, end: @end.y - point.y }.where_zero()
+  same_x.overlap(same_y)?.from
 }
 
 fn Leg.where_left_of(self, from: Point, to: Point) -> Span? {
@@ -267,6 +291,14 @@ pub proof fn Leg.is_at_least_less(self, triangle: Triangle, place: Fraction, mor
   require @is_at_least(triangle, place, more), less <= more
 
   claim @is_at_least(triangle, place, less)
+}
+
+pub proof fn Leg.is_at_least_corner(self, triangle: Triangle, place: Fraction) {
+  require @is_inside(triangle, place)
+
+  claim @is_at_least(triangle, place, 10 * triangle.thinnest())
+
+  prove @excess_at(triangle, place, triangle.thinnest()) >= 0
 }
 
 // The estimate changes evenly within a triangle, so a span is thinnest at one of its ends.

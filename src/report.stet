@@ -49,8 +49,13 @@ fn total(rows: [Row]) -> Text {
 
 fn thinnest_ice(found: Assessment) -> Text {
   least = thinnest.on_road(found) else return "no estimate anywhere on the road"
+  ice = match least.value {
+    :measured(reading) => "measured {reading}"
+    :estimated(thickness) => "estimated {thickness}"
+  }
+
   distance = found.road.distance_before(least.place)
-  "estimated {least.thickness} at {distance} along the road, near {position(found.road.point_near(least.place))}"
+  "{ice} at {distance} along the road, near {position(found.road.point_near(least.place))}"
 }
 
 fn stretch_table(road: Road, rows: [Row]) -> Text {

@@ -150,6 +150,33 @@ test "a hole that's exactly at the threshold isn't listed" {
     == ["0 0 20", "0 40 20"]
 }
 
+// One triangle, whose southern side goes from 13 thick to 14, and two holes that are in none.
+fn thinnest_along(points: List<Point>) -> Text {
+  readings = [
+    hole(0, 0, 13),
+    hole(20, 0, 14),
+    hole(9, 9, 60),
+    hole(1, -99, 13),
+    hole(999_999_999, -999_999_999, 7),
+  ]
+  text = printed(Job { readings, points, limits: Limits { threshold: 5, max_side: 30 } })
+  summary_line(text, "Thinnest:")[1..5].join(" ")
+}
+
+test thinnest_along {
+  // The estimate at (1, 0) is 13.05, which ties with a hole of 13 as it's printed.
+  [point(1, 0), point(1, -100)] => "estimated 13.0 at 0.0"
+  [point(1, -100), point(1, 0)] => "measured 13 at 1.0"
+
+  // A corner is a hole, unless it's on measured road.
+  [point(-3, 4), point(3, -4)]  => "measured 13 at 5.0"
+  [point(-5, 0), point(5, 0)]   => "estimated 13.0 at 5.0"
+
+  // On the longest leg, a hole counts if it's exactly on the line, and not if it's a hair off.
+  [point(-1_000_000_000, 1_000_000_000), point(1_000_000_000, -1_000_000_000)] => "measured 7 at 2828427123.3"
+  [point(-1_000_000_000, 999_999_999), point(1_000_000_000, -1_000_000_000)] => "no estimate anywhere on"
+}
+
 test "a stretch that's far shorter than a tenth has its row, and counts in the totals" {
   // The ice dips to 39 at one hole.
   readings = [hole(0, 0, 39), hole(-9, -9, 900_000), hole(-9, 9, 900_000), hole(9, 0, 900_000)]

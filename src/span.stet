@@ -106,6 +106,12 @@ pub fn Ramp.where_not_negative(self) -> Span? {
   }
 }
 
+pub fn Ramp.where_zero(self) -> Span? {
+  claim every place: Fraction { is_in(result, place) == (@at(place) == 0) }
+
+  (try @where_not_negative()).overlap(try Ramp { start: -@start, end: -@end }.where_not_negative())
+}
+
 pub proof fn stays_above_zero(start: Int, end: Int, ends: Span, place: Fraction) {
   require start * (ends.from.whole - ends.from.part) + end * ends.from.part >= 0
   require start * (ends.to.whole - ends.to.part) + end * ends.to.part >= 0

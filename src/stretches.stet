@@ -91,7 +91,7 @@ fn finding_of(ice: Ice, leg: Leg, from: Place, to: Place) -> Finding {
 }
 
 // The estimate changes evenly within a triangle, so a piece is thinnest at one of its ends.
-fn thinner_end(triangle: Triangle, leg: Leg, from: Place, to: Place) -> Estimate {
+pub fn thinner_end(triangle: Triangle, leg: Leg, from: Place, to: Place) -> Estimate {
   claim result.is_thinnest_of(triangle, leg, from, to)
 
   (first, last) = (estimate(triangle, leg, from), estimate(triangle, leg, to))
