@@ -1,7 +1,7 @@
 # Notes
 
 ## Open questions about the spec
-None.
+- **Should an input from /dev/stdin or a named pipe be guarded as one from `<(cmd)` is?** The program can't tell which file feeds any pipe. Those two are left as they were, so `cat holes.csv | icemap /dev/stdin road.csv … --map holes.csv` replaces the measurements, against rule 7. Guarding them would also refuse to replace other files that aren't icemap's own.
 
 ## Rules that must always hold
 1. Road that's outside the retained triangles is always marked unmeasured, however short the stretch.

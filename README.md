@@ -43,6 +43,14 @@ again, since new holes change the triangles near them.
 It exits with 0 once it has reported, **whatever it found**, with 2 for bad input or options, and
 with 3 if an output couldn't be written.
 
+An output that would overwrite an input or the other output is refused, with exit 2. An input may
+be a pipe, but icemap can't tell which file feeds one:
+
+- With `<(cmd)`, an output only replaces a file that's empty, a map or a contours' file. Any other
+  might be your measurements, so the run stops with exit 3, before the report.
+- With /dev/stdin or a named pipe, **the file that feeds it isn't guarded**, so don't name that
+  file as an output.
+
 ## What's proved
 
 These hold for every run that doesn't stop with an error. They take the triangles as they're
@@ -112,7 +120,7 @@ These are compared with slow models, or checked against their rule, on generated
   rounds at most.
 
 These have example tests: the map's legend, colors and scale, a short gap showing between two thin
-stretches, the messages for bad files, saving whole files, a closed pipe, the refusal to overwrite an
+stretches, the messages for bad files, saving whole files, piped inputs, a closed pipe, the refusal to overwrite an
 input or the other output, and the time that a large or crowded survey takes.
 
 No test looks at the map as a browser draws it. Several passes of thin road can all but cover a gap,

@@ -6,8 +6,10 @@ import ./contours { Contour }
 
 type Thousandths = Decimal(3)
 
+pub const header = "contour,thickness,x,y,x_numerator,y_numerator,denominator\n"
+
 pub fn write(lines: [Contour]) -> Text {
-  var text = "contour,thickness,x,y,x_numerator,y_numerator,denominator\n"
+  var text: Text = header
   for index, line in lines {
     for spot in line.spots {
       (x, y) = (rounded(spot.x, spot.scale), rounded(spot.y, spot.scale))

@@ -64,24 +64,66 @@ spec fn is_read_from(file: cli.File, text: Str) -> Bool {
   any read_input(asked) returned contents { asked == file and contents == text }
 }
 
-// Refuses an output that's also one of the other files, under any name.
+// Refuses an output that's also one of the other files, under any name, or that may be.
 fn check_outputs(options: Options) {
   var others: List<cli.File> = [options.holes, options.road]
   for wanted in [options.map, options.contours] {
     output = wanted else continue
-    for other in others {
-      if is_same_file(output.path(), other.path()) {
-        fail Failure.bad_input("writing {output} would overwrite {other}")
-      }
-    }
-
+    check_output(output, others) catch io.Error(e) { fail Failure.write_failed(e.unquoted()) }
     others.push(output)
   }
 }
 
+fn check_output(output: cli.File, others: [cli.File]) {
+  var hidden: cli.File? = none
+  for other in others {
+    match compare(output.path(), other.path()) {
+      :same => fail Failure.bad_input("writing {output} would overwrite {other}")
+      :hidden => hidden = other
+      :different => {}
+    }
+  }
+
+  if hidden is some(other) and may_lose_measurements(output) {
+    fail Failure.write_failed(
+      "can't tell whether {output} is the file behind {other}, so choose a new name for that output"
+    )
+  }
+}
+
+// `hidden` means that one of the two has no path, as with `<(cat FILE)`. They aren't one file, but
+// nothing tells us which file such a pipe is filled from.
+type Match = same | different | hidden
+
 // `is_within` also matches most pairs of names for a file that doesn't exist yet.
-fn is_same_file(a: Path, b: Path) -> Bool {
-  (io.is_same_file(a, b) or io.is_within(a, b)) catch e { fail Failure.write_failed(e.unquoted()) }
+fn compare(a: Path, b: Path) -> Match {
+  if io.is_same_file(a, b) { return :same }
+  is_within = io.is_within(a, b) catch e {
+    if e.reason is :denied and is_descriptor(e.path) { return :hidden }
+    fail e
+  }
+
+  if is_within { :same } else { :different }
+}
+
+// Measurements can be piped from a file of any format, so this goes by what's known to hold none.
+fn may_lose_measurements(output: cli.File) -> Bool {
+  if is_standard_stream(output.text()) { return false }
+  stat = io.stat(output.path()) else return false
+  if stat.kind is not :file or stat.size == 0 { return false }
+  file = io.open(output.path())
+  not ["<svg", contour_file.header].any(start => {
+    file.read_exact(0, start.size) is some(bytes) and bytes.starts_with(start)
+  })
+}
+
+// Saving to one of these only adds to what's been printed.
+fn is_standard_stream(name: Str) -> Bool { name is "/dev/stdout" | "/dev/fd/1" | "/dev/stderr" }
+
+// Whether it's the name of something that the shell has opened, such as /dev/fd/63.
+fn is_descriptor(name: Str) -> Bool {
+  (folder, some(number)) = name.cut_last('/') else return false
+  folder is "/dev/fd" | "/proc/self/fd" and number.to_u64() is not none
 }
 
 fn save(file: cli.File, text: Str) {
