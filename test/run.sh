@@ -46,3 +46,7 @@ code=0
 [ "$code" = 3 ] || { echo "a closed pipe: expected 3, got $code"; exit 1; }
 expect_text err 'the report is incomplete'
 [ ! -e unsaved.svg ]
+
+# The map can't replace the report, which expect_exit sends to `out`.
+expect_exit 2 --map out
+expect_text err 'writing out would overwrite the report'
