@@ -47,6 +47,37 @@ code=0
 expect_text err 'the report is incomplete'
 [ ! -e unsaved.svg ]
 
-# The map can't replace the report, which expect_exit sends to `out`.
-expect_exit 2 --map out
-expect_text err 'writing out would overwrite the report'
+# No output replaces the report, which expect_exit sends to `out`, under any of that file's names.
+expect_exit 0
+cp out report.txt
+mkdir folder
+ln -s out soft.out
+ln out hard.out
+for option in --map --contours; do
+  for name in out ./out "$PWD/out" folder/../out soft.out hard.out; do
+    expect_exit 2 "$option" "$name"
+    expect_text err "writing $name would overwrite the report"
+    [ ! -s out ]
+  done
+done
+
+# The refusal comes before anything is printed or saved, so earlier reports are kept too.
+cp report.txt log
+code=0
+"$PROGRAM" holes.csv road.csv --threshold 40 --max-side 30 --map early.svg --contours log \
+  >> log 2> err || code=$?
+[ "$code" = 2 ] || { echo "an appended report: expected 2, got $code"; exit 1; }
+cmp log report.txt
+[ ! -e early.svg ]
+
+# An output that's asked for on the report's own stream follows the report, and loses nothing.
+for name in /dev/stdout /dev/fd/1; do
+  expect_exit 0 --map "$name"
+  cat report.txt map.svg | cmp - out
+done
+
+"$PROGRAM" holes.csv road.csv --threshold 40 --max-side 30 --map /dev/stderr > out 2>&1
+cat report.txt map.svg | cmp - out
+"$PROGRAM" holes.csv road.csv --threshold 40 --max-side 30 --map /dev/stdout | cat > out
+cat report.txt map.svg | cmp - out
+"$PROGRAM" holes.csv road.csv --threshold 40 --max-side 30 --map /dev/null > /dev/null
