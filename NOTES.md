@@ -35,3 +35,4 @@
 - Where the map can't show both warnings, thin road is on top. A short gap that thin road passes several times may then be only a faint orange patch.
 - The map grows until the readings have room, up to about 30,000 pixels. Beyond that they overlap.
 - The report is printed before any file is saved. Each file is saved whole or not at all, and replaces an earlier one of its name. If the two outputs only turn out to be one file once the map is saved, the map stays, and the run exits with 2.
+- An output may be a pipe. One that's named as a stream, such as /dev/stdout or /dev/fd/1, follows the report and isn't refused. Any other name for the report's file is, even a link.

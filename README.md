@@ -43,13 +43,16 @@ again, since new holes change the triangles near them.
 It exits with 0 once it has reported, **whatever it found**, with 2 for bad input or options, and
 with 3 if an output couldn't be written.
 
-An output that would overwrite an input or the other output is refused, with exit 2. An input may
-be a pipe, but icemap can't tell which file feeds one:
+An output that would overwrite an input, the other output or the report, as in
+`--map m.svg > m.svg`, is refused with exit 2. icemap can't tell which file is at the far end of a
+pipe, which sets these limits:
 
-- With `<(cmd)`, an output only replaces a file that's empty, a map or a contours' file. Any other
+- With an input from `<(cmd)`, an output only replaces a file that's empty, a map or a contours' file. Any other
   might be your measurements, so the run stops with exit 3, before the report.
-- With /dev/stdin or a named pipe, **the file that feeds it isn't guarded**, so don't name that
-  file as an output.
+- With an input that's piped to /dev/stdin, or a named pipe, **the file that feeds it isn't
+  guarded**, so don't name that file as an output.
+- The report isn't guarded if it reaches its file through a pipe, as with `| tee m.svg`, or on a
+  system that has no /dev/stdout.
 
 ## What's proved
 
@@ -120,8 +123,9 @@ These are compared with slow models, or checked against their rule, on generated
   rounds at most.
 
 These have example tests: the map's legend, colors and scale, a short gap showing between two thin
-stretches, the messages for bad files, saving whole files, piped inputs, a closed pipe, the refusal to overwrite an
-input or the other output, and the time that a large or crowded survey takes.
+stretches, the messages for bad files, saving whole files, piped inputs, a closed pipe, the refusal
+to overwrite an input, the report or the other output, and the time that a large or crowded survey
+takes.
 
 No test looks at the map as a browser draws it. Several passes of thin road can all but cover a gap,
 so go by the report for the full list.

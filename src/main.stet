@@ -64,7 +64,7 @@ spec fn is_read_from(file: cli.File, text: Str) -> Bool {
   any read_input(asked) returned contents { asked == file and contents == text }
 }
 
-// Refuses an output that's also one of the other files, under any name, or that may be.
+// Refuses an output that's also the report's file or one of the others, under any name, or may be.
 fn check_outputs(options: Options) {
   var others: List<cli.File> = [options.holes, options.road]
   for wanted in [options.map, options.contours] {
@@ -82,6 +82,10 @@ fn check_output(output: cli.File, others: [cli.File]) {
       :hidden => hidden = other
       :different => {}
     }
+  }
+
+  if is_report_file(output) {
+    fail Failure.bad_input("writing {output} would overwrite the report")
   }
 
   if hidden is some(other) and may_lose_measurements(output) {
@@ -104,6 +108,15 @@ fn compare(a: Path, b: Path) -> Match {
   }
 
   if is_within { :same } else { :different }
+}
+
+// Only a regular file can be replaced, and not through the name of a stream that's open on it.
+fn is_report_file(output: cli.File) -> Bool {
+  if is_standard_stream(output.text()) or is_descriptor(output.text()) { return false }
+
+  // A system that can't say where the report goes mustn't stop every run that has an output.
+  printed = (io.stat("/dev/stdout") catch _ { none }) else return false
+  printed.kind is :file and io.stat(output.path()) is some(saved) and saved.is_same_file(printed)
 }
 
 // Measurements can be piped from a file of any format, so this goes by what's known to hold none.
