@@ -64,7 +64,6 @@ pub proof fn is_entered_around(triangle: Triangle, leg: Leg, place: Fraction) {
   (area, around) = (turn(a, b, c), Bounds.around(triangle))
   mean_is_between(around.low.x, around.high.x, u, a.x, v, b.x, w, c.x, area, x, scale)
   mean_is_between(around.low.y, around.high.y, u, a.y, v, b.y, w, c.y, area, y, scale)
-  prove around.has(x, y, scale)
 }
 
 // A leg can't enter a rectangle without touching each one around it.

@@ -162,8 +162,6 @@ pub fn Leg.place_of(self, point: Point) -> Fraction? {
     if @is_at(point, place) { turn(@start, @end, point) == 0 }
   } by {
     prove weight(@start, @end, @x_at(place), @y_at(place), place.whole) == 0
-    prove weight(@start, @end, point.x * place.whole, point.y * place.whole, place.whole)
-      == turn(@start, @end, point) * place.whole
   }
 
   if turn(@start, @end, point) != 0 { return none }

@@ -62,8 +62,6 @@ fn leaves<T: Shape>(shapes: [T]) -> List<Bounds> {
 
   var layer = List<Bounds>()
   for at in 0..shapes.size.ceil_div(leaf_size) {
-    invariant layer.size == at
-
     layer.push(bounds_around(shapes[at * leaf_size..].first_items(leaf_size)))
   }
 

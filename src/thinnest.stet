@@ -24,6 +24,7 @@ pub fn on_road(found: Assessment) -> Figure? {
   claim every leg in found.road.legs { is_lower_bound(result, leg, found.holes, found.triangles) }
   claim if result is some(figure) { figure.is_on_road(found) }
 
+  // Only what's thinner than the figure so far can replace it, so the rest isn't searched.
   var least = on_stretches(found)
   spec first = least
   holes = Index(thinner_holes(found.holes, least))
@@ -40,6 +41,8 @@ pub fn on_road(found: Assessment) -> Figure? {
   for number, leg in found.road.legs {
     invariant is_at_most(least, first)
     invariant if least is some(figure) { figure.is_on_road(found) }
+
+    // The figure only gets thinner, so it stays a bound for the legs that are done.
     invariant every done in found.road.legs[..number] {
       is_lower_bound(least, done, found.holes, found.triangles)
     }

@@ -73,10 +73,6 @@ proof fn near_is_enough(
 
   claim is_lower_bound(least, leg, holes, triangles)
 
-  prove every hole in holes, along: Fraction {
-    if leg.is_at(hole.at, along) { Bounds { low: hole.at, high: hole.at }.is_entered(leg) }
-  }
-
   prove every triangle in triangles, along: Fraction {
     if leg.is_inside(triangle, along) {
       least is some(figure) and leg.is_at_least(triangle, along, figure.tenths())
