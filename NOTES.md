@@ -1,7 +1,7 @@
 # Notes
 
 ## Open questions about the spec
-- **Should an input from /dev/stdin or a named pipe be guarded as one from `<(cmd)` is?** The program can't tell which file feeds any pipe. Those two are left as they were, so `cat holes.csv | icemap /dev/stdin road.csv … --map holes.csv` replaces the measurements, against rule 7. Guarding them would also refuse to replace other files that aren't icemap's own.
+- **Where the road turns right back, which side is a finding in the wedge on?** The ticket puts that wedge "on both" sides. I count the whole half circle as left and as right, which is the cautious reading, so such a finding gives both figures.
 
 ## Rules that must always hold
 1. Road that's outside the retained triangles is always marked unmeasured, however short the stretch.
@@ -13,15 +13,17 @@
 7. No reading is silently lost: a row that can't be read stops the run, and no output overwrites my files of measurements.
 8. The summary's "Thinnest" is never above an estimate at any point of the road, nor above the reading of any hole that the road passes over.
 9. "Thinnest" is always a real reading or estimate, at the place that it names.
+10. With `--width`, every point of the strip that's thin or unmeasured is within a row of that kind, whose figures never make it look thicker or farther from the line.
+11. Road that's listed without `--width` is still listed with it, and "Thinnest" is never above an estimate or a reading in the strip.
 
 ## Other rules
 - Four holes on one circle are joined by the diagonal that gives the thinner estimate. If the estimates are the same either way, it goes to the hole with the least x, and then the least y.
 - If one position has several readings, the thinnest counts, even if a later one is thicker.
 - Ice that's exactly at the threshold isn't thin.
 - Neither the threshold nor the longest side has a default.
-- The road is its line alone, with no width. Thin ice beside that line shows on the map and in the list of thin holes, and not as a stretch.
-- Road along the side of a retained triangle is measured. Road that touches a triangle at just one point stays unmeasured, and no row is without length.
-- "Thinnest" is the measured stretches' thinnest estimate, unless a hole that's exactly on the road, or a lone point where the road touches a retained triangle, is thinner as printed. Of such points that tie, it gives the first along the road. If that's a hole, even a triangle's corner, it says "measured".
+- Without `--width`, the road is its line alone. Thin ice beside that line shows on the map and in the list of thin holes, and not as a stretch.
+- Road along the side of a retained triangle is measured. Without `--width`, road that touches a triangle at just one point stays unmeasured, and no row is without length.
+- On the line, "Thinnest" is the measured stretches' thinnest estimate, unless a hole that's exactly on the road, or a lone point where the road touches a retained triangle, is thinner as printed. Of such points that tie, it gives the first along the road. If that's a hole, even a triangle's corner, it says "measured".
 - Fewer than three holes, or holes that are all in a line, aren't an error. The whole road is then unmeasured.
 - A quoted cell that runs over several lines stops the run if it has as many numbers as a row, or if its row's cells hold as many commas as a row has. Two ditto marks (") in a column of notes would otherwise swallow the rows between them. Other notes may have several lines.
 - A whole number may be written with a zero fraction, as in 10.0.
@@ -29,10 +31,23 @@
 - A contour is the edge of the ice that's thinner than its level, and has that ice on its left. So ice that's exactly at a level has no contour unless there's thinner ice beside it. Lines of one level may touch at a hole.
 - Because stretches are rounded outward, neighbors may overlap by a tenth or two, and the totals add up the rounded lengths.
 - Every hole below the threshold is listed, even if it's far from the road or in no retained triangle.
-- Suggestions for thin stretches come first, one at each thinnest estimate that has no hole. Those for gaps are in pairs, a quarter of the longest side to each side of the road, with more at sharp bends. If the road is shorter than the longest side, its length sets that spacing instead. A gap that would get no suggestion that way gets one in the middle of the empty ice around it.
+- Suggestions for thin stretches come first, one at each thinnest estimate that has no hole. Without `--width`, those for gaps are in pairs, a quarter of the longest side to each side of the road, with more at sharp bends. If the road is shorter than the longest side, its length sets that spacing instead. A gap that would get no suggestion that way gets one in the middle of the empty ice around it.
 - No suggestion can close a gap if the longest side is 1, since no triangle is that small. None is made beyond the range of the coordinates.
 - On the map, thin road is drawn over unmeasured road, and both over other road. Unmeasured road is the widest, so that a short gap shows beside the thin road that covers it. Both tint any hole, number or ring that's drawn on them, and where readings overlap, the thinnest is on top.
 - Where the map can't show both warnings, thin road is on top. A short gap that thin road passes several times may then be only a faint orange patch.
 - The map grows until the readings have room, up to about 30,000 pixels. Beyond that they overlap.
 - The report is printed before any file is saved. Each file is saved whole or not at all, and replaces an earlier one of its name. If the two outputs only turn out to be one file once the map is saved, the map stays, and the run exits with 2.
 - An output may be a pipe. One that's named as a stream, such as /dev/stdout or /dev/fd/1, follows the report and isn't refused. Any other name for the report's file is, even a link.
+- An input from any pipe, whether it's `<(cmd)`, a named pipe or /dev/stdin, may be fed by any file. So an output then only replaces a file that's empty, a map or a contours' file.
+
+## Other rules, with `--width N`
+- N is a whole number from 1 to 1,000,000. The strip reaches N/2 to each side, square to the leg, edges included, and its ends are cut square. At a bend, the wedge on the outer side, out to N/2 from the bend's point, counts at the bend's distance. Ice that the strip covers twice counts at both distances.
+- A distance is thin if any point of the strip there is estimated below the threshold, even a lone one, and unmeasured if any is outside the retained triangles. It can be both.
+- Stretches of one kind are one row if they touch before they're rounded. Rows go by their printed "from", THIN first in a tie.
+- If "from" and "to" would be equal, each moves out a tenth, within the road's length. "Starts near" and "ends near" stay on the line, and don't move.
+- "Left" and "right" are how near the row's finding comes to the line on that side, or in a wedge to the bend's point, rounded down, or `-` if it has none there. The line belongs to both sides.
+- Where a slanting leg leaves a figure in doubt, it takes the cautious side.
+- "Thinnest" stays as it is for the line, unless an estimate or a hole in the strip is thinner as printed. Then it's the very thinnest point, with its own position, and "measured" if it's a hole. Of equal points, it's the first along the road, then the least x, then the least y.
+- A thin row's check goes at the whole position that's nearest to its thinnest point, chosen the same way, unless a hole is there.
+- Suggestions for gaps are in rungs across the whole strip, out to a quarter of the longest side beyond its edges, with more wherever those leave room for a gap. Measured ice that's far from any gap gets none.
+- The map draws the strip's outline over the ice and under all else, and marks the rows on the road's line.
