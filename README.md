@@ -47,10 +47,9 @@ An output that would overwrite an input, the other output or the report, as in
 `--map m.svg > m.svg`, is refused with exit 2. icemap can't tell which file is at the far end of a
 pipe, which sets these limits:
 
-- With an input from `<(cmd)`, an output only replaces a file that's empty, a map or a contours'
-  file. Any other might be your measurements, so the run stops with exit 3, before the report.
-- With an input that's piped to /dev/stdin, or a named pipe, **the file that feeds it isn't
-  guarded**, so don't name that file as an output.
+- With an input from a pipe, whether it's `<(cmd)`, a named pipe or /dev/stdin, an output only
+  replaces a file that's empty, a map or a contours' file. Any other might be your measurements, so
+  the run stops with exit 3, before the report.
 - The report isn't guarded if it reaches its file through a pipe, as with `| tee m.svg`, or on a
   system that has no /dev/stdout.
 

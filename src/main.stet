@@ -3,6 +3,7 @@
 // Only this module touches files. The exit code says whether the run finished, and never what was
 // found, so that no script can take it for approval of the road.
 import cli
+import file_details
 import io
 import system
 import ./assessment { Assessment, Limits }
@@ -66,17 +67,24 @@ spec fn is_read_from(file: cli.File, text: Str) -> Bool {
 
 // Refuses an output that's also the report's file or one of the others, under any name, or may be.
 fn check_outputs(options: Options) {
-  var others: List<cli.File> = [options.holes, options.road]
+  var earlier = List<cli.File>()
   for wanted in [options.map, options.contours] {
     output = wanted else continue
-    check_output(output, others) catch io.Error(e) { fail Failure.write_failed(e.unquoted()) }
-    others.push(output)
+    check_output(output, [options.holes, options.road], earlier) catch io.Error(e) {
+      fail Failure.write_failed(e.unquoted())
+    }
+
+    earlier.push(output)
   }
 }
 
-fn check_output(output: cli.File, others: [cli.File]) {
+fn check_output(output: cli.File, inputs: [cli.File], earlier: [cli.File]) {
   var hidden: cli.File? = none
-  for other in others {
+  for input_file in inputs {
+    if is_piped(input_file) { hidden = input_file }
+  }
+
+  for other in inputs + earlier {
     match compare(output.path(), other.path()) {
       :same => fail Failure.bad_input("writing {output} would overwrite {other}")
       :hidden => hidden = other
@@ -93,6 +101,14 @@ fn check_output(output: cli.File, others: [cli.File]) {
       "can't tell whether {output} is the file behind {other}, so choose a new name for that output"
     )
   }
+}
+
+// Whether an input that has been read came from another program, which any file may have fed. Some
+// shells use a socket for a pipe, or a removed file for a long here-document. A named pipe may be
+// gone by now.
+fn is_piped(input_file: cli.File) -> Bool {
+  details = file_details.metadata(input_file.path(), follow: true) else return true
+  details.kind is :pipe | :socket or details.links == 0
 }
 
 // `hidden` means that one of the two has no path, as with `<(cat FILE)`. They aren't one file, but

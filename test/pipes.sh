@@ -18,7 +18,9 @@ icemap holes.csv road.csv --map expected.svg --contours expected.csv > expected.
 run() {
   code=0
   cp holes.csv removed.csv
+  if [[ $* = *named.pipe* ]]; then timeout 20 cp holes.csv named.pipe & fi
   { rm removed.csv; eval "icemap $*" > out 2> err || code=$?; } 5< removed.csv
+  wait
 }
 
 cp holes.csv holes.before
@@ -27,10 +29,14 @@ gzip < holes.csv > holes.gz
 cp holes.gz gz.before
 ln -s holes.csv soft.svg
 ln holes.csv hard.svg
+mkfifo named.pipe
+ln -s named.pipe named.pipe.link
 
 for inputs in '<(cat holes.csv) road.csv' 'holes.csv <(cat road.csv)' \
     '<(gzip -d < holes.gz) <(cat road.csv)' '/dev/fd/0 road.csv < <(cat holes.csv)' \
-    '/dev/fd/5 road.csv'; do
+    '/dev/fd/5 road.csv' '/dev/stdin road.csv < <(cat holes.csv)' \
+    'holes.csv /dev/stdin < <(cat road.csv)' '/dev/stdin road.csv <&5' \
+    'named.pipe road.csv' 'named.pipe.link road.csv'; do
   # The outputs are as they'd be from files, whether they're new, empty or from an earlier run.
   for before in 'rm -f m.svg c.csv' ': > m.svg; : > c.csv' \
       'head -n 2 expected.svg > m.svg; head -n 1 expected.csv > c.csv'; do
@@ -67,6 +73,19 @@ run '<(cat holes.csv) road.csv --map road.csv'
 run '<(cat holes.csv) road.csv --map holes.csv'
 [ "$code" = 3 ] && [ ! -s out ] || fail 'the map over the piped input'
 grep -q "can't tell whether holes.csv is the file behind /dev/fd/" err || fail 'the wrong message'
+
+code=0
+cat holes.csv | icemap /dev/stdin road.csv --map holes.csv > out 2> err || code=$?
+[ "$code" = 3 ] && [ ! -s out ] || fail 'the map over the file that feeds /dev/stdin'
+grep -q "can't tell whether holes.csv is the file behind /dev/stdin" err || fail 'the wrong message'
+cmp holes.csv holes.before
+
+# A file that's given as /dev/stdin is no pipe, so only that file is guarded.
+run '/dev/stdin road.csv --map holes.csv < holes.csv'
+[ "$code" = 2 ] || fail 'the map over the file on /dev/stdin'
+echo notes > m.svg
+run '/dev/stdin road.csv --map m.svg < holes.csv'
+cmp m.svg expected.svg
 
 # An output may be a pipe too.
 icemap holes.csv road.csv --map /dev/fd/6 6>&1 > out 2> err | cat > piped.svg
