@@ -116,3 +116,15 @@ pub fn Exact.nearest(self) -> Whole {
 pub fn Exact.to_ratio(self) -> (i128, i128)? {
   if @is_rational() { (try @plain.to_i128(), try @divisor.to_i128()) } else { none }
 }
+
+pub fn least(numbers: [Exact]) -> Exact? { furthest(numbers, -1) }
+pub fn greatest(numbers: [Exact]) -> Exact? { furthest(numbers, 1) }
+
+fn furthest(numbers: [Exact], sign: Int) -> Exact? {
+  var best = 0
+  for i in 1..numbers.size {
+    if numbers[i].compare(numbers[best]) == sign { best = i }
+  }
+
+  numbers.get(best)
+}
