@@ -1,31 +1,46 @@
-// Finds the triangles or the holes near a leg of the road, so that a leg needn't try them all.
+// Finds the triangles, holes or rims near a part of the road, so that it needn't try them all.
 import ./bounds { Bounds }
 import ./geometry { Point, max_coordinate }
 import ./leg { Leg }
+import ./rim { Rim }
 import ./span { Fraction }
-import ./survey { Hole }
+import ./survey { Hole, Thickness }
 import ./triangle { Triangle }
 
 pub trait Shape: Plain + Equal {
   corner(self) -> Point uses nothing
   bounds(self) -> Bounds uses nothing
+  least_reading(self) -> Thickness uses nothing
 }
 
 pub Triangle is Shape {
   fn corner(self) -> Point { @a.at }
   fn bounds(self) -> Bounds { Bounds.around(self) }
+  fn least_reading(self) -> Thickness { @thinnest() }
 }
 
 pub Hole is Shape {
   fn corner(self) -> Point { @at }
   fn bounds(self) -> Bounds { Bounds { low: @at, high: @at } }
+  fn least_reading(self) -> Thickness { @thickness }
+}
+
+pub Rim is Shape {
+  fn corner(self) -> Point { @from.at }
+  fn bounds(self) -> Bounds { Bounds.between(@from.at, @to.at) }
+  fn least_reading(self) -> Thickness { min(@from.thickness, @to.thickness) }
 }
 
 const leaf_size = 8
 
 // A tree of rectangles. The first layer has one around each run of `leaf_size` shapes, and each
 // later layer has one around each pair in the layer before it, up to a layer with just one.
-pub type Index<T: Shape> { pub readonly shapes: List<T>, layers: List<List<Bounds>> }
+// `floors` has the least reading in each rectangle.
+pub type Index<T: Shape> {
+  pub readonly shapes: List<T>,
+  layers: List<List<Bounds>>,
+  floors: List<List<Thickness>>,
+}
   claim every depth, layer in @layers { covers(layer, depth, @shapes) }
   claim @shapes.is_empty() or (@layers.last() is some(top) and top.size == 1)
 
@@ -54,7 +69,19 @@ pub fn Index.new(take shapes: List<T>) -> Index<T> {
   }
 
   if layer.size == 1 { layers.push(layer) }
-  Index { shapes, layers }
+  floors = floors_of(shapes, layers.size)
+  Index { shapes, layers, floors }
+}
+
+fn floors_of<T: Shape>(shapes: [T], depth: Size) -> List<List<Thickness>> {
+  var floors = List<List<Thickness>>(), below = shapes.map(each => each.least_reading())
+  while floors.size < depth {
+    groups = below.chunks(if floors.is_empty() { leaf_size } else { 2 })
+    below = groups.filter_map(group => group.min())
+    floors.push(below)
+  }
+
+  floors
 }
 
 fn leaves<T: Shape>(shapes: [T]) -> List<Bounds> {
@@ -115,6 +142,41 @@ fn Index.search(self, depth: Size, at: Size, leg: Leg, edit found: List<T>) {
     }
 
     @search(depth - 1, child, leg, edit found)
+  }
+}
+
+// A search whose aim may narrow between one shape and the next. It holds what's still to be tried.
+pub type Walk { pending: List<Branch> }
+
+type Branch = rectangle(depth: Size, at: Size) | shape(Size)
+
+pub fn Index.walk(self) -> Walk {
+  Walk { pending: if @layers.is_empty() { [] } else { [:rectangle(@layers.size - 1, 0)] } }
+}
+
+// Passes over all that's in a rectangle which isn't wanted, going by its bounds and least reading.
+pub fn Index.next(self, edit walk: Walk, is_wanted: fn(Bounds, Thickness) -> Bool) -> T? {
+  loop {
+    match try walk.pending.pop() {
+      :shape(at) => if is_wanted(@shapes[at].bounds(), @shapes[at].least_reading()) {
+        return @shapes[at]
+      }
+      :rectangle(depth, at) => if is_wanted(@layers[depth][at], @floors[depth][at]) {
+        @open(depth, at, edit walk)
+      }
+    }
+  }
+}
+
+fn Index.open(self, depth: Size, at: Size, edit walk: Walk) {
+  if depth == 0 {
+    for child in reverse at * leaf_size..min((at + 1) * leaf_size, @shapes.size) {
+      walk.pending.push(:shape(child))
+    }
+  } else {
+    for child in reverse 2 * at..min(2 * at + 2, @layers[depth - 1].size) {
+      walk.pending.push(:rectangle(depth - 1, child))
+    }
   }
 }
 

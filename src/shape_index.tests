@@ -31,3 +31,18 @@ test "a leg across a wide survey finds the holes on it, and tries few others" {
   found = index.near(Leg { start: point(0, 0), end: point(490, 490) })
   expect found.count(each => each.at.x == each.at.y) == 50 and found.size < 600
 }
+
+test "a walk gives just the shapes that are wanted" (seed: u64) {
+  var rng = random.new(seed)
+  holes = scatter(edit rng, rng.below(200), 50, 90)
+  (east_of, thinner_than) = (rng.below(50), rng.below(90))
+  index = Index(holes)
+  var walk = index.walk(), found = List<Hole>()
+  while index.next(edit walk, (bounds, floor) => bounds.high.x > east_of and floor < thinner_than)
+      is some(each) {
+    found.push(each)
+  }
+
+  expect found.sorted()
+    == holes.filter(each => each.at.x > east_of and each.thickness < thinner_than).sorted()
+}
