@@ -91,9 +91,15 @@ pub fn Polygon.through(points: [Point], origin: Point) -> Polygon {
 
 pub fn Polygon.positions(self) -> List<Position> { @corners.map(corner => corner.at) }
 
-// The quantity at each corner.
-pub fn Polygon.values(self, slope: Slope) -> List<Exact> {
-  @corners.map(corner => slope.at(corner.at))
+// The least and the greatest that the slope is in a polygon that has some corner.
+pub fn Polygon.range(self, slope: Slope) -> (Exact, Exact) {
+  values = @corners.map(corner => slope.at(corner.at))
+  (some(low), some(high)) = (exact.least(values), exact.greatest(values)) else panic("it has a corner")
+  (low, high)
+}
+
+pub fn Polygon.lies_along(self, slope: Slope) -> Bool {
+  @corners.all(corner => slope.at(corner.at).sign() == 0)
 }
 
 pub fn Polygon.cut(edit self, limit: Slope) {

@@ -40,6 +40,18 @@ pub spec fn Place.is_at_most(self, other: Place) -> Bool {
   @leg < other.leg or (@leg == other.leg and @along.is_at_most(other.along))
 }
 
+pub fn Place.is_before(self, other: Place) -> Bool {
+  claim result == not other.is_at_most(self)
+
+  @leg < other.leg or (@leg == other.leg and @along.is_before(other.along))
+}
+
+// Whether there's some road between this place and a later one. A bend's two places have none.
+pub fn Place.falls_short_of(self, other: Place) -> Bool {
+  is_one_bend = other.leg == @leg + 1 and @along.part == @along.whole and other.along.part == 0
+  @is_before(other) and not is_one_bend
+}
+
 // Whether `next` is this place, or the same bend as it's seen from the next leg.
 pub spec fn Place.meets(self, next: Place) -> Bool {
   next == self or (leg_end.is_at_most(@along) and next.leg == @leg + 1 and next.along == leg_start)

@@ -1,0 +1,210 @@
+// One convex part of the strip, and what one triangle, hole or rim shows of the ice in it.
+import ./exact { Exact }
+import ./extent { Extent, Sides }
+import ./geometry { Point, turn }
+import ./leg { Leg }
+import ./polygon { Polygon, Position, Slope }
+import ./rim { Rim }
+import ./road { Place, Road, Tenths }
+import ./sounding { Sounding, fraction, small }
+import ./span { leg_start }
+import ./survey { Hole, Thickness }
+import ./triangle { Triangle }
+import ./whole { Whole }
+
+pub type Width = Int where 1 <= it <= 1_000_000, "must be between 1 and 1,000,000"
+
+// The shortest whole step in a leg's direction.
+data Heading { x: Int, y: Int }
+
+fn Heading.of(leg: Leg) -> Heading {
+  (x, y) = (leg.end.x - leg.start.x, leg.end.y - leg.start.y)
+  Heading { x: x / x.gcd(y), y: y / x.gcd(y) }
+}
+
+fn Heading.to_left(self) -> Heading { Heading { x: -@y, y: @x } }
+fn Heading.reversed(self) -> Heading { Heading { x: -@x, y: -@y } }
+fn Heading.dot(self, x: Int, y: Int) -> Int { @x * x + @y * y }
+fn Heading.square(self) -> Int { @dot(@x, @y) }
+fn Heading.slope(self) -> Slope { Slope(@x, @y, Exact(0)) }
+
+// A rectangle runs the length of its leg, and `end` is its heading's slope at the leg's end. A
+// wedge is at the start of its leg, and comes after a leg with the heading `before`.
+type Shape = rectangle(end: Int) | wedge(before: Heading)
+
+// Positions are measured from `origin`, the start of the leg. A wedge also has a circle as a limit.
+pub type Patch {
+  leg: Size,
+  origin: Point,
+  heading: Heading,
+  width: Width,
+  shape: Shape,
+  limits: List<Slope>,
+}
+
+// The patches go in order along the road.
+pub fn along(road: Road, width: Width) -> List<Patch> {
+  var patches = List<Patch>()
+  for number, leg in road.legs {
+    (origin, heading) = (leg.start, Heading.of(leg))
+    if number > 0 and Heading.of(road.legs[number - 1]) != heading {
+      before = Heading.of(road.legs[number - 1])
+      limits: List<Slope> = [before.slope(), heading.reversed().slope()]
+      patches.push(Patch { leg: number, origin, heading, width, shape: :wedge(before), limits })
+    }
+
+    end = heading.dot(leg.end.x - origin.x, leg.end.y - origin.y)
+    edge = Exact.root_of(Whole(heading.square())).scaled(Whole(width)).over(Whole(2))
+    left = heading.to_left()
+    limits: List<Slope> = [
+      heading.slope(),
+      heading.slope().below(Exact(end)),
+      left.slope().below(edge),
+      left.reversed().slope().below(edge),
+    ]
+    patches.push(Patch { leg: number, origin, heading, width, shape: :rectangle(end), limits })
+  }
+
+  patches
+}
+
+// The hole's reading, if it's in the patch.
+pub fn Patch.reading(self, hole: Hole) -> Sounding? {
+  at = Position.of(hole.at, @origin)
+  if @limits.any(limit => limit.at(at).sign() < 0) { return none }
+  if @shape is :wedge(_) and @compare_with_radius(at.squared_distance()) > 0 { return none }
+  @sounding(at, Exact(hole.thickness))
+}
+
+// The triangle's thinnest point in the patch.
+pub fn Patch.thinnest(self, triangle: Triangle) -> Sounding? {
+  @thinnest_of(@part_of([triangle.a.at, triangle.b.at, triangle.c.at]), Ice.of(triangle, @origin))
+}
+
+// Where the triangle is below the threshold in the patch, and its thinnest point there.
+pub fn Patch.thin_part(self, triangle: Triangle, threshold: Thickness) -> (Extent, Sounding)? {
+  ice = Ice.of(triangle, @origin)
+  var part = @part_of([triangle.a.at, triangle.b.at, triangle.c.at])
+  least = try @thinnest_of(part, ice)
+  if least.thickness.compare(Exact(threshold)) >= 0 { return none }
+
+  // This keeps the contour too, which isn't thin, although thin ice comes as near to it as you
+  // like.
+  shortfall = ice.slope.below(Exact(threshold).scaled(ice.area))
+  part.cut(shortfall)
+  extent = @extent_of(part, across => {
+    part.positions().any(at => across.at(at).sign() == 0 and shortfall.at(at).sign() > 0)
+  })
+
+  (extent, least)
+}
+
+// Where the unmeasured ice beside the rim is in the patch.
+pub fn Patch.gap_beside(self, rim: Rim) -> Extent? {
+  part = @part_of([rim.from.at, rim.to.at])
+  ends = part.positions()
+  if ends.all(at => at.is_at(ends[0])) { return none }
+  if @shape is :wedge(_) and @compare_with_radius(try part.squared_distance()) >= 0 { return none }
+
+  // The rim itself is measured. So if it lies along a limit, the gap has to be on the patch's side.
+  outward = Slope.left_of(rim.to.at, rim.from.at, @origin)
+  if @limits.any(limit => part.lies_along(limit) and limit.dot(outward).sign() < 0) { return none }
+  @extent_of(part, across => part.lies_along(across) and across.dot(outward).sign() > 0)
+}
+
+// A triangle's estimate is `slope` over `area`.
+data Ice { slope: Slope, area: Whole }
+
+fn Ice.of(triangle: Triangle, origin: Point) -> Ice {
+  Triangle { a, b, c } = triangle
+  var per_x: i128 = 0, per_y: i128 = 0, at_origin: i128 = 0
+  for (corner, from, to) in [(a, b.at, c.at), (b, c.at, a.at), (c, a.at, b.at)] {
+    per_x += i128(from.y - to.y) * corner.thickness
+    per_y += i128(to.x - from.x) * corner.thickness
+    at_origin += i128(turn(from, to, origin)) * corner.thickness
+  }
+
+  Ice { slope: Slope(per_x, per_y, Exact(at_origin)), area: Whole(turn(a.at, b.at, c.at)) }
+}
+
+// What's within the straight limits.
+fn Patch.part_of(self, points: [Point]) -> Polygon {
+  var part = Polygon.through(points, @origin)
+  for limit in @limits { part.cut(limit) }
+  part
+}
+
+fn Patch.compare_with_radius(self, squared_distance: Exact) -> Int {
+  squared_distance.scaled(Whole(4)).compare(Exact(@width * @width))
+}
+
+fn Patch.thinnest_of(self, part: Polygon, ice: Ice) -> Sounding? {
+  candidates = match @shape {
+    :rectangle(_) => part.positions()
+    :wedge(_) => part.low_points_in_circle(@width, ice.slope)
+  }
+
+  var least: Sounding? = none
+  for at in candidates {
+    least = sounding.first(least, @sounding(at, ice.slope.at(at).over(ice.area)))
+  }
+
+  least
+}
+
+fn Patch.sounding(self, at: Position, take thickness: Exact) -> Sounding {
+  along = match @shape {
+    :rectangle(end) => @heading.slope().at(at).over(Whole(end))
+    :wedge(_) => Exact(0)
+  }
+
+  position = Position { x: at.x.plus(Exact(@origin.x)), y: at.y.plus(Exact(@origin.y)) }
+  Sounding { thickness, leg: @leg, along, position }
+}
+
+// The part has some corner. If it only touches one side of the road, along the line, `counts` says
+// whether the finding is on that side, which it's given as a slope that rises away from the line.
+fn Patch.extent_of(self, part: Polygon, counts: fn(Slope) -> Bool) -> Extent {
+  match @shape {
+    :wedge(before) =>
+      @at_bend(before, root_in_tenths(part.squared_distance() else panic("it has a corner")))
+    :rectangle(end) => {
+      (from, to) = part.range(@heading.slope())
+      (left, right) = (@heading.to_left().slope(), @heading.to_left().reversed().slope())
+      Extent {
+        from: Place { leg: @leg, along: fraction(from.over(Whole(end)), :floor) },
+        to: Place { leg: @leg, along: fraction(to.over(Whole(end)), :ceiling) },
+        sides: Sides { left: @nearness(part, left, counts), right: @nearness(part, right, counts) },
+      }
+    }
+  }
+}
+
+fn Patch.nearness(self, part: Polygon, across: Slope, counts: fn(Slope) -> Bool) -> Tenths? {
+  (near, far) = part.range(across)
+  if far.sign() < 0 or (far.sign() == 0 and not counts(across)) { return none }
+  if near.sign() <= 0 {
+    0.0
+  } else {
+    root_in_tenths(near.times(near).over(Whole(@heading.square())))
+  }
+}
+
+// A wedge is on the outer side of its bend, or on both if the road turns right back.
+fn Patch.at_bend(self, before: Heading, distance: Tenths) -> Extent {
+  leftward = before.to_left().dot(@heading.x, @heading.y)
+  bend = Place { leg: @leg, along: leg_start }
+  Extent {
+    from: bend,
+    to: bend,
+    sides: Sides {
+      left: if leftward <= 0 { distance } else { none },
+      right: if leftward >= 0 { distance } else { none },
+    },
+  }
+}
+
+// The square root, rounded down.
+fn root_in_tenths(square: Exact) -> Tenths {
+  Tenths.units(small(square.scaled(Whole(100)).floor().floor_root()))
+}
