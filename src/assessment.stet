@@ -1,13 +1,15 @@
 // All that's worked out about one road, for the report and the map to show.
 import ./delaunay
+import ./patch { Width }
 import ./road { Place, Road }
 import ./span { leg_start }
 import ./stretches { Stretch }
+import ./strip { Band }
 import ./surface { Side }
 import ./survey { Hole, Survey, Thickness }
 import ./triangle { Triangle }
 
-pub data Limits { threshold: Thickness, max_side: Side }
+pub data Limits { threshold: Thickness, max_side: Side, width: Width? = none }
 
 pub type Assessment {
   pub readonly limits: Limits,
@@ -16,7 +18,8 @@ pub type Assessment {
   pub readonly triangles: List<Triangle>,
   pub readonly discarded_triangles: Size,
   pub readonly road: Road,
-  pub readonly stretches: List<Stretch>,
+  pub readonly stretches: List<Stretch>,  // of the road's line
+  pub readonly bands: List<Band>,         // of its strip, if it has a width
 }
   claim every triangle in @triangles { surface.is_small(triangle, @limits.max_side) }
   claim stretches.are_joined(@stretches)
@@ -33,6 +36,7 @@ pub fn assess(readings: [Hole], take road: Road, limits: Limits) -> Assessment {
   all = delaunay.triangulate(survey)
   triangles = surface.retained(all, limits.max_side)
   found = stretches.follow(road, triangles, limits.threshold)
+  bands = limits.width.map(width => strip.follow(road, width, triangles, limits.threshold, found))
   Assessment {
     limits,
     repeated_readings: readings.size - survey.holes.size,
@@ -41,6 +45,7 @@ pub fn assess(readings: [Hole], take road: Road, limits: Limits) -> Assessment {
     triangles,
     road,
     stretches: found,
+    bands: bands else [],
   }
 }
 

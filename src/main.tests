@@ -280,7 +280,7 @@ test "holes beside the road and beyond its end give no figure" with scenarios {
 fn run_job(job: Job) -> CommandResult {
   write_file("holes.csv", as_csv(job.readings))
   write_file("road.csv", "x,y\n" + job.points.map(at => "{at.x},{at.y}\n").join(""))
-  Limits { threshold, max_side } = job.limits
+  Limits { threshold, max_side, .. } = job.limits
   limits = "--threshold {threshold} --max-side {max_side} --suggest 9"
   run_command("holes.csv road.csv {limits} --map m.svg --contours c.csv")
 }

@@ -180,3 +180,16 @@ fn station(triangles: [Triangle], start: Point, end: Point, share: Share, so_far
     ends_leg: share.part == share.whole,
   }
 }
+
+// Half of the roads run along x and y, so that the strip's edges meet holes and sides exactly.
+pub fn random_wide_job(seed: u64, terrain: Terrain) -> Job {
+  var job = random_job(seed, terrain), rng = random.new(~seed)
+  job.limits.width = 1 + rng.below([2, terrain.width / 2, 2 * terrain.width][rng.below(3)])
+  if rng.below(2) == 0 {
+    for i in reverse 1..job.points.size {
+      job.points.insert(i, point(job.points[i].x, job.points[i - 1].y))
+    }
+  }
+
+  job
+}

@@ -1,4 +1,5 @@
 // One convex part of the strip, and what one triangle, hole or rim shows of the ice in it.
+import ./bounds { Bounds }
 import ./exact { Exact }
 import ./extent { Extent, Sides }
 import ./geometry { Point, turn }
@@ -7,7 +8,7 @@ import ./polygon { Polygon, Position, Slope }
 import ./rim { Rim }
 import ./road { Place, Road, Tenths }
 import ./sounding { Sounding, fraction, small }
-import ./span { leg_start }
+import ./span { Fraction, leg_start }
 import ./survey { Hole, Thickness }
 import ./triangle { Triangle }
 import ./whole { Whole }
@@ -28,9 +29,10 @@ fn Heading.dot(self, x: Int, y: Int) -> Int { @x * x + @y * y }
 fn Heading.square(self) -> Int { @dot(@x, @y) }
 fn Heading.slope(self) -> Slope { Slope(@x, @y, Exact(0)) }
 
-// A rectangle runs the length of its leg, and `end` is its heading's slope at the leg's end. A
-// wedge is at the start of its leg, and comes after a leg with the heading `before`.
-type Shape = rectangle(end: Int) | wedge(before: Heading)
+// A rectangle runs the length of its leg. `end` is the heading's slope at the leg's end, and `edge`
+// is its slope to the left at the strip's edge, rounded down. A wedge is at the start of its leg,
+// and comes after a leg with the heading `before`.
+type Shape = rectangle(end: Int, edge: Int) | wedge(before: Heading)
 
 // Positions are measured from `origin`, the start of the leg. A wedge also has a circle as a limit.
 pub type Patch {
@@ -62,10 +64,65 @@ pub fn along(road: Road, width: Width) -> List<Patch> {
       left.slope().below(edge),
       left.reversed().slope().below(edge),
     ]
-    patches.push(Patch { leg: number, origin, heading, width, shape: :rectangle(end), limits })
+    shape: Shape = :rectangle(end, small(edge.floor()))
+    patches.push(Patch { leg: number, origin, heading, width, shape, limits })
   }
 
   patches
+}
+
+// An extent that covers all of the patch that's in the bounds. This is the quick test that keeps a
+// search away from the exact work below, so it may be too large, but never too small.
+pub fn Patch.reach(self, bounds: Bounds) -> Extent? {
+  (west, east) = (bounds.low.x - @origin.x, bounds.high.x - @origin.x)
+  (south, north) = (bounds.low.y - @origin.y, bounds.high.y - @origin.y)
+  box = Offsets { west, east, south, north }
+  match @shape {
+    :rectangle(end, edge) => {
+      (from, to) = box.range(@heading)
+      (right, left) = box.range(@heading.to_left())
+      if to < 0 or from > end or right > edge or left < -edge { return none }
+      Extent {
+        from: Place { leg: @leg, along: Fraction { part: max(from, 0), whole: end } },
+        to: Place { leg: @leg, along: Fraction { part: min(to, end), whole: end } },
+        sides: Sides { left: @nearest_of(right, left), right: @nearest_of(-left, -right) },
+      }
+    }
+    :wedge(before) => {
+      (x, y) = (0.clamp(west, east), 0.clamp(south, north))
+      if 4 * (i128(x) * x + y * y) > @width * @width { return none }
+      if box.range(before).1 < 0 or box.range(@heading).0 > 0 { return none }
+
+      // The limits of a narrow wedge run close together on the inner side too.
+      if before.dot(@heading.x, @heading.y) > 0 {
+        is_left_turn = before.to_left().dot(@heading.x, @heading.y) > 0
+        (right, left) = box.range(before.to_left())
+        if (is_left_turn and right > 0) or (not is_left_turn and left < 0) { return none }
+      }
+
+      @at_bend(before, Tenths.units((100 * (x * x + y * y)).isqrt()))
+    }
+  }
+}
+
+// An upright rectangle, measured from a patch's origin.
+data Offsets { west: Int, east: Int, south: Int, north: Int }
+
+// The least and the greatest that the heading's slope is in the rectangle.
+fn Offsets.range(self, heading: Heading) -> (Int, Int) {
+  (west, east) = (heading.x * @west, heading.x * @east)
+  (south, north) = (heading.y * @south, heading.y * @north)
+  (min(west, east) + min(south, north), max(west, east) + max(south, north))
+}
+
+// How near to the line a range of the slope across it comes, on the side where that's positive.
+fn Patch.nearest_of(self, low: Int, high: Int) -> Tenths? {
+  if high < 0 { return none }
+  if low <= 0 {
+    0.0
+  } else {
+    Tenths.units(Int(100 * i128(low) * low / @heading.square()).isqrt())
+  }
 }
 
 // The hole's reading, if it's in the patch.
@@ -140,7 +197,7 @@ fn Patch.compare_with_radius(self, squared_distance: Exact) -> Int {
 
 fn Patch.thinnest_of(self, part: Polygon, ice: Ice) -> Sounding? {
   candidates = match @shape {
-    :rectangle(_) => part.positions()
+    :rectangle(_, _) => part.positions()
     :wedge(_) => part.low_points_in_circle(@width, ice.slope)
   }
 
@@ -154,7 +211,7 @@ fn Patch.thinnest_of(self, part: Polygon, ice: Ice) -> Sounding? {
 
 fn Patch.sounding(self, at: Position, take thickness: Exact) -> Sounding {
   along = match @shape {
-    :rectangle(end) => @heading.slope().at(at).over(Whole(end))
+    :rectangle(end, _) => @heading.slope().at(at).over(Whole(end))
     :wedge(_) => Exact(0)
   }
 
@@ -168,7 +225,7 @@ fn Patch.extent_of(self, part: Polygon, counts: fn(Slope) -> Bool) -> Extent {
   match @shape {
     :wedge(before) =>
       @at_bend(before, root_in_tenths(part.squared_distance() else panic("it has a corner")))
-    :rectangle(end) => {
+    :rectangle(end, _) => {
       (from, to) = part.range(@heading.slope())
       (left, right) = (@heading.to_left().slope(), @heading.to_left().reversed().slope())
       Extent {

@@ -94,7 +94,8 @@ pub fn Polygon.positions(self) -> List<Position> { @corners.map(corner => corner
 // The least and the greatest that the slope is in a polygon that has some corner.
 pub fn Polygon.range(self, slope: Slope) -> (Exact, Exact) {
   values = @corners.map(corner => slope.at(corner.at))
-  (some(low), some(high)) = (exact.least(values), exact.greatest(values)) else panic("it has a corner")
+  (some(low), some(high)) =
+    (exact.least(values), exact.greatest(values)) else panic("it has a corner")
   (low, high)
 }
 

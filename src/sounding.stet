@@ -8,7 +8,8 @@ import ./span { Fraction }
 import ./survey { Thickness }
 import ./whole { Whole }
 
-// `along` goes from 0 at the leg's start to 1 at its end. The position is in the crew's coordinates.
+// `along` goes from 0 at the leg's start to 1 at its end. The position is in the crew's
+// coordinates.
 pub data Sounding { thickness: Exact, leg: Size, along: Exact, position: Position }
 
 // Of equal points, the first along the road goes first, then the least x, and then the least y.
@@ -55,7 +56,10 @@ pub fn Sounding.point_near(self) -> Point {
 pub fn fraction(along: Exact, rounding: Round) -> Fraction {
   if along.to_ratio() is some((part, whole)) { return Fraction { part, whole } }
   parts = along.scaled(Whole(1 << 62))
-  Fraction { part: small(if rounding is :floor { parts.floor() } else { parts.ceiling() }), whole: 1 << 62 }
+  Fraction {
+    part: small(if rounding is :floor { parts.floor() } else { parts.ceiling() }),
+    whole: 1 << 62,
+  }
 }
 
 pub fn small(number: Whole) -> Int { Int(number.to_i128() else panic("it fits in an Int")) }

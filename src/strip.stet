@@ -1,0 +1,124 @@
+// Follows the road across its whole width, and joins what its patches show into stretches.
+import ./bounds { Bounds }
+import ./extent { Extent, Sides, on_the_line }
+import ./geometry { Point }
+import ./patch { Patch, Width }
+import ./rim
+import ./road { Road }
+import ./shape_index { Index, Shape }
+import ./sounding { Sounding }
+import ./stretches { Estimate, Stretch }
+import ./survey { Thickness }
+import ./triangle { Triangle }
+
+// A thin or an unmeasured stretch of the strip. A thin one has the point nearest to its thinnest.
+pub data Band { stretch: Stretch, sides: Sides, thinnest_at: Point? }
+
+// The thin bands come first, and each kind is in order along the road. `line` has the stretches of
+// the road's line.
+pub fn follow(
+  road: Road,
+  width: Width,
+  triangles: [Triangle],
+  threshold: Thickness,
+  line: [Stretch],
+) -> List<Band> {
+  patches = patch.along(road, width)
+  thin = search(
+    patches,
+    Index(triangles.filter(each => each.thinnest() < threshold)),
+    (area, each) => {
+      (extent, least) = try area.thin_part(each, threshold)
+      Run { extent, thinnest: least }
+    },
+  )
+
+  // From a measured place on the line, there's no way to unmeasured ice but across a rim.
+  gaps = search(patches, Index(rim.around(triangles)), (area, each) => {
+    Run { extent: try area.gap_beside(each), thinnest: none }
+  })
+
+  thin_bands =
+    with_line(thin, line.filter(each => each.finding is :thin(_))).map(run => thin_band(run.value))
+  gap_bands = with_line(gaps, line.filter(each => each.finding is :unmeasured))
+    .map(run => gap_band(run.value))
+  thin_bands + gap_bands
+}
+
+data Run { extent: Extent, thinnest: Sounding? }
+
+// Runs of one kind, in order, none of which touch. They're boxed because a long leg's are found in
+// no order, so that each may have to move many others along.
+type Runs = List<Box<Run>>
+
+// A wide strip may cover the whole survey on every leg. So this passes over the shapes that
+// couldn't change the runs so far.
+fn search<T: Shape>(patches: [Patch], index: Index<T>, judge: fn(Patch, T) -> Run?) -> Runs {
+  var runs = Runs()
+  for area in patches {
+    var walk = index.walk()
+    while index.next(edit walk, (bounds, floor) => may_add(runs, area, bounds, floor))
+        is some(shape) {
+      if judge(area, shape) is some(run) { add(edit runs, run) }
+    }
+  }
+
+  runs
+}
+
+fn may_add(runs: [Box<Run>], area: Patch, bounds: Bounds, floor: Thickness) -> Bool {
+  reach = area.reach(bounds) else return false
+  run = runs.get(runs.partition_point(each => each.extent.to.is_before(reach.from)))
+    else return true
+  not run.extent.covers(reach)
+    or (run.thinnest is some(least) and least.may_yield_to(floor, reach.from, bounds))
+}
+
+// Joins the run to those that it touches.
+fn add(edit runs: Runs, take run: Run) {
+  first = runs.partition_point(each => each.extent.to.falls_short_of(run.extent.from))
+  var end = first
+  while end < runs.size and not run.extent.to.falls_short_of(runs[end].extent.from) {
+    run.extent = run.extent.union(runs[end].extent)
+    run.thinnest = sounding.first(run.thinnest.take(), runs[end].thinnest)
+    end += 1
+  }
+
+  if end == first {
+    runs.insert(first, Box.of(run))
+  } else {
+    runs[first] = Box.of(run)
+    runs.remove_range(first + 1, end)
+  }
+}
+
+// The line is part of the strip, on both of its sides.
+fn with_line(take runs: Runs, line: [Stretch]) -> Runs {
+  for each in line {
+    runs.push(Box.of(Run {
+      extent: Extent { from: each.from, to: each.to, sides: on_the_line },
+      thinnest: none,
+    }))
+  }
+
+  runs.sort_with((a, b) => a.extent.from.is_before(b.extent.from))
+  var joined = Runs()
+  for run in runs { add(edit joined, run.value) }
+  joined
+}
+
+fn thin_band(run: Run) -> Band {
+  Extent { from, to, sides } = run.extent
+  least = run.thinnest else panic("the strip is thin wherever its line is")
+  estimate = Estimate { thickness: least.tenths(), place: least.place() }
+  Band {
+    stretch: Stretch { from, to, finding: :thin(estimate) },
+    sides,
+    thinnest_at: least.point_near(),
+  }
+}
+
+fn gap_band(run: Run) -> Band {
+  Extent { from, to, sides } = run.extent
+  Band { stretch: Stretch { from, to, finding: :unmeasured }, sides, thinnest_at: none }
+}
