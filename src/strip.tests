@@ -1,4 +1,4 @@
-import ./model { Terrain, random_wide_job }
+import ./model { Job, Terrain, random_wide_job }
 import ./road { Place }
 import ./strip_model { first_low, offset, sweep, tenths_below }
 
@@ -9,7 +9,15 @@ fn distance_to(line: Road, place: Place) -> F64 {
 }
 
 test "the bands are the model's, with their sides and their thinnest points" (seed: u64) {
-  job = random_wide_job(seed, each(Terrain.crowded, Terrain.gentle))
+  expect_bands_of_model(random_wide_job(seed, each(Terrain.crowded, Terrain.gentle)))
+}
+
+test "a rim that's all but square to the road, and a side that touches a bend's arc" {
+  expect_bands_of_model(random_wide_job(4_294_901_810, :gentle))
+  expect_bands_of_model(random_wide_job(6_009_982, :crowded))
+}
+
+fn expect_bands_of_model(job: Job) {
   (found, expected) = (job.assessed(), sweep(job).stretches)
   expect found.bands.map(band => band.stretch.finding is :thin(_))
     == expected.map(each => each.is_thin)

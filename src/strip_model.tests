@@ -139,7 +139,8 @@ fn Fan.stops(self, faces: [Face], threshold: F64) -> List<F64> {
     for (p, q) in face.lines(threshold) {
       along = (q - p) / (q - p).length()
       foot = p + along * dot(center - p, along)
-      half_chord = max(length * length - dot(foot - center, foot - center), 0.0).sqrt()
+      room = length * length - dot(foot - center, foot - center)
+      half_chord = if room < hair { 0.0 } else { room.sqrt() }
       points.extend([p, q, foot, foot + along * half_chord, foot - along * half_chord])
       if dot(along, heading).abs() < hair { continue }
       for level in [0.0, length] {
@@ -150,19 +151,20 @@ fn Fan.stops(self, faces: [Face], threshold: F64) -> List<F64> {
 
   var stops: List<F64> = [0.0]
   for share in points.map(at => @share_of(at)).sorted() {
-    if stops[stops.size - 1] + 1e-8 < share < 1.0 - 1e-8 { stops.push(share) }
+    if stops[stops.size - 1] + 1e-12 < share < 1.0 - 1e-12 { stops.push(share) }
   }
 
   stops + [1.0]
 }
 
-// Between two stops, each finding's near edge is straight. Two rays show where it runs.
+// Between two stops, each finding's near edge is straight. Two rays show where it runs, unless
+// they're too close for floats to tell.
 fn Fan.between(self, from: F64, to: F64, faces: [Face], threshold: F64) -> View {
   (one, other) = (@ray((2.0 * from + to) / 3.0), @ray((from + 2.0 * to) / 3.0))
   (a, b) = (one.look(faces, threshold), other.look(faces, threshold))
   [thin, gap] = [(a.thin, b.thin), (a.gap, b.gap)].map(pair => {
     (near, next) = (try pair.0, try pair.1)
-    if max(near, next) < hair { return 0.0 }
+    if max(near, next) < hair or to - from < 1e-8 { return min(near, next) }
     (p, q) = (one.at(near), other.at(next))
     [@ray(from), @ray(to)].map(ray => cross(p - ray.from, q - p) / cross(ray.heading, q - p)).min()
   }) else panic("there are two")
