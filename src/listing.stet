@@ -1,17 +1,27 @@
 // What the report lists for the whole road, in the numbers that it prints.
 import ./assessment { Assessment }
+import ./extent { Sides }
 import ./road { Place, Road, Tenths }
 import ./span
-import ./stretches { Stretch }
+import ./stretches { Finding, Stretch }
+import ./strip { Band }
 import ./survey { Hole }
 
 part proofs/listing
 
 pub type Warning = unmeasured | thin(thinnest: Tenths)
 
-// `from` and `to` are distances along the road.
-pub data Row { stretch: Stretch, warning: Warning, from: Tenths, to: Tenths, length: Tenths }
+// `from` and `to` are distances along the road. Only the strip's rows have `sides`.
+pub data Row {
+  stretch: Stretch,
+  warning: Warning,
+  from: Tenths,
+  to: Tenths,
+  length: Tenths,
+  sides: Sides? = none,
+}
 
+// The rows for the road's line.
 pub fn rows(found: Assessment) -> List<Row> {
   // There's a row for each thin or unmeasured stretch, and no other.
   claim result.map(row => row.stretch)
@@ -26,12 +36,7 @@ pub fn rows(found: Assessment) -> List<Row> {
   road = found.road
   var listed = List<Row>()
   for stretch in found.stretches {
-    warning: Warning = match stretch.finding {
-      :thin(estimate) => :thin(estimate.thickness)
-      :unmeasured => :unmeasured
-      :not_below(_) => continue
-    }
-
+    warning = warning_of(stretch.finding) else continue
     (from, to) = (road.distance_before(stretch.from), road.distance_after(stretch.to))
     listed.push(Row { stretch, warning, from, to, length: to - from })
   }
@@ -43,6 +48,35 @@ pub fn rows(found: Assessment) -> List<Row> {
   }
 
   listed
+}
+
+// The rows for the road's strip, in place of those for its line.
+pub fn strip_rows(found: Assessment) -> List<Row> {
+  found.bands
+    .filter_map(band => band_row(found.road, band))
+    .sorted_by(row => (row.from, row.warning is :unmeasured))
+}
+
+fn band_row(road: Road, band: Band) -> Row? {
+  Band { stretch, sides, .. } = band
+  warning = try warning_of(stretch.finding)
+  var from = road.distance_before(stretch.from), to = road.distance_after(stretch.to)
+
+  // A wedge, or a lone point at the strip's edge, has no length along the road.
+  if from == to {
+    from = max(from - 0.1, 0.0)
+    to = min(to + 0.1, road.length())
+  }
+
+  Row { stretch, warning, from, to, length: to - from, sides }
+}
+
+fn warning_of(finding: Finding) -> Warning? {
+  match finding {
+    :thin(estimate) => :thin(estimate.thickness)
+    :unmeasured => :unmeasured
+    :not_below(_) => none
+  }
 }
 
 // The row says what its stretch's finding does, and its ends are rounded outward.

@@ -11,6 +11,7 @@ import ./contour_file
 import ./contours { Interval }
 import ./input
 import ./map
+import ./patch { Width }
 import ./report
 import ./road { Road }
 import ./suggestions { Plan }
@@ -24,6 +25,7 @@ data Options {
   road: cli.File,
   threshold: Thickness,  // ice below this thickness is thin
   max_side: Side,        // discard triangles with a longer side
+  width: Width?,         // judge the road across this width (default: only its center line)
   map: cli.File?,        // draw the contour map in this SVG file
   contours: cli.File?,   // write the contours' exact points to this CSV file
   interval: Interval?,   // thickness between contours (default: about a tenth of the range)
@@ -181,7 +183,8 @@ fn run(options: Options) {
   }
 
   claim before assessment.assess(given, way, asked) {
-    asked == Limits { threshold: options.threshold, max_side: options.max_side }
+    asked
+        == Limits { threshold: options.threshold, max_side: options.max_side, width: options.width }
       and (any input.readings(text) returned read_holes {
         read_holes == given and is_read_from(options.holes, text)
       })
@@ -200,7 +203,7 @@ fn run(options: Options) {
 
   check_outputs(options)
 
-  limits = Limits { threshold: options.threshold, max_side: options.max_side }
+  limits = Limits { threshold: options.threshold, max_side: options.max_side, width: options.width }
   found = assessment.assess(readings, line, limits)
   plan = suggestions.plan(found, options.suggest)
   io.write_stdout(report.write(found, plan)) catch e {

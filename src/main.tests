@@ -1,7 +1,7 @@
 // These tests run the real main on a simulated machine.
 import random
 import server/scenarios { CommandResult, check_all_or_nothing, read_file, run_command, write_file }
-import ./model { Job, Terrain, random_job }
+import ./model { Job, Terrain, random_job, random_wide_job }
 import ./samples { scatter }
 import ./survey { Hole }
 
@@ -280,14 +280,20 @@ test "holes beside the road and beyond its end give no figure" with scenarios {
 fn run_job(job: Job) -> CommandResult {
   write_file("holes.csv", as_csv(job.readings))
   write_file("road.csv", "x,y\n" + job.points.map(at => "{at.x},{at.y}\n").join(""))
-  Limits { threshold, max_side, .. } = job.limits
-  limits = "--threshold {threshold} --max-side {max_side} --suggest 9"
+  Limits { threshold, max_side, width } = job.limits
+  var limits = "--threshold {threshold} --max-side {max_side} --suggest 9"
+  if width is some(across) { limits.add(" --width {across}") }
   run_command("holes.csv road.csv {limits} --map m.svg --contours c.csv")
+}
+
+fn any_job(seed: u64) -> Job {
+  terrain = each(Terrain.all)
+  if each(false, true) { random_wide_job(seed, terrain) } else { random_job(seed, terrain) }
 }
 
 // report.tests and map.tests compare these functions with the model.
 test "the command prints and saves the report and the map of its files" (seed: u64) with scenarios {
-  job = random_job(seed, each(Terrain.all))
+  job = any_job(seed)
   found = job.assessed()
   plan = suggestions.plan(found, 9)
   levels = contours.levels(found.triangles, contours.round_interval(found.triangles), 3)
@@ -304,10 +310,10 @@ test "the command prints and saves the report and the map of its files" (seed: u
 const vocabulary = """
   a along an and anywhere are at be bear below between by check contour counts denominator discarded
   distance does each ends estimate estimated finding for from further gap hole holes ice in is it its
-  land length list load long longer may measure measured more near needed no north not numerator off
-  on only or other outside places position purpose raise reading readings retained road show side
+  land left length list load long longer may measure measured more near needed no north not numerator off
+  on only or other outside places position purpose raise reading readings retained right road show side
   start starts stretch stretches suggest suggested than that the them thickness thin thinnest to
-  triangles unit units unknown unmeasured up which will with x y
+  triangles unit units unknown unmeasured up which wide will with x y
   """
 
 // A symbol such as a check mark counts as a word.
@@ -324,12 +330,12 @@ fn without_tags(svg: Str) -> Text {
 }
 
 test "no output has a word that could approve of the road" (seed: u64) with scenarios {
-  var job = random_job(seed, each(Terrain.all))
+  var job = any_job(seed)
 
   // Half of the roads have nothing to list, which is where a word of approval would be likeliest.
   if each(false, true) and job.readings.size > 1 and job.readings[0].at != job.readings[1].at {
     job.points = job.readings.map(each => each.at)
-    job.limits = Limits { threshold: 0, max_side: 1_000 }
+    job.limits = Limits { ..job.limits, threshold: 0, max_side: 1_000 }
   }
 
   with_tool(() => {
@@ -353,6 +359,19 @@ test "the order of the rows changes nothing" (seed: u64) with scenarios {
     write_file("holes.csv", as_csv(holes))
     expect first.exit_code == 0 and run_command(command) == first
     expect (read_file("m.svg"), read_file("c.csv")) == files
+  })
+}
+
+test "a width is a whole number from 1 to 1,000,000" with scenarios {
+  with_tool(() => {
+    for width in ["0", "-3", "1000001", "2.5", "wide", "4 --width 4"] {
+      result = run_command("{usual} --width {width}")
+      expect result.exit_code == 2 and result.stdout == "" and result.stderr.contains("width")
+    }
+
+    for width in [1, 1_000_000] {
+      expect run_command("{usual} --width {width}").stdout.contains("120.0 long, {width} wide\n")
+    }
   })
 }
 

@@ -3,7 +3,7 @@ import unicode
 import ./assessment { Assessment }
 import ./geometry { Point }
 import ./listing { Row }
-import ./road { Road }
+import ./road { Road, Tenths }
 import ./suggestions { Plan }
 import ./thinnest
 
@@ -11,10 +11,10 @@ pub const caution =
   "Thickness between holes is only an estimate. It does not show that the ice will bear a load."
 
 pub fn write(found: Assessment, plan: Plan) -> Text {
-  rows = listing.rows(found)
+  rows = if found.limits.width is none { listing.rows(found) } else { listing.strip_rows(found) }
   sections = [
     summary(found, rows),
-    stretch_table(found.road, rows),
+    stretch_table(found, rows),
     thin_holes(found),
     advice(plan),
     "{caution}\n",
@@ -30,12 +30,13 @@ fn summary(found: Assessment, rows: [Row]) -> Text {
     holes.add(" (the thinnest at each position counts)")
   }
 
+  width = limits.width.map(width => ", {width} wide") else ""
   thin = rows.filter(row => row.warning is :thin(_))
   unmeasured = rows.filter(row => row.warning is :unmeasured)
   """
     Holes:       {holes}
     Triangles:   {found.triangles.size} retained, {found.discarded_triangles} discarded for a side longer than {limits.max_side}
-    Road:        {road.length()} long
+    Road:        {road.length()} long{width}
     Thin:        {total(thin)} estimated below {limits.threshold}
     Unmeasured:  {total(unmeasured)} outside the retained triangles
     Thinnest:    {thinnest_ice(found)}
@@ -58,12 +59,14 @@ fn thinnest_ice(found: Assessment) -> Text {
   "{ice} at {distance} along the road, near {position(found.road.point_near(least.place))}"
 }
 
-fn stretch_table(road: Road, rows: [Row]) -> Text {
+fn stretch_table(found: Assessment, rows: [Row]) -> Text {
+  var figures: List<Text> = ["from", "to", "length", "thinnest"]
+  if found.limits.width is not none { figures.extend(["left", "right"]) }
   titled(
     "Stretches, by distance along the road",
-    ["finding", "from", "to", "length", "thinnest", "starts near", "ends near"],
-    [:left, :right, :right, :right, :right],
-    rows.map(row => row_cells(road, row)),
+    ["finding"] + figures + ["starts near", "ends near"],
+    [unicode.Align.left] + figures.map(_ => unicode.Align.right),
+    rows.map(row => row_cells(found.road, row)),
   )
 }
 
@@ -74,8 +77,12 @@ fn row_cells(road: Road, row: Row) -> List<Text> {
   }
 
   (start, end) = (road.point_near(row.stretch.from), road.point_near(row.stretch.to))
-  [label, "{row.from}", "{row.to}", "{row.length}", least, position(start), position(end)]
+  var cells: List<Text> = [label, "{row.from}", "{row.to}", "{row.length}", least]
+  if row.sides is some(sides) { cells.extend([nearness(sides.left), nearness(sides.right)]) }
+  cells + [position(start), position(end)]
 }
+
+fn nearness(side: Tenths?) -> Text { side.map(distance => "{distance}") else "-" }
 
 fn thin_holes(found: Assessment) -> Text {
   titled(

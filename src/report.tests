@@ -1,8 +1,9 @@
 // These tests read the report's text back, as the crew would, and compare it with the model.
 import ./assessment { Limits }
-import ./model { Job, Run, Station, Terrain, random_job }
+import ./model { Job, Run, Station, Terrain, random_job, random_wide_job }
 import ./road { Tenths }
 import ./samples { hole, point }
+import ./strip_model { sweep, tenths_below }
 import ./suggestions
 import ./survey { Hole }
 
@@ -190,4 +191,72 @@ test "a stretch that's far shorter than a tenth has its row, and counts in the t
   gap = printed(Job { readings: wedge, points: [point(1, 0), point(1, 9)], limits })
   expect gap.contains("UNMEASURED   0.0  0.1     0.1   unknown  (1, 0)       (1, 0)\n")
   expect gap.contains("Unmeasured:  0.1 in 1 stretch ")
+}
+
+fn in_tenths(tenths: Int?) -> Text { tenths.map(n => "{n / 10}.{n % 10}") else "-" }
+
+fn is_slanting(job: Job) -> Bool {
+  job.assessed().road.legs.any(leg => leg.start.x != leg.end.x and leg.start.y != leg.end.y)
+}
+
+test "the strip's table has the model's stretches, rounded outward and in order" (seed: u64) {
+  job = random_wide_job(seed, each(Terrain.crowded, Terrain.gentle))
+  (text, stretches, slanting) = (printed(job), sweep(job).stretches, is_slanting(job))
+  (rows, end) = (table_rows(text, "Stretches"), tenths(summary_line(text, "Road:")[1]))
+  expect rows.map(row => (tenths(row[1]), row[0])).is_sorted()
+
+  for (label, kind) in [("Thin:", "THIN"), ("Unmeasured:", "UNMEASURED")] {
+    listed = rows.filter(row => row[0] == kind)
+    expected = stretches.filter(each => each.is_thin == (kind == "THIN"))
+    [_, sum, "in", count, ..] = summary_line(text, label) else panic("a bad total")
+    expect listed.size == expected.size and count == "{listed.size}"
+    expect tenths(sum) == listed.sum(row => tenths(row[3]))
+
+    for i, seen in expected {
+      [_, from, to, length, least, left, right, ..] = listed[i] else panic("a bad row")
+      (low, high) = (tenths_below(seen.from), -tenths_below(-seen.to))
+      ends = if low == high { (max(low - 1, 0), min(high + 1, end)) } else { (low, high) }
+
+      // A slanting leg leaves it in doubt whether a distance is exactly at a tenth.
+      expect (tenths(from), tenths(to)) == ends
+        or (slanting and is_rounded_down(from, seen.from) and is_rounded_up(to, seen.to))
+      expect tenths(length) == tenths(to) - tenths(from) and tenths(length) > 0
+      expect left == in_tenths(seen.left.map(near => tenths_below(near)))
+      expect right == in_tenths(seen.right.map(near => tenths_below(near)))
+      thinnest = seen.lows.map(each => tenths_below(each.thickness)).min()
+      expect least == if seen.is_thin { in_tenths(thinnest) } else { "unknown" }
+    }
+  }
+}
+
+test "road that's listed without a width is listed with one, and as no thicker" (seed: u64) {
+  var job = random_wide_job(seed, each(Terrain.all))
+  wide = table_rows(printed(job), "Stretches")
+  job.limits.width = none
+  for row in table_rows(printed(job), "Stretches") {
+    expect wide.any(other => {
+      other[0] == row[0]
+        and tenths(other[1]) <= tenths(row[1])
+        and tenths(row[2]) <= tenths(other[2])
+        and (row[0] != "THIN" or tenths(other[4]) <= tenths(row[4]))
+        and other[5] == "0.0"
+        and other[6] == "0.0"
+    })
+  }
+}
+
+// A strip 20 wide, whose left edge just touches a thin triangle at x.
+fn touched_at(x: Int) -> Text {
+  readings = [hole(x, 10, 30), hole(x - 9, 20, 50), hole(x + 9, 20, 50)]
+  limits = Limits { threshold: 40, max_side: 50, width: 20 }
+  rows =
+    table_rows(printed(Job { readings, points: [point(0, 0), point(50, 0)], limits }), "Stretches")
+  rows.map(row => row.join(" ")).join(", ")
+}
+
+test touched_at {
+  0  => "THIN 0.0 0.1 0.1 30.0 10.0 - 0 0 0 0, UNMEASURED 0.0 50.0 50.0 unknown 0.0 0.0 0 0 50 0"
+  7  => "UNMEASURED 0.0 50.0 50.0 unknown 0.0 0.0 0 0 50 0, THIN 6.9 7.1 0.2 30.0 10.0 - 7 0 7 0"
+  50 => "UNMEASURED 0.0 50.0 50.0 unknown 0.0 0.0 0 0 50 0, THIN 49.9 50.0 0.1 30.0 10.0 - 50 0 50 0"
+  51 => "UNMEASURED 0.0 50.0 50.0 unknown 0.0 0.0 0 0 50 0"
 }
