@@ -49,14 +49,14 @@ fn total(rows: [Row]) -> Text {
 }
 
 fn thinnest_ice(found: Assessment) -> Text {
-  least = thinnest.on_road(found) else return "no estimate anywhere on the road"
+  (least, at) = thinnest.for_summary(found) else return "no estimate anywhere on the road"
   ice = match least.value {
     :measured(reading) => "measured {reading}"
     :estimated(thickness) => "estimated {thickness}"
   }
 
   distance = found.road.distance_before(least.place)
-  "{ice} at {distance} along the road, near {position(found.road.point_near(least.place))}"
+  "{ice} at {distance} along the road, near {position(at)}"
 }
 
 fn stretch_table(found: Assessment, rows: [Row]) -> Text {

@@ -3,7 +3,7 @@ import ./assessment { Limits }
 import ./model { Job, Run, Station, Terrain, random_job, random_wide_job }
 import ./road { Tenths }
 import ./samples { hole, point }
-import ./strip_model { sweep, tenths_below }
+import ./strip_model { first_low, sweep, tenths_below }
 import ./suggestions
 import ./survey { Hole }
 
@@ -243,6 +243,32 @@ test "road that's listed without a width is listed with one, and as no thicker" 
         and other[6] == "0.0"
     })
   }
+}
+
+test "the strip's very thinnest point is given, if it's thinner as printed than the line's" (
+  seed: u64,
+) {
+  var job = random_wide_job(seed, each(Terrain.crowded, Terrain.gentle))
+  job.limits.max_side = job.limits.max_side.ceil_div(each(1, 2))
+  (line, strip) = (summary_line(printed(job), "Thinnest:"), sweep(job))
+  job.limits.width = none
+  narrow = summary_line(printed(job), "Thinnest:")
+  least = first_low(strip.readings + strip.lows)
+  if least is not some(low)
+      or (narrow[1] != "no" and tenths(narrow[2]) <= tenths_below(low.thickness)) {
+    expect line == narrow
+    return
+  }
+
+  [_, word, thickness, "at", distance, _, _, _, "near", x, y] = line else panic("a bad line")
+  is_hole = strip.readings.any(each => (each.at - low.at).length() < 1e-9)
+  figure = tenths_below(low.thickness)
+  expect "{word} {thickness}"
+    == if is_hole { "measured {figure / 10}" } else { "estimated {in_tenths(figure)}" }
+  expect tenths(distance) == tenths_below(low.distance)
+    or (is_slanting(job) and is_rounded_down(distance, low.distance))
+  (east, north) = (number(x) - F64(job.points[0].x), number(y) - F64(job.points[0].y))
+  expect max((east - low.at.x).abs(), (north - low.at.y).abs()) < 0.5 + 1e-6
 }
 
 // A strip 20 wide, whose left edge just touches a thin triangle at x.

@@ -8,7 +8,7 @@ import ./road { Road }
 import ./shape_index { Index, Shape }
 import ./sounding { Sounding }
 import ./stretches { Estimate, Stretch }
-import ./survey { Thickness }
+import ./survey { Hole, Thickness }
 import ./triangle { Triangle }
 
 // A thin or an unmeasured stretch of the strip. A thin one has the point nearest to its thinnest.
@@ -43,6 +43,47 @@ pub fn follow(
   gap_bands = with_line(gaps, line.filter(each => each.finding is :unmeasured))
     .map(run => gap_band(run.value))
   thin_bands + gap_bands
+}
+
+// The very thinnest of the readings and the estimates in the strip, and whether it's a reading.
+pub fn thinnest(
+  road: Road,
+  width: Width,
+  take holes: List<Hole>,
+  take triangles: List<Triangle>,
+) -> (Sounding, Bool)? {
+  patches = patch.along(road, width)
+  reading = first_of(patches, Index(holes), (area, hole) => area.reading(hole))
+  estimate = first_of(patches, Index(triangles), (area, each) => area.thinnest(each))
+
+  // A triangle's corner is both, and counts as a reading.
+  if estimate is some(least) and (reading is not some(other) or least.is_before(other)) {
+    return (least, false)
+  }
+
+  (try reading, true)
+}
+
+fn first_of<T: Shape>(
+  patches: [Patch],
+  index: Index<T>,
+  judge: fn(Patch, T) -> Sounding?,
+) -> Sounding? {
+  var first: Sounding? = none
+  for area in patches {
+    var walk = index.walk()
+    while index.next(edit walk, (bounds, floor) => may_beat(first, area, bounds, floor))
+        is some(shape) {
+      first = sounding.first(first, judge(area, shape))
+    }
+  }
+
+  first
+}
+
+fn may_beat(first: Sounding?, area: Patch, bounds: Bounds, floor: Thickness) -> Bool {
+  reach = area.reach(bounds) else return false
+  first is not some(least) or least.may_yield_to(floor, reach.from, bounds)
 }
 
 data Run { extent: Extent, thinnest: Sounding? }

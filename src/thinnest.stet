@@ -4,11 +4,13 @@
 // unmeasured one can still pass over a hole, or touch a triangle at a lone point.
 import ./assessment { Assessment }
 import ./bounds { Bounds }
+import ./geometry { Point }
 import ./leg { Leg }
 import ./road { Place, Tenths }
 import ./shape_index { Index }
 import ./span { Fraction }
 import ./stretches { Estimate }
+import ./strip
 import ./survey { Hole, Thickness }
 import ./triangle { Triangle }
 
@@ -17,6 +19,31 @@ part proofs/thinnest
 pub type Value = measured(Thickness) | estimated(Tenths)
 
 pub data Figure { value: Value, place: Place }
+
+// The figure, and the whole position that's nearest to it. The line's figure stands unless a point
+// of the strip is thinner as it's printed.
+pub fn for_summary(found: Assessment) -> (Figure, Point)? {
+  line = on_road(found)
+  if in_strip(found, line) is some((figure, at)) and is_thinner(figure.tenths(), line) {
+    return (figure, at)
+  }
+
+  line.map(figure => (figure, found.road.point_near(figure.place)))
+}
+
+// This leaves out the holes and the triangles that can't be thinner than the line's figure.
+fn in_strip(found: Assessment, line: Figure?) -> (Figure, Point)? {
+  width = try found.limits.width
+  (holes, triangles) = (thinner_holes(found.holes, line), thinner_triangles(found.triangles, line))
+  (least, is_reading) = try strip.thinnest(found.road, width, holes, triangles)
+  value: Value = if is_reading {
+    :measured(least.tenths().units / 10)
+  } else {
+    :estimated(least.tenths())
+  }
+
+  (Figure { value, place: least.place() }, least.point_near())
+}
 
 // The stretches' thinnest estimate stands unless a point is thinner as it's printed. Of such points
 // that tie, this gives the first along the road.
