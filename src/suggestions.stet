@@ -2,12 +2,17 @@
 //
 // A thin stretch gets one hole at its thinnest estimate. An unmeasured stretch gets a ladder: pairs
 // of holes on both sides of the road, since holes on the road's own line would make no triangles.
+// If the road has a width, the rungs have as many holes as it takes to span that.
 // This is only advice, so it's worked out in floats.
 import math { tau }
 import ./assessment { Assessment }
-import ./geometry { Point }
+import ./footprint { Area, Lane }
+import ./geometry { Point, max_coordinate }
+import ./ground { Ground }
 import ./road { Place, Road, Tenths }
 import ./span { leg_end }
+import ./stretches { Stretch }
+import ./strip { Band }
 import ./vector { Grid, Vector }
 
 pub table Reason | text: Str {
@@ -22,30 +27,58 @@ pub data Plan { suggestions: List<Suggestion>, has_more: Bool }
 
 // Thin stretches come first, and then the gaps, each in order along the road.
 pub fn plan(found: Assessment, most: Size) -> Plan {
-  // Limiting this by the road's length keeps the holes near it, even if any side is allowed.
-  side = min(F64(found.limits.max_side), max(as_float(found.road.length()), 12.0))
+  // Limiting this by the road's size keeps the holes near it, even if any side is allowed.
+  size = max(as_float(found.road.length()), F64(found.limits.width else 0))
+  side = min(F64(found.limits.max_side), max(size, 12.0))
   var planner = Planner { road: found.road, side, most, taken: Grid(side) }
   for hole in found.holes { planner.taken.add(Vector.of(hole.at)) }
 
   var drilled = Set.of(found.holes.map(hole => hole.at))
-  for stretch in found.stretches {
-    :thin(least) = stretch.finding else continue
-    at = found.road.point_near(least.place)
+  for (place, at) in thinnest_points(found) {
     if drilled.has(at) { continue }
     drilled.add(at)
-    distance = found.road.distance_before(least.place)
-    planner.add(Suggestion { at, distance, reason: :check_thin })
+    planner.add(Suggestion { at, distance: found.road.distance_before(place), reason: :check_thin })
   }
 
-  for gap in gaps(found, side / 2.0) {
-    first = planner.suggestions.size
-    planner.add_ladder(gap)
-    planner.surround_bends(gap)
-    if planner.suggestions.size == first { planner.fill_circles_over(gap.from) }
-    planner.suggestions[first..].sort_by(each => each.distance)
+  if found.limits.width is some(width) {
+    ground = Ground(found.triangles)
+    for band in found.bands.filter(each => each.stretch.finding is :unmeasured) {
+      planner.cover(band.stretch, lane_of(band, F64(width)), ground)
+    }
+  } else {
+    for gap in gaps(found, side / 2.0) {
+      first = planner.suggestions.size
+      planner.add_ladder(gap)
+      planner.surround_bends(gap)
+      if planner.suggestions.size == first { planner.fill_circles_over(gap.from) }
+      planner.suggestions[first..].sort_by(each => each.distance)
+    }
   }
 
   Plan { suggestions: planner.suggestions, has_more: planner.has_more }
+}
+
+// Where each thin row is thinnest, along the road and as a whole position.
+fn thinnest_points(found: Assessment) -> List<(Place, Point)> {
+  if found.limits.width is not none {
+    return found.bands.filter_map(
+      band => ((try band.stretch.thinnest()).place, try band.thinnest_at)
+    )
+  }
+
+  found.stretches.filter_map(stretch => {
+    :thin(least) = stretch.finding else return none
+    (least.place, found.road.point_near(least.place))
+  })
+}
+
+// A band that's only on one side needs nothing nearer to the line than it comes itself.
+fn lane_of(band: Band, width: F64) -> Lane {
+  match (band.sides.left, band.sides.right) {
+    (some(near), none) => Lane { from: as_float(near), to: width / 2.0 }
+    (none, some(near)) => Lane { from: -width / 2.0, to: -as_float(near) }
+    else => Lane { from: -width / 2.0, to: width / 2.0 }
+  }
 }
 
 data Gap { from: Place, to: Place }
@@ -88,8 +121,7 @@ fn Planner.add_ladder(edit self, gap: Gap) {
     distance = from + (to - from) * F64(step) / F64(steps)
     (center, heading) = @road.station(distance)
     across = heading.to_left() * (@side / 4.0)
-    on_road = Tenths.from_float(distance.clamp(0.0, as_float(@road.length())), :half_even)
-      else panic("it's no longer than the road")
+    on_road = @on_road(distance)
     @offer(center + across, on_road)
     @offer(center - across, on_road)
   }
@@ -136,6 +168,81 @@ fn Planner.fill_circles_over(edit self, place: Place) {
     center = @road.position(place) + offset
     if not @taken.has_within(center, @side * 0.45) { @offer(center, @road.distance_before(place)) }
   }
+}
+
+// Meets the aim for one unmeasured stretch of the strip.
+fn Planner.cover(edit self, gap: Stretch, lane: Lane, ground: Ground) {
+  if @has_more { return }
+  first = @suggestions.size
+  @add_wide_ladder(gap, lane, ground)
+  for area in footprint.areas(@road, gap.from, gap.to, lane) {
+    (center, radius) = area.circle()
+    @fill_circles_in(center, radius + @side / 2.0, area, ground)
+  }
+
+  @suggestions[first..].sort_by(each => each.distance)
+}
+
+// This reaches a quarter of `side` beyond the gap, with its holes at most 0.6 of `side` apart. It
+// needn't be exact, since the circles are tried afterward.
+fn Planner.add_wide_ladder(edit self, gap: Stretch, lane: Lane, ground: Ground) {
+  along = @spread(as_float(@road.distance_before(gap.from)), as_float(@road.distance_after(gap.to)))
+  across = @spread(lane.from, lane.to)
+  for rung in 0..=along.steps {
+    (center, heading) = @road.station(along.at(rung))
+    for step in 0..=across.steps {
+      if @has_more { return }
+      ideal = center + heading.to_left() * across.at(step)
+      if not @taken.has_within(ideal, @side * 0.3) and ground.has_gap_within(ideal, @side * 0.4) {
+        @offer(ideal, @on_road(along.at(rung)))
+      }
+    }
+  }
+}
+
+data Spread { from: F64, to: F64, steps: Int }
+
+fn Planner.spread(self, from: F64, to: F64) -> Spread {
+  steps = ((to - from + @side / 2.0) / (@side * 0.6)).ceil().to_int() else panic("a gap is finite")
+  Spread { from: from - @side / 4.0, to: to + @side / 4.0, steps }
+}
+
+fn Spread.at(self, step: Int) -> F64 { @from + (@to - @from) * F64(step) / F64(@steps) }
+
+// Puts a hole in each empty circle that's `side` across, reaches a gap in the area, and has its
+// center in the square that goes `reach` each way from `center`. A square that might have such a
+// center is quartered, until it's small enough for one hole to serve all of its circles.
+fn Planner.fill_circles_in(edit self, center: Vector, reach: F64, area: Area, ground: Ground) {
+  if @has_more or max(center.x.abs(), center.y.abs()) - reach > F64(max_coordinate) { return }
+  (radius, doubt) = (@side / 2.0, reach * 1.42)
+  (nearest, distance) = area.nearest(center)
+  away = (center - nearest).length()
+  if away > radius + doubt or (doubt < radius and @taken.has_within(center, radius - doubt)) {
+    return
+  }
+
+  if not ground.has_gap_within(center, radius + doubt) { return }
+
+  if doubt > @side / 20.0 {
+    for (x, y) in [(-0.5, -0.5), (-0.5, 0.5), (0.5, -0.5), (0.5, 0.5)] {
+      @fill_circles_in(center + Vector { x, y } * reach, reach / 2.0, area, ground)
+    }
+
+    return
+  }
+
+  // Closer to the road is better, if the hole is still in the circle once it's rounded.
+  if away > @side / 4.0 {
+    @offer(nearest + (center - nearest) * (@side / 4.0 / away), @on_road(distance))
+  }
+
+  if not @taken.has_within(center, radius - doubt) { @offer(center, @on_road(distance)) }
+}
+
+// A ladder goes on past the road's ends.
+fn Planner.on_road(self, distance: F64) -> Tenths {
+  Tenths.from_float(distance.clamp(0.0, as_float(@road.length())), :half_even)
+    else panic("it's no longer than the road")
 }
 
 // Rounding moves a place by less than 0.75, and the grid only merges holes if `side` is over 32,

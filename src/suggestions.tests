@@ -131,3 +131,72 @@ test "while there's a gap, there's a new hole to drill for it" (seed: u64) {
     }
   }
 }
+
+fn assessed_wide(holes: [Hole], points: [Point], max_side: Side, width: Int) -> Assessment {
+  line = Road.through(points) else panic("the test's road has no length")
+  assess(holes, line, Limits { threshold: 40, max_side, width })
+}
+
+fn has_wide_gap(found: Assessment) -> Bool {
+  found.bands.any(each => each.stretch.finding is :unmeasured)
+}
+
+test "a gap in a strip gets rungs across it, and no more" {
+  expect places(assessed_wide([], [point(0, 0), point(75, 0)], 60, 40))
+    == [-15, 20, 55, 90].flat_map(x => [-35, 0, 35].map(y => point(x, y)))
+}
+
+test "a thin row of the strip is checked at its thinnest point, unless there's a hole there" {
+  holes = [0, 50, 100].flat_map(x => [hole(x, 20, if x == 50 { 20 } else { 80 }), hole(x, -20, 80)])
+  road = [point(0, 0), point(100, 0)]
+  expect plan(assessed_wide(holes, road, 70, 30), 9).suggestions
+    == [Suggestion { at: point(44, 15), distance: 43.7, reason: :check_thin }]
+  expect places(assessed_wide(holes, road, 70, 40)).is_empty()
+}
+
+test "slivers at a strip's edges get no holes in its measured middle" {
+  holes = List.filled_by(121, i => hole(i / 11 * 20, i % 11 * 20 - 100, 50))
+  next = places(assessed_wide(holes, [point(40, 0), point(160, 0)], 29, 204))
+  expect next.size > 0 and next.all(at => 80 < at.y.abs() < 120)
+}
+
+test "the widest strip's list is cut short, even at the limits of the coordinates" {
+  far = 1_000_000_000
+  road = [point(-far, far), point(far, far), point(far, -far)]
+  edge = assessed_wide([], road, each(1, 60), 1_000_000)
+  expect plan(edge, 5).has_more and Set.of(places(edge, 5)).size == 5
+}
+
+// How far the point is from the road's line.
+fn offset_from(road: Road, at: Point) -> F64 {
+  distances = road.legs.map(leg => {
+    (away, step) = (Vector.of(at) - Vector.of(leg.start), Vector.of(leg.end) - Vector.of(leg.start))
+    (away - step * (away.dot(step) / step.dot(step)).clamp(0.0, 1.0)).length()
+  })
+
+  distances.min() else panic("a road has a leg")
+}
+
+test "a few rounds of drilling measure all of a winding strip, however wide" (seed: u64) {
+  var rng = random.new(seed)
+  max_side = 2 + rng.below(each(10, 100))
+  (size, width) = (4 * max_side, 1 + rng.below(each(1, 4) * max_side))
+  var road = scatter(edit rng, 4, size, 1).map(each => each.at)
+  road.push(if rng.below(3) == 0 { road[2] } else { point(size, size) })
+  if road.all(at => at == road[0]) { return }
+
+  var holes = scatter(edit rng, rng.below(80), size, 1).map(each => Hole { ..each, thickness: 50 })
+  for _ in 0..6 {
+    found = assessed_wide(holes, road, max_side, width)
+    next = places(found, 9_999)
+    expect next.is_empty() == not has_wide_gap(found)
+    if next.is_empty() { return }
+    for at in next {
+      expect not holes.any(each => each.at == at)
+      expect offset_from(found.road, at) < F64(width) / 2.0 + 0.6 * F64(max_side) + 1.0
+      holes.push(Hole { at, thickness: 50 })
+    }
+  }
+
+  expect not has_wide_gap(assessed_wide(holes, road, max_side, width))
+}

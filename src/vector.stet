@@ -8,6 +8,8 @@ pub fn Vector.of(point: Point) -> Vector { Vector { x: F64(point.x), y: F64(poin
 
 pub fn Vector.length(self) -> F64 { (@x * @x + @y * @y).sqrt() }
 
+pub fn Vector.dot(self, other: Vector) -> F64 { @x * other.x + @y * other.y }
+
 // A quarter turn counterclockwise.
 pub fn Vector.to_left(self) -> Vector { Vector { x: -@y, y: @x } }
 
