@@ -22,9 +22,51 @@ fn Bend.between(first: Leg, second: Leg) -> Bend {
   }
 }
 
-fn heading(leg: Leg) -> Vector {
-  step = Vector.of(leg.end) - Vector.of(leg.start)
-  step / step.length()
+fn step(leg: Leg) -> Vector { Vector.of(leg.end) - Vector.of(leg.start) }
+fn heading(leg: Leg) -> Vector { step(leg) / step(leg).length() }
+
+// The strip's outline, up its left edge and back down its right. An arc is drawn as straight steps
+// that stray from it by at most `tolerance`.
+pub fn outline(road: Road, width: F64, tolerance: F64) -> List<Vector> {
+  back = road.legs.reversed().map(leg => Leg { start: leg.end, end: leg.start })
+  left_edge(road.legs, width / 2.0, tolerance) + left_edge(back, width / 2.0, tolerance)
+}
+
+fn left_edge(legs: [Leg], radius: F64, tolerance: F64) -> List<Vector> {
+  (first, last) = (legs[0], legs[legs.size - 1])
+  var points: List<Vector> = [Vector.of(first.start) + heading(first).to_left() * radius]
+  for i in 1..legs.size {
+    bend = Bend.between(legs[i - 1], legs[i])
+    if bend.angle < 0.0 {
+      points.append(bend.arc(radius, tolerance))
+    } else {
+      points.append(
+        bend.inner_corner(radius, min(step(legs[i - 1]).length(), step(legs[i]).length()))
+      )
+    }
+  }
+
+  points + [Vector.of(last.end) + heading(last).to_left() * radius]
+}
+
+fn Bend.arc(self, radius: F64, tolerance: F64) -> List<Vector> {
+  steps = (-@angle * (radius / (8.0 * tolerance)).sqrt() + 1.0).floor().to_int()
+    else panic("an arc is finite")
+  List.filled_by(steps + 1, i => {
+    turned = @angle * F64(i) / F64(steps)
+    @at + (@before.to_left() * turned.cos() - @before * turned.sin()) * radius
+  })
+}
+
+// The two edges end where they cross. But if a leg is too short for that, the square end of the
+// other's strip may stick out, so both ends are drawn in to the bend's point.
+fn Bend.inner_corner(self, radius: F64, shorter_leg: F64) -> List<Vector> {
+  (cut, corner) = (radius * (@angle / 2.0).tan(), @at + @before.to_left() * radius)
+  if 2.0 * cut <= shorter_leg {
+    [corner - @before * cut]
+  } else {
+    [corner, @at, @at + @after.to_left() * radius]
+  }
 }
 
 // A part of the strip's width, by offsets to the left of the line.

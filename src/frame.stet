@@ -18,11 +18,18 @@ pub data Frame { corner: Vector, zoom: F64, width: F64, height: F64 }
 pub fn Frame.around(found: Assessment, more: [Point]) -> Frame {
   var all = Bounds.between(found.road.legs[0].start, found.road.legs[0].end)
   for leg in found.road.legs { all = all.including(leg.end) }
-  for hole in found.holes { all = all.including(hole.at) }
-  for point in more { all = all.including(point) }
+
+  // The strip is within half its width of the line, which may be beyond the coordinates' range.
+  half_width = Vector { x: 0.5, y: 0.5 } * F64(found.limits.width else 0)
+  var low = Vector.of(all.low) - half_width, high = Vector.of(all.high) + half_width
+  for point in found.holes.map(hole => hole.at) + more {
+    at = Vector.of(point)
+    low = Vector { x: min(low.x, at.x), y: min(low.y, at.y) }
+    high = Vector { x: max(high.x, at.x), y: max(high.y, at.y) }
+  }
 
   // The road has some length, so `longer` is never 0.
-  size = Vector.of(all.high) - Vector.of(all.low)
+  size = high - low
   longer = max(size.x, size.y)
   var zoom = (least_width - 2.0 * margin) / longer
   if typical_side(found) is some(side) {
@@ -30,7 +37,7 @@ pub fn Frame.around(found: Assessment, more: [Point]) -> Frame {
   }
 
   Frame {
-    corner: Vector { x: F64(all.low.x), y: F64(all.high.y) },
+    corner: Vector { x: low.x, y: high.y },
     zoom,
     width: max(least_width, size.x * zoom + 2.0 * margin).round(),
     height: (heading_height + size.y * zoom + 2.0 * margin).round(),

@@ -506,11 +506,12 @@ test "the command prints and saves the report and the map of its files" (seed: u
 // Before you add a word, be sure that nobody could take its sentence for approval of the road.
 const vocabulary = """
   a along an and anywhere are at be bear below between by check contour counts denominator discarded
-  distance does each ends estimate estimated finding for from further gap hole holes ice in is it its
-  land left length list load long longer may measure measured more near needed no north not numerator off
-  on only or other outside places position purpose raise reading readings retained right road show side
-  start starts stretch stretches suggest suggested than that the them thickness thin thinnest to
-  triangles unit units unknown unmeasured up which wide will with x y
+  distance does each ends estimate estimated finding for from further gap hole holes ice in is it
+  its land left length list load long longer may measure measured more near needed no north not
+  numerator of off on only or other outline outside places position purpose raise reading readings
+  retained right road show side start starts stretch stretches strip suggest suggested than that the
+  them thickness thin thinnest to triangles unit units unknown unmeasured up which wide will with x
+  y
   """
 
 // A symbol such as a check mark counts as a word.
@@ -522,7 +523,7 @@ fn unlisted_words(text: Str) -> List<Text> {
 }
 
 fn without_tags(svg: Str) -> Text {
-  (_, some(body)) = svg.cut_text("</style>") else panic("the map has no style sheet")
+  [_, .., body] = svg.split_text("</style>").list() else panic("the map has no style sheet")
   body.split('<').map(part => part.cut('>').1 else "").join(" ")
 }
 

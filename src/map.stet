@@ -3,6 +3,7 @@ import markup
 import ./assessment { Assessment }
 import ./contour_segment { Spot }
 import ./contours { Contour }
+import ./footprint
 import ./frame { Frame, pixels }
 import ./report
 import ./stretches { Finding, Stretch }
@@ -12,6 +13,7 @@ import ./triangle { Triangle }
 import ./vector { Grid, Vector }
 
 const style: Html = embed "map_style.html"
+const strip_style: Html = "<style>.strip \{ stroke: #222222; stroke-width: 1 }</style>\n"
 
 pub fn draw(found: Assessment, lines: [Contour], plan: Plan) -> Text {
   frame = Frame.around(found, plan.suggestions.map(each => each.at))
@@ -20,6 +22,11 @@ pub fn draw(found: Assessment, lines: [Contour], plan: Plan) -> Text {
   for triangle in found.triangles { parts.push(shape("ice", frame, outline(triangle))) }
   for triangle in found.triangles.filter(each => each.thinnest() < threshold) {
     parts.push(shape("thin-ice", frame, thin_part(triangle, threshold)))
+  }
+
+  // Only the ice is under the outline, and thin ice keeps its own contour on top.
+  if found.limits.width is some(across) {
+    parts.push(shape("strip", frame, footprint.outline(found.road, F64(across), 0.2 / frame.zoom)))
   }
 
   for line in lines {
@@ -33,9 +40,10 @@ pub fn draw(found: Assessment, lines: [Contour], plan: Plan) -> Text {
   parts.append(top_coat(frame, found))
 
   (width, height) = (pixels(frame.width), pixels(frame.height))
+  styles: List<Html> = if found.limits.width is none { [style] } else { [style, strip_style] }
   picture: Html = """
     <svg xmlns="http://www.w3.org/2000/svg" width="{width}" height="{height}" viewBox="0 0 {width} {height}">
-    {style}<rect width="{width}" height="{height}" fill="#ffffff"/>
+    {styles}<rect width="{width}" height="{height}" fill="#ffffff"/>
     {parts}{heading(frame, found)}</svg>
 
     """
@@ -46,7 +54,7 @@ pub fn draw(found: Assessment, lines: [Contour], plan: Plan) -> Text {
 // thin road, so that it still shows where the thin road's ends cover a short gap.
 fn road_lines(frame: Frame, found: Assessment) -> List<Html> {
   var parts = List<Html>()
-  for stretch in in_drawing_order(found.stretches) {
+  for stretch in in_drawing_order(marked(found)) {
     steps = frame.line(course(found, stretch))
     match stretch.finding {
       :not_below(_) => parts.push(path("road", steps))
@@ -62,7 +70,7 @@ fn road_lines(frame: Frame, found: Assessment) -> List<Html> {
 // a warning, and a reading on one can still be read.
 fn top_coat(frame: Frame, found: Assessment) -> List<Html> {
   var parts = List<Html>()
-  for stretch in in_drawing_order(found.stretches) {
+  for stretch in in_drawing_order(marked(found)) {
     class = match stretch.finding {
       :not_below(_) => continue
       :unmeasured => "road-unmeasured-coat"
@@ -73,6 +81,13 @@ fn top_coat(frame: Frame, found: Assessment) -> List<Html> {
   }
 
   parts
+}
+
+// The strip's warnings take the place of the line's, which they cover. They're drawn on the line.
+fn marked(found: Assessment) -> List<Stretch> {
+  if found.limits.width is none { return found.stretches }
+  found.stretches.filter(each => each.finding is :not_below(_))
+    + found.bands.map(band => band.stretch)
 }
 
 // Warnings go on top, so that a road which doubles back can't hide them.
@@ -195,7 +210,15 @@ fn heading(frame: Frame, found: Assessment) -> Html {
     <path class="contour" d="M420 102h28"/><text class="key" x="456" y="106">contour</text>
     <path class="blank" d="M680 95h28v14h-28Z"/><text class="key" x="716" y="106">no estimate</text>
     <path class="scale" d="{bar}" transform="translate(0 8)"/><text class="key" x="0" y="146">{units.with_noun("unit", "units")}. North (+y) is up.</text>
-    </g>
+    {strip_key(found)}</g>
+
+    """
+}
+
+fn strip_key(found: Assessment) -> Html {
+  width = found.limits.width else return ""
+  """
+    <path class="strip" d="M420 135h28v14h-28Z"/><text class="key" x="456" y="146">outline of the road strip, {width} wide</text>
 
     """
 }

@@ -1,10 +1,11 @@
 import codec
 import ./assessment { Limits, assess }
 import ./geometry { Point }
-import ./model { Job, Terrain, random_job }
-import ./picture { Picture }
+import ./model { Job, Terrain, random_job, random_wide_job }
+import ./picture { Mark, Picture }
 import ./road { Road }
 import ./samples { hole, point }
+import ./strip_model
 import ./suggestions
 import ./survey { Hole }
 
@@ -53,6 +54,11 @@ fn drawing_of(job: Job) -> Drawing {
   Drawing { picture: Picture.read(draw(found, lines, plan)), frame, lines, plan }
 }
 
+fn any_job(seed: u64) -> Job {
+  terrain = each(Terrain.all)
+  if each(false, true) { random_wide_job(seed, terrain) } else { random_job(seed, terrain) }
+}
+
 // Pixels are written to a thousandth.
 fn is_at(pixel: Vector, other: Vector) -> Bool { (pixel - other).length() < 0.002 }
 
@@ -88,10 +94,11 @@ test "each stretch of the model is drawn in its own style, through its bends" (s
 }
 
 test "no ice, contour or plain road is drawn over a warning, and all is in view" (seed: u64) {
-  picture = drawing_of(random_job(seed, each(Terrain.all))).picture
+  picture = drawing_of(any_job(seed)).picture
   layers: List<List<Str>> = [
     ["ice"],
     ["thin-ice"],
+    ["strip"],
     ["contour", "threshold"],
     ["level", "level-threshold"],
     ["road"],
@@ -171,7 +178,7 @@ test "holes that run together don't hide a thin one" {
 }
 
 test "whatever is drawn near a warning, most of the color there is a warning's" (seed: u64) {
-  var job = random_job(seed, each(Terrain.all))
+  var job = any_job(seed)
   if each(false, true) { job.readings.push(hole(-900_000_000, 0, 9)) }
   picture = drawing_of(job).picture
 
@@ -345,5 +352,86 @@ test "no style or dot can cover a warning, or pass for one" {
     (name, some(_)) = setting.trim().cut_text(": ") else continue
     expect ["fill", "stroke", "font", "text", "paint"].has(name.cut('-').0)
       and not name.contains("opacity")
+  }
+}
+
+// Where the job's road is at a distance.
+fn position_at(job: Job, distance: F64) -> Vector {
+  var left = distance
+  for i in 1..job.points.size {
+    step = strip_model.offset(job.points[i], job.points[i - 1])
+    if left < step.length() {
+      return Vector.of(job.points[i - 1]) + step * (left / step.length())
+    }
+
+    left -= step.length()
+  }
+
+  Vector.of(job.points[job.points.size - 1])
+}
+
+test "with a width, the road is marked by the strip's stretches, and has no break" (seed: u64) {
+  job = random_wide_job(seed, each(Terrain.crowded, Terrain.gentle))
+  (Drawing { picture, frame, .. }, stretches) = (drawing_of(job), strip_model.sweep(job).stretches)
+  for class in [
+    "road-thin", "road-thin-coat", "road-unmeasured", "dashes", "road-unmeasured-coat",
+  ] {
+    paths = picture.all_of([class])
+    expected = stretches.filter(each => each.is_thin == class.contains("thin"))
+    expect paths.size == expected.size
+    for i, seen in expected {
+      [first, .., last] = paths[i].points else panic("a line has two ends")
+      expect are_at(
+        [first, last],
+        [seen.from, seen.to].map(end => frame.pixel(position_at(job, end))),
+      )
+    }
+  }
+
+  for step in 0..30 {
+    expect picture.top_line_at(frame.pixel(position_at(job, F64(step * step) / 3.0))) != "none"
+  }
+}
+
+test "the strip's outline is to scale, round outside a bend, and in the legend" {
+  // With half the width on each side, the map is 114 across, so a unit is 8 pixels.
+  limits = Limits { threshold: 40, max_side: 100, width: 20 }
+  found =
+    Job { readings: [], points: [point(0, 0), point(94, 0), point(94, 40)], limits }.assessed()
+  svg = draw(found, [], Plan { suggestions: [], has_more: false })
+  expect svg.contains(`<path class="strip" d="M124 514L796 514L796 274L956 274L956 594L`)
+  expect svg.contains(`L876 674L124 674Z"`)
+  expect svg.contains(">outline of the road strip, 20 wide<")
+
+  picture = Picture.read(svg)
+  arc = picture.all_of(["strip"])[0].points.filter(at => at.x > 876.0 and at.y > 594.0)
+  expect arc.size > 5
+    and arc.all(at => ((at - Vector { x: 876.0, y: 594.0 }).length() - 80.0).abs() < 0.002)
+  expect picture.rule(".strip") == "stroke: #222222; stroke-width: 1"
+}
+
+// Whether the outline goes around the pixel, as it would if it were filled.
+fn is_enclosed(corners: [Vector], pixel: Vector) -> Bool {
+  sides(corners).sum(((p, q)) => {
+    is_left = (q - p).to_left().dot(pixel - p) > 0.0
+    if p.y <= pixel.y < q.y and is_left {
+      1
+    } else if q.y <= pixel.y < p.y and not is_left {
+      -1
+    } else {
+      0
+    }
+  }) != 0
+}
+
+test "the outline goes around just the holes that are in the strip" (seed: u64) {
+  job = random_wide_job(seed, each(Terrain.crowded, Terrain.gentle))
+  (Drawing { picture, frame, .. }, inside) = (drawing_of(job), strip_model.sweep(job).readings)
+  [strip] = picture.all_of(["strip"]) else panic("there's one outline")
+  closed = Mark { ..strip, points: strip.points + [strip.points[0]] }
+  for each in job.holes() {
+    pixel = frame.pixel(Vector.of(each.at))
+    is_inside = inside.any(low => low.at == strip_model.offset(each.at, job.points[0]))
+    expect closed.distance_to(pixel) < 0.25 or is_enclosed(strip.points, pixel) == is_inside
   }
 }

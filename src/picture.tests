@@ -11,7 +11,7 @@ pub fn Picture.read(svg: Str) -> Picture {
   body = between(svg, "fill=\"#ffffff\"/>\n", "<g ")
   Picture {
     size: Vector { x: number(attribute(svg, "width")), y: number(attribute(svg, "height")) },
-    style: between(svg, "<style>\n", "</style>"),
+    style: between(svg, "<style>\n", "<rect ").replace("<style>", "").replace("</style>", ""),
     marks: body.lines().map(line => Mark.read(line)),
   }
 }
