@@ -36,7 +36,7 @@ type Shape = rectangle(end: Int, edge: Int) | wedge(before: Heading)
 
 // Positions are measured from `origin`, the start of the leg. A wedge also has a circle as a limit.
 pub type Patch {
-  leg: Size,
+  pub readonly leg: Size,
   origin: Point,
   heading: Heading,
   width: Width,

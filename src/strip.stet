@@ -1,4 +1,5 @@
 // Follows the road across its whole width, and joins what its patches show into stretches.
+import parallel
 import ./bounds { Bounds }
 import ./extent { Extent, Sides, on_the_line }
 import ./geometry { Point }
@@ -24,25 +25,18 @@ pub fn follow(
   line: [Stretch],
 ) -> List<Band> {
   patches = patch.along(road, width)
-  thin = search(
-    patches,
-    Index(triangles.filter(each => each.thinnest() < threshold)),
-    (area, each) => {
-      (extent, least) = try area.thin_part(each, threshold)
-      Run { extent, thinnest: least }
-    },
-  )
-
-  // From a measured place on the line, there's no way to unmeasured ice but across a rim.
-  gaps = search(patches, Index(rim.around(triangles)), (area, each) => {
-    Run { extent: try area.gap_beside(each), thinnest: none }
+  thin_triangles = Index(triangles.filter(each => each.thinnest() < threshold))
+  thin = search(patches, thin_triangles, line_runs(line, true), (area, each) => {
+    (extent, least) = try area.thin_part(each, threshold)
+    Run { extent, is_thin: true, thinnest: least }
   })
 
-  thin_bands =
-    with_line(thin, line.filter(each => each.finding is :thin(_))).map(run => thin_band(run.value))
-  gap_bands = with_line(gaps, line.filter(each => each.finding is :unmeasured))
-    .map(run => gap_band(run.value))
-  thin_bands + gap_bands
+  // From a measured place on the line, there's no way to unmeasured ice but across a rim.
+  gaps = search(patches, Index(rim.around(triangles)), line_runs(line, false), (area, each) => {
+    Run { extent: try area.gap_beside(each), is_thin: false, thinnest: none }
+  })
+
+  thin.map(run => thin_band(run.value)) + gaps.map(run => gap_band(run.value))
 }
 
 // The very thinnest of the readings and the estimates in the strip, and whether it's a reading.
@@ -83,20 +77,70 @@ fn first_of<T: Shape>(
 
 fn may_beat(first: Sounding?, area: Patch, bounds: Bounds, floor: Thickness) -> Bool {
   reach = area.reach(bounds) else return false
-  first is not some(least) or least.may_yield_to(floor, reach.from, bounds)
+  may_yield(first, floor, reach, bounds)
 }
 
-data Run { extent: Extent, thinnest: Sounding? }
+// A thin run that comes from the line has no `thinnest` until it's joined to one from a patch.
+data Run { extent: Extent, is_thin: Bool, thinnest: Sounding? }
 
 // Runs of one kind, in order, none of which touch. They're boxed because a long leg's are found in
 // no order, so that each may have to move many others along.
 type Runs = List<Box<Run>>
 
+// The line is part of the strip, on both of its sides.
+fn line_runs(line: [Stretch], is_thin: Bool) -> List<Run> {
+  line
+    .filter(each => if is_thin { each.finding is :thin(_) } else { each.finding is :unmeasured })
+    .map(each => {
+      Run {
+        extent: Extent { from: each.from, to: each.to, sides: on_the_line },
+        is_thin,
+        thinnest: none,
+      }
+    })
+}
+
+const patches_per_task = 128
+
+// Joins the line's runs of one kind to those that the shapes give.
+fn search<T: Shape>(
+  patches: [Patch],
+  index: Index<T>,
+  line: [Run],
+  judge: pure fn(Patch, T) -> Run?,
+) -> Runs {
+  parts = parallel.filled_by(patches.size.ceil_div(patches_per_task), part => {
+    search_part(
+      patches[part * patches_per_task..].first_items(patches_per_task),
+      index,
+      line,
+      judge,
+    )
+  })
+
+  var all = line.map(run => Box.of(run))
+  for part in take parts { all.append(part) }
+  all.sort_with((a, b) => a.extent.from.is_before(b.extent.from))
+  var joined = Runs()
+  for run in all { add(edit joined, run.value) }
+  joined
+}
+
 // A wide strip may cover the whole survey on every leg. So this passes over the shapes that
-// couldn't change the runs so far.
-fn search<T: Shape>(patches: [Patch], index: Index<T>, judge: fn(Patch, T) -> Run?) -> Runs {
-  var runs = Runs()
+// couldn't change the runs so far, and it starts each leg with the line's.
+fn search_part<T: Shape>(
+  patches: [Patch],
+  index: Index<T>,
+  line: [Run],
+  judge: pure fn(Patch, T) -> Run?,
+) -> Runs {
+  var runs = Runs(), next = line.partition_point(run => run.extent.to.leg < patches[0].leg)
   for area in patches {
+    while next < line.size and line[next].extent.from.leg <= area.leg {
+      add(edit runs, line[next])
+      next += 1
+    }
+
     var walk = index.walk()
     while index.next(edit walk, (bounds, floor) => may_add(runs, area, bounds, floor))
         is some(shape) {
@@ -111,8 +155,11 @@ fn may_add(runs: [Box<Run>], area: Patch, bounds: Bounds, floor: Thickness) -> B
   reach = area.reach(bounds) else return false
   run = runs.get(runs.partition_point(each => each.extent.to.is_before(reach.from)))
     else return true
-  not run.extent.covers(reach)
-    or (run.thinnest is some(least) and least.may_yield_to(floor, reach.from, bounds))
+  not run.extent.covers(reach) or (run.is_thin and may_yield(run.thinnest, floor, reach, bounds))
+}
+
+fn may_yield(thinnest: Sounding?, floor: Thickness, reach: Extent, bounds: Bounds) -> Bool {
+  thinnest is not some(least) or least.may_yield_to(floor, reach.from, bounds)
 }
 
 // Joins the run to those that it touches.
@@ -131,21 +178,6 @@ fn add(edit runs: Runs, take run: Run) {
     runs[first] = Box.of(run)
     runs.remove_range(first + 1, end)
   }
-}
-
-// The line is part of the strip, on both of its sides.
-fn with_line(take runs: Runs, line: [Stretch]) -> Runs {
-  for each in line {
-    runs.push(Box.of(Run {
-      extent: Extent { from: each.from, to: each.to, sides: on_the_line },
-      thinnest: none,
-    }))
-  }
-
-  runs.sort_with((a, b) => a.extent.from.is_before(b.extent.from))
-  var joined = Runs()
-  for run in runs { add(edit joined, run.value) }
-  joined
 }
 
 fn thin_band(run: Run) -> Band {

@@ -38,3 +38,11 @@ fn expect_bands_of_model(job: Job) {
     expect max(miss.x.abs(), miss.y.abs()) < 0.5 + 1e-6
   }
 }
+
+test "bands go on from one task's patches to the next's" (seed: u64) {
+  var job = random_wide_job(seed, :crowded)
+  job.readings.truncate(8)
+  lap = job.points
+  while job.assessed().road.legs.size <= patches_per_task { job.points.append(lap + lap) }
+  expect_bands_of_model(job)
+}
