@@ -4,11 +4,14 @@
 // level counts with the thicker ice, and a contour through it needs no special case.
 must only panic explicitly
 
+import ./geometry { Point }
 import ./survey { Hole, Thickness }
 import ./triangle { Triangle }
 
 // The exact point (x / scale, y / scale).
 pub data Spot { x: Int, y: Int, scale: Int }
+
+pub fn Spot.of(point: Point) -> Spot { Spot { x: point.x, y: point.y, scale: 1 } }
 
 // A side of a triangle that a contour crosses. The triangles on both sides name it the same way.
 pub data Crossing { thin: Hole, thick: Hole }

@@ -1,5 +1,6 @@
 // One convex part of the strip, and what one triangle, hole or rim shows of the ice in it.
 import ./bounds { Bounds }
+import ./contour_segment { Spot }
 import ./exact { Exact }
 import ./extent { Extent, Sides }
 import ./geometry { Point, turn }
@@ -8,7 +9,7 @@ import ./polygon { Polygon, Position, Slope }
 import ./rim { Rim }
 import ./road { Place, Road, Tenths }
 import ./sounding { Sounding, fraction, small }
-import ./span { Fraction, leg_start }
+import ./span { Fraction, leg_end, leg_start }
 import ./survey { Hole, Thickness }
 import ./triangle { Triangle }
 import ./whole { Whole }
@@ -140,6 +141,8 @@ pub fn Patch.thinnest(self, triangle: Triangle) -> Sounding? {
 
 // Where the triangle is below the threshold in the patch, and its thinnest point there.
 pub fn Patch.thin_part(self, triangle: Triangle, threshold: Thickness) -> (Extent, Sounding)? {
+  if @uncut_thin_part(triangle, threshold) is some(found) { return found }
+
   ice = Ice.of(triangle, @origin)
   var part = @part_of([triangle.a.at, triangle.b.at, triangle.c.at])
   least = try @thinnest_of(part, ice)
@@ -154,6 +157,59 @@ pub fn Patch.thin_part(self, triangle: Triangle, threshold: Thickness) -> (Exten
   })
 
   (extent, least)
+}
+
+// A shortcut for most of a wide strip's triangles, which are wholly in a rectangle and to one side
+// of its line. Their thin parts have no roots in them. This is none for any other triangle.
+fn Patch.uncut_thin_part(self, triangle: Triangle, threshold: Thickness) -> (Extent, Sounding)? {
+  :rectangle(end, edge) = @shape else return none
+  holes = [triangle.a, triangle.b, triangle.c]
+  is_left = @measure(@heading.to_left(), Spot.of(triangle.a.at)) > 0
+  across = if is_left { @heading.to_left() } else { @heading.to_left().reversed() }
+  for hole in holes {
+    spot = Spot.of(hole.at)
+    if not (0 <= @measure(@heading, spot) <= end and 0 < @measure(across, spot) <= edge) {
+      return none
+    }
+  }
+
+  thin_holes = holes.filter(hole => hole.thickness < threshold)
+  var corners = thin_holes.map(hole => Spot.of(hole.at))
+  if contour_segment.across(triangle, threshold) is some(segment) {
+    corners.extend([segment.entry.spot(threshold), segment.exit.spot(threshold)])
+  }
+
+  var from = leg_end, to = leg_start, near = leg_end
+  for spot in corners {
+    ahead = Fraction { part: @measure(@heading, spot), whole: i128(end) * spot.scale }
+    aside = Fraction { part: @measure(across, spot), whole: i128(edge) * spot.scale }
+    if ahead.is_before(from) { from = ahead }
+    if to.is_before(ahead) { to = ahead }
+    if aside.is_before(near) { near = aside }
+  }
+
+  lowest = try thin_holes.min_by(hole => {
+    (hole.thickness, @measure(@heading, Spot.of(hole.at)), hole.at.x, hole.at.y)
+  })
+
+  distance = @in_tenths(Exact(near.part).over(Whole(near.whole / edge)))
+  extent = Extent {
+    from: Place { leg: @leg, along: from },
+    to: Place { leg: @leg, along: to },
+    sides: if is_left {
+      Sides { left: distance, right: none }
+    } else {
+      Sides { left: none, right: distance }
+    },
+  }
+
+  (extent, @sounding(Position.of(lowest.at, @origin), Exact(lowest.thickness)))
+}
+
+// The heading's slope at the spot, times the spot's scale.
+fn Patch.measure(self, heading: Heading, spot: Spot) -> i128 {
+  i128(heading.x) * (spot.x - @origin.x * spot.scale)
+    + i128(heading.y) * (spot.y - @origin.y * spot.scale)
 }
 
 // Where the unmeasured ice beside the rim is in the patch.
@@ -240,11 +296,12 @@ fn Patch.extent_of(self, part: Polygon, counts: fn(Slope) -> Bool) -> Extent {
 fn Patch.nearness(self, part: Polygon, across: Slope, counts: fn(Slope) -> Bool) -> Tenths? {
   (near, far) = part.range(across)
   if far.sign() < 0 or (far.sign() == 0 and not counts(across)) { return none }
-  if near.sign() <= 0 {
-    0.0
-  } else {
-    root_in_tenths(near.times(near).over(Whole(@heading.square())))
-  }
+  if near.sign() <= 0 { 0.0 } else { @in_tenths(near) }
+}
+
+// The distance from the line at which the slope across it has a value, rounded down.
+fn Patch.in_tenths(self, across: Exact) -> Tenths {
+  root_in_tenths(across.times(across).over(Whole(@heading.square())))
 }
 
 // A wedge is on the outer side of its bend, or on both if the road turns right back.
