@@ -1,11 +1,14 @@
 // These tests read the report's text back, as the crew would, and compare it with the model.
+import random
 import ./assessment { Limits }
 import ./model { Job, Run, Station, Terrain, random_job, random_wide_job }
+import ./leg { Leg }
 import ./road { Tenths }
-import ./samples { hole, point }
+import ./samples { estimate_at, hole, point }
 import ./strip_model { first_low, sweep, tenths_below }
 import ./suggestions
 import ./survey { Hole }
+import ./vector { Vector }
 
 fn printed(job: Job) -> Text {
   found = job.assessed()
@@ -285,4 +288,95 @@ test touched_at {
   7  => "UNMEASURED 0.0 50.0 50.0 unknown 0.0 0.0 0 0 50 0, THIN 6.9 7.1 0.2 30.0 10.0 - 7 0 7 0"
   50 => "UNMEASURED 0.0 50.0 50.0 unknown 0.0 0.0 0 0 50 0, THIN 49.9 50.0 0.1 30.0 10.0 - 50 0 50 0"
   51 => "UNMEASURED 0.0 50.0 50.0 unknown 0.0 0.0 0 0 50 0"
+}
+
+// Holes and bends that are anywhere in the coordinates' range, under a strip of any width.
+fn vast_job(edit rng: random.Rng) -> Job {
+  size = [3_000_000, 2_000_000_000][rng.below(2)]
+  spots = List.filled_by(16, _ => point(rng.below(size) - size / 2, rng.below(size) - size / 2))
+  Job {
+    readings: spots[..14].map(at => Hole { at, thickness: rng.below(1_000_001) }),
+    points: spots[12..],
+    limits: Limits { threshold: 400_000, max_side: size / 2, width: 1 + rng.below(1_000_000) },
+  }
+}
+
+// One way that the strip covers a point. `aside` is from the line, or from the bend's point.
+data Cover { distance: F64, aside: F64, is_left: Bool, is_right: Bool }
+
+// The point is (x / 4, y / 4). Whether it's in the strip is worked out exactly.
+fn covers_of(legs: [Leg], width: i128, x: i128, y: i128) -> List<Cover> {
+  var covers = List<Cover>(), so_far = 0.0
+  for i, leg in legs {
+    (px, py) = (x - 4 * leg.start.x, y - 4 * leg.start.y)
+    (dx, dy) = (leg.end.x - leg.start.x, leg.end.y - leg.start.y)
+    (ahead, left, square) = (px * dx + py * dy, py * dx - px * dy, i128(dx) * dx + dy * dy)
+    length = F64(square).sqrt()
+    if 0 <= ahead <= 4 * square
+        and left.abs() < 1 << 60
+        and left * left <= 4 * width * width * square {
+      (distance, aside) = (so_far + F64(ahead) / length / 4.0, F64(left.abs()) / length / 4.0)
+      covers.push(Cover { distance, aside, is_left: left >= 0, is_right: left <= 0 })
+    }
+
+    if i > 0 and ahead < 0 and px * px + py * py <= 4 * width * width {
+      before = legs[i - 1].start
+      turn = geometry.turn(before, leg.start, leg.end)
+      if px * (leg.start.x - before.x) + py * (leg.start.y - before.y) > 0 {
+        aside = F64(px * px + py * py).sqrt() / 4.0
+        covers.push(Cover { distance: so_far, aside, is_left: turn <= 0, is_right: turn >= 0 })
+      }
+    }
+
+    so_far += length
+  }
+
+  covers
+}
+
+test "no point of the strip is left out, or looks thicker or farther off than it is" (seed: u64) {
+  var rng = random.new(seed)
+  job = if each(false, true) {
+    vast_job(edit rng)
+  } else {
+    random_wide_job(seed, each(Terrain.all))
+  }
+
+  (text, triangles, legs) = (printed(job), job.triangles(), job.assessed().road.legs)
+  (rows, thinnest) = (table_rows(text, "Stretches"), summary_line(text, "Thinnest:")[2])
+  width = job.limits.width else panic("it has a width")
+
+  var spots = job.holes().map(each => (4 * each.at.x, 4 * each.at.y, some(each.thickness)))
+  for _ in 0..200 {
+    leg = legs[rng.below(legs.size)]
+    on_line = Vector.of(leg.start)
+      + (Vector.of(leg.end) - Vector.of(leg.start)) * max(1.3 * rng.float() - 0.3, 0.0)
+    at = on_line + Vector { x: rng.float() - 0.5, y: rng.float() - 0.5 } * F64(width + 1)
+    (some(x), some(y)) =
+      ((4.0 * at.x).round().to_int(), (4.0 * at.y).round().to_int()) else panic("it's finite")
+    spots.push((x, y, none))
+  }
+
+  for (x, y, reading) in spots {
+    estimate = estimate_at(triangles, x, y, 4).map(((top, bottom)) => Int(10 * top / bottom))
+    for cover in covers_of(legs, width, x, y) {
+      if (reading.map(n => 10 * n) else estimate) is some(known) {
+        expect tenths(thinnest) <= known
+      }
+
+      if estimate is some(known) and known >= 10 * job.limits.threshold { continue }
+
+      // A float holds the longest distances to about a millionth.
+      expect rows.any(row => {
+        (if estimate is some(known) {
+          row[0] == "THIN" and tenths(row[4]) <= known
+        } else {
+          row[0] == "UNMEASURED"
+        })
+          and number(row[1]) - 1e-5 <= cover.distance <= number(row[2]) + 1e-5
+          and (not cover.is_left or (row[5] != "-" and number(row[5]) <= cover.aside + 1e-9))
+          and (not cover.is_right or (row[6] != "-" and number(row[6]) <= cover.aside + 1e-9))
+      })
+    }
+  }
 }

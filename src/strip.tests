@@ -1,5 +1,7 @@
+import ./assessment { Limits }
 import ./model { Job, Terrain, random_wide_job }
 import ./road { Place }
+import ./samples { hole, point }
 import ./strip_model { first_low, offset, sweep, tenths_below }
 
 // To a millionth.
@@ -45,4 +47,41 @@ test "bands go on from one task's patches to the next's" (seed: u64) {
   lap = job.points
   while job.assessed().road.legs.size <= patches_per_task { job.points.append(lap + lap) }
   expect_bands_of_model(job)
+}
+
+// The model's floats can't follow numbers this large, which need more than 128 bits.
+test "a survey that's enlarged has the same bands" (seed: u64) {
+  job = random_wide_job(seed, each(Terrain.crowded, Terrain.gentle))
+  (origin, width) = (job.points[0], job.limits.width else panic("it has a width"))
+  factor = 1_000_000 / width
+  moved = job.points.map(at => point((at.x - origin.x) * factor, (at.y - origin.y) * factor))
+  large = Job {
+    readings: job.readings.map(each => {
+      hole(
+        (each.at.x - origin.x) * factor,
+        (each.at.y - origin.y) * factor,
+        each.thickness * 80_021,
+      )
+    }),
+    points: moved,
+    limits: Limits {
+      threshold: 3 * 80_021,
+      max_side: job.limits.max_side * factor,
+      width: width * factor,
+    },
+  }.assessed()
+
+  small = job.assessed()
+  expect large.bands.size == small.bands.size
+  for i, band in small.bands {
+    other = large.bands[i]
+    for (a, b) in [(band.stretch.from, other.stretch.from), (band.stretch.to, other.stretch.to)] {
+      expect (distance_to(small.road, a) - distance_to(small.road, b)).abs() < 1e-9
+    }
+
+    expect band.sides.left?.units == other.sides.left.map(near => near.units / factor)
+    expect band.sides.right?.units == other.sides.right.map(near => near.units / factor)
+    expect band.stretch.thinnest()?.thickness.units
+      == other.stretch.thinnest().map(least => least.thickness.units / 80_021)
+  }
 }
