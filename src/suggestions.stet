@@ -108,6 +108,8 @@ type Planner {
   taken: Grid,  // the holes that are drilled or suggested
   suggestions: List<Suggestion> = [],
   has_more: Bool = false,
+  // so that a strip which covers the same ice again needn't try it again
+  settled: Set<Square> = Set(),
 }
 
 // The rungs are half of `side` wide, and at most two thirds of it apart. On a straight road that
@@ -176,8 +178,7 @@ fn Planner.cover(edit self, gap: Stretch, lane: Lane, ground: Ground) {
   first = @suggestions.size
   @add_wide_ladder(gap, lane, ground)
   for area in footprint.areas(@road, gap.from, gap.to, lane) {
-    (center, radius) = area.circle()
-    @fill_circles_in(center, radius + @side / 2.0, area, ground)
+    for square in @squares_over(area) { _ = @fill_circles_in(square, area, ground) }
   }
 
   @suggestions[first..].sort_by(each => each.distance)
@@ -209,34 +210,62 @@ fn Planner.spread(self, from: F64, to: F64) -> Spread {
 
 fn Spread.at(self, step: Int) -> F64 { @from + (@to - @from) * F64(step) / F64(@steps) }
 
+// One of a grid of squares that starts at the origin. Each level's are twice as wide as the last's.
+data Square { level: Size, x: Int, y: Int }
+
+// At level 0, no point of a square is more than a twentieth of `side` from its middle.
+fn Planner.width_at(self, level: Size) -> F64 { @side / 15.0 * F64(1 << level) }
+
+// These hold the center of every circle that's `side` across and reaches the area.
+fn Planner.squares_over(self, area: Area) -> List<Square> {
+  (center, radius) = area.circle()
+  reach = radius + @side / 2.0
+  var level = 0
+  while @width_at(level) < 2.0 * reach { level += 1 }
+  corner = (center - Vector { x: reach, y: reach }) / @width_at(level)
+  (some(x), some(y)) =
+    (corner.x.floor().to_int(), corner.y.floor().to_int()) else panic("it's finite")
+  two_by_two(level, x, y)
+}
+
+fn two_by_two(level: Size, x: Int, y: Int) -> List<Square> {
+  [x, x + 1].flat_map(column => [y, y + 1].map(row => Square { level, x: column, y: row }))
+}
+
 // Puts a hole in each empty circle that's `side` across, reaches a gap in the area, and has its
-// center in the square that goes `reach` each way from `center`. A square that might have such a
-// center is quartered, until it's small enough for one hole to serve all of its circles.
-fn Planner.fill_circles_in(edit self, center: Vector, reach: F64, area: Area, ground: Ground) {
-  if @has_more or max(center.x.abs(), center.y.abs()) - reach > F64(max_coordinate) { return }
-  (radius, doubt) = (@side / 2.0, reach * 1.42)
+// center in the square. A square that might have such a center is quartered, until it's small
+// enough for one hole to serve all of its circles. Returns whether no other area could need more of
+// it.
+fn Planner.fill_circles_in(edit self, square: Square, area: Area, ground: Ground) -> Bool {
+  width = @width_at(square.level)
+  center = Vector { x: F64(square.x) + 0.5, y: F64(square.y) + 0.5 } * width
+  (radius, doubt) = (@side / 2.0, width * 0.71)
   (nearest, distance) = area.nearest(center)
   away = (center - nearest).length()
-  if away > radius + doubt or (doubt < radius and @taken.has_within(center, radius - doubt)) {
-    return
-  }
+  if @settled.has(square) { return true }
+  if @has_more or away > radius + doubt { return false }
 
-  if not ground.has_gap_within(center, radius + doubt) { return }
-
-  if doubt > @side / 20.0 {
-    for (x, y) in [(-0.5, -0.5), (-0.5, 0.5), (0.5, -0.5), (0.5, 0.5)] {
-      @fill_circles_in(center + Vector { x, y } * reach, reach / 2.0, area, ground)
+  is_needed = max(center.x.abs(), center.y.abs()) - width / 2.0 <= F64(max_coordinate)
+    and (doubt > radius or not @taken.has_within(center, radius - doubt))
+    and ground.has_gap_within(center, radius + doubt)
+  if is_needed and square.level > 0 {
+    var is_settled = true
+    for quarter in two_by_two(square.level - 1, 2 * square.x, 2 * square.y) {
+      if not @fill_circles_in(quarter, area, ground) { is_settled = false }
     }
 
-    return
+    if not is_settled { return false }
+  } else if is_needed {
+    // Closer to the road is better, if the hole is still in the circle once it's rounded.
+    @offer(
+      nearest + (center - nearest) * (@side / 4.0 / max(away, @side / 4.0)),
+      @on_road(distance),
+    )
+    if not @taken.has_within(center, radius - doubt) { @offer(center, @on_road(distance)) }
   }
 
-  // Closer to the road is better, if the hole is still in the circle once it's rounded.
-  if away > @side / 4.0 {
-    @offer(nearest + (center - nearest) * (@side / 4.0 / away), @on_road(distance))
-  }
-
-  if not @taken.has_within(center, radius - doubt) { @offer(center, @on_road(distance)) }
+  @settled.add(square)
+  true
 }
 
 // A ladder goes on past the road's ends.
