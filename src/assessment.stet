@@ -25,6 +25,7 @@ pub type Assessment {
   claim stretches.are_joined(@stretches)
   claim stretches.goes_on_at(@stretches, Place { leg: @road.legs.size, along: leg_start })
   claim every stretch in @stretches { stretch.is_true(@road.legs, @triangles, @limits.threshold) }
+  claim @limits.width is none or strip.lists_line(@bands, @stretches)
 
 pub fn assess(readings: [Hole], take road: Road, limits: Limits) -> Assessment {
   claim result.limits == limits and result.road == old road

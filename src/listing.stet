@@ -52,20 +52,49 @@ pub fn rows(found: Assessment) -> List<Row> {
 
 // The rows for the road's strip, in place of those for its line.
 pub fn strip_rows(found: Assessment) -> List<Row> {
+  // There's a row for each band, and no other.
+  claim every band in found.bands {
+    band.stretch.finding is :not_below(_) or any row in result { row.shows(band, found.road) }
+  }
+
+  claim every row in result {
+    any band in found.bands { row.shows(band, found.road) }
+  }
+
+  claim every later in 0..result.size, earlier in 0..later {
+    result[earlier].from < result[later].from
+      or (result[earlier].from == result[later].from
+        and (result[earlier].warning is :thin(_) or result[later].warning is :unmeasured))
+  }
+
   found.bands
     .filter_map(band => band_row(found.road, band))
     .sorted_by(row => (row.from, row.warning is :unmeasured))
 }
 
 fn band_row(road: Road, band: Band) -> Row? {
+  claim (result is none) == (band.stretch.finding is :not_below(_))
+  claim if result is some(row) { row.shows(band, road) }
+
   Band { stretch, sides, .. } = band
   warning = try warning_of(stretch.finding)
   var from = road.distance_before(stretch.from), to = road.distance_after(stretch.to)
 
   // A wedge, or a lone point at the strip's edge, has no length along the road.
   if from == to {
+    spec tenths = from.units
     from = max(from - 0.1, 0.0)
     to = min(to + 0.1, road.length())
+    proof span.order_is_transitive()
+    proof road.distance_grows(
+      stretch.to,
+      Place { leg: road.legs.size - 1, along: span.leg_end },
+      to.units,
+    )
+    proof road.tenths_are_ordered(stretch.from, from.units, tenths)
+    proof road.tenths_are_ordered(stretch.from, tenths + 1, from.units + 2)
+    proof road.tenths_are_ordered(stretch.to, tenths, to.units)
+    proof road.tenths_are_ordered(stretch.to, to.units - 2, tenths - 1)
   }
 
   Row { stretch, warning, from, to, length: to - from, sides }
@@ -88,6 +117,49 @@ pub spec fn Row.is_faithful(self, road: Road) -> Bool {
       :unmeasured => @stretch.finding is :unmeasured
       :thin(thinnest) => @stretch.finding is :thin(least) and least.thickness == thinnest
     }
+}
+
+// The row has its band's figures, and its ends are rounded outward, by two tenths at most.
+pub spec fn Row.shows(self, band: Band, road: Road) -> Bool {
+  opaque
+  (from, to) = (band.stretch.from, band.stretch.to)
+  @stretch == band.stretch
+    and @sides == band.sides
+    and road.has_passed(from, @from.units)
+    and not road.has_passed(from, @from.units + 2)
+    and road.is_within(to, @to.units)
+    and not road.is_within(to, @to.units - 2)
+    and @length.units == @to.units - @from.units
+    and match @warning {
+      :unmeasured => @stretch.finding is :unmeasured
+      :thin(thinnest) => @stretch.finding is :thin(least) and least.thickness == thinnest
+    }
+}
+
+// Each row that the line would have is within one of its kind that the strip has.
+pub proof fn width_loses_no_row(found: Assessment, narrow: Row) {
+  require found.limits.width is not none
+
+  claim if rows(found) returns line and strip_rows(found) returns wide {
+    if line.has(narrow) {
+      any row in wide { row.takes_in(narrow) }
+    }
+  }
+
+  if rows(found) returns line and strip_rows(found) returns wide and line.has(narrow) {
+    prove found.stretches.has(narrow.stretch)
+    prove every band in found.bands, row in wide {
+      if band.holds(narrow.stretch) and row.shows(band, found.road) { row.takes_in(narrow) }
+    } by {
+      row_takes_in(row, band, narrow, found.road)
+    }
+  }
+}
+
+spec fn Row.takes_in(self, other: Row) -> Bool {
+  (@warning is :unmeasured) == (other.warning is :unmeasured)
+    and @from <= other.from
+    and other.to <= @to
 }
 
 // This goes by the retained triangles alone. If they overlap, as they do along a side, it asks for

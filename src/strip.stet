@@ -24,6 +24,8 @@ pub fn follow(
   threshold: Thickness,
   line: [Stretch],
 ) -> List<Band> {
+  claim lists_line(result, line)
+
   patches = patch.along(road, width)
   thin_triangles = Index(triangles.filter(each => each.thinnest() < threshold))
   thin = search(patches, thin_triangles, line_runs(line, true), (area, each) => {
@@ -37,6 +39,23 @@ pub fn follow(
   })
 
   thin.map(run => thin_band(run.value)) + gaps.map(run => gap_band(run.value))
+}
+
+// Each thin or unmeasured stretch of the line is within a band of its kind, which comes right up to
+// the line on both sides.
+pub spec fn lists_line(bands: [Band], line: [Stretch]) -> Bool {
+  every stretch in line {
+    stretch.finding is :not_below(_) or any band in bands { band.holds(stretch) }
+  }
+}
+
+pub spec fn Band.holds(self, line: Stretch) -> Bool {
+  extent = Extent { from: @stretch.from, to: @stretch.to, sides: @sides }
+  extent.holds(Extent { from: line.from, to: line.to, sides: on_the_line })
+    and match (@stretch.finding, line.finding) {
+      (:thin(_), :thin(_)) | (:unmeasured, :unmeasured) => true
+      else => false
+    }
 }
 
 // The very thinnest of the readings and the estimates in the strip, and whether it's a reading.
@@ -87,6 +106,10 @@ data Run { extent: Extent, is_thin: Bool, thinnest: Sounding? }
 // no order, so that each may have to move many others along.
 type Runs = List<Box<Run>>
 
+spec fn is_held(extent: Extent, runs: [Box<Run>]) -> Bool {
+  any run in runs { run.extent.holds(extent) }
+}
+
 // The line is part of the strip, on both of its sides.
 fn line_runs(line: [Stretch], is_thin: Bool) -> List<Run> {
   line
@@ -109,6 +132,8 @@ fn search<T: Shape>(
   line: [Run],
   judge: pure fn(Patch, T) -> Run?,
 ) -> Runs {
+  claim every run in line { is_held(run.extent, result) }
+
   parts = parallel.filled_by(patches.size.ceil_div(patches_per_task), part => {
     search_part(
       patches[part * patches_per_task..].first_items(patches_per_task),
@@ -122,7 +147,12 @@ fn search<T: Shape>(
   for part in take parts { all.append(part) }
   all.sort_with((a, b) => a.extent.from.is_before(b.extent.from))
   var joined = Runs()
-  for run in all { add(edit joined, run.value) }
+  for done, run in all {
+    invariant every earlier in all[..done] { is_held(earlier.extent, joined) }
+
+    add(edit joined, run.value)
+  }
+
   joined
 }
 
@@ -164,9 +194,20 @@ fn may_yield(thinnest: Sounding?, floor: Thickness, reach: Extent, bounds: Bound
 
 // Joins the run to those that it touches.
 fn add(edit runs: Runs, take run: Run) {
+  claim is_held((old run).extent, runs)
+  claim every extent: Extent {
+    if is_held(extent, old runs) { is_held(extent, runs) }
+  }
+
   first = runs.partition_point(each => each.extent.to.falls_short_of(run.extent.from))
   var end = first
   while end < runs.size and not run.extent.to.falls_short_of(runs[end].extent.from) {
+    // The run has taken in all that it's about to replace.
+    invariant first <= end <= runs.size and run.extent.holds((old run).extent)
+    invariant every i in first..end, inner: Extent {
+      if runs[i].extent.holds(inner) { run.extent.holds(inner) }
+    }
+
     run.extent = run.extent.union(runs[end].extent)
     run.thinnest = sounding.first(run.thinnest.take(), runs[end].thinnest)
     end += 1

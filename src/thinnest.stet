@@ -23,8 +23,20 @@ pub data Figure { value: Value, place: Place }
 // The figure, and the whole position that's nearest to it. The line's figure stands unless a point
 // of the strip is thinner as it's printed.
 pub fn for_summary(found: Assessment) -> (Figure, Point)? {
+  claim every leg in found.road.legs {
+    is_lower_bound(result?.0, leg, found.holes, found.triangles)
+  }
+
+  claim if found.limits.width is none and result is some((figure, _)) { figure.is_on_road(found) }
+
   line = on_road(found)
   if in_strip(found, line) is some((figure, at)) and is_thinner(figure.tenths(), line) {
+    prove every leg in found.road.legs {
+      is_lower_bound(figure, leg, found.holes, found.triangles)
+    } by {
+      stays_a_bound(figure, line, leg, found.holes, found.triangles)
+    }
+
     return (figure, at)
   }
 

@@ -20,3 +20,14 @@ proof fn place_is_listed(listed: [Row], found: Assessment, place: Place) {
     }
   }
 }
+
+proof fn row_takes_in(row: Row, band: Band, narrow: Row, road: Road) {
+  require row.shows(band, road), band.holds(narrow.stretch), narrow.is_faithful(road)
+
+  claim row.takes_in(narrow)
+
+  road.distance_grows(band.stretch.from, narrow.stretch.from, row.from.units)
+  road.distance_grows(narrow.stretch.to, band.stretch.to, row.to.units)
+  road.tenths_are_ordered(narrow.stretch.from, narrow.from.units + 1, row.from.units)
+  road.tenths_are_ordered(narrow.stretch.to, row.to.units, narrow.to.units - 1)
+}
