@@ -85,7 +85,8 @@ fn band_row(road: Road, band: Band) -> Row? {
     spec tenths = from.units
     from = max(from - 0.1, 0.0)
     to = min(to + 0.1, road.length())
-    proof span.order_is_transitive()
+
+    // No place is beyond either end of the road, so stopping there leaves none out.
     proof road.distance_grows(
       stretch.to,
       Place { leg: road.legs.size - 1, along: span.leg_end },
@@ -94,7 +95,6 @@ fn band_row(road: Road, band: Band) -> Row? {
     proof road.tenths_are_ordered(stretch.from, from.units, tenths)
     proof road.tenths_are_ordered(stretch.from, tenths + 1, from.units + 2)
     proof road.tenths_are_ordered(stretch.to, tenths, to.units)
-    proof road.tenths_are_ordered(stretch.to, to.units - 2, tenths - 1)
   }
 
   Row { stretch, warning, from, to, length: to - from, sides }

@@ -79,6 +79,8 @@ pub fn on_road(found: Assessment) -> Figure? {
 
   for number, leg in found.road.legs {
     invariant is_at_most(least, first)
+
+    // The figure is always a real reading or estimate.
     invariant if least is some(figure) { figure.is_on_road(found) }
 
     // The figure only gets thinner, so it stays a bound for the legs that are done.
@@ -101,6 +103,8 @@ pub fn on_road(found: Assessment) -> Figure? {
     proof near_is_enough(
       least, before, leg, near_holes, near_triangles, found.holes, found.triangles,
     )
+
+    // A thinner figure is still a bound for the earlier legs.
     prove every done in found.road.legs[..number] {
       is_lower_bound(least, done, found.holes, found.triangles)
     } by {

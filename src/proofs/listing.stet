@@ -28,6 +28,4 @@ proof fn row_takes_in(row: Row, band: Band, narrow: Row, road: Road) {
 
   road.distance_grows(band.stretch.from, narrow.stretch.from, row.from.units)
   road.distance_grows(narrow.stretch.to, band.stretch.to, row.to.units)
-  road.tenths_are_ordered(narrow.stretch.from, narrow.from.units + 1, row.from.units)
-  road.tenths_are_ordered(narrow.stretch.to, row.to.units, narrow.to.units - 1)
 }

@@ -26,9 +26,4 @@ pub proof fn Road.tenths_are_ordered(self, place: Place, less: Int, more: Int) {
   claim if less <= more and @has_passed(place, more) { @has_passed(place, less) }
   claim if less <= more and @is_within(place, less) { @is_within(place, more) }
   claim if place.leg < @legs.size { @has_passed(place, 0) }
-
-  if place.leg < @legs.size {
-    @starts_grow(0, place.leg)
-    @starts_grow(0, place.leg + 1)
-  }
 }
