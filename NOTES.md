@@ -38,7 +38,7 @@
 - The map grows until the readings have room, up to about 30,000 pixels. Beyond that they overlap.
 - The report is printed before any file is saved. Each file is saved whole or not at all, and replaces an earlier one of its name. If the two outputs only turn out to be one file once the map is saved, the map stays, and the run exits with 2.
 - An output may be a pipe. One that's named as a stream, such as /dev/stdout or /dev/fd/1, follows the report and isn't refused. Any other name for the report's file is, even a link.
-- An input from any pipe, whether it's `<(cmd)`, a named pipe or /dev/stdin, may be fed by any file. So an output then only replaces a file that's empty, a map or a contours' file.
+- An input from any pipe, whether it's `<(cmd)`, a named pipe or /dev/stdin, or from a socket or a long here-document, may be fed by any file. So an output then only replaces a file that's empty, a map or a contours' file.
 
 ## Other rules, with `--width N`
 - N is a whole number from 1 to 1,000,000. The strip reaches N/2 to each side, square to the leg, edges included, and its ends are cut square. At a bend, the wedge on the outer side, out to N/2 from the bend's point, counts at the bend's distance. Ice that the strip covers twice counts at both distances.
@@ -46,8 +46,8 @@
 - Stretches of one kind are one row if they touch before they're rounded. Rows go by their printed "from", THIN first in a tie.
 - If "from" and "to" would be equal, each moves out a tenth, within the road's length. "Starts near" and "ends near" stay on the line, and don't move.
 - "Left" and "right" are how near the row's finding comes to the line on that side, or in a wedge to the bend's point, rounded down, or `-` if it has none there. The line belongs to both sides.
-- Where a slanting leg leaves a figure in doubt, it takes the cautious side.
+- Where a slanting leg leaves a figure in doubt, it takes the cautious side. Only distances along the road can be in doubt, by a billionth for each slanting leg so far, as they are without `--width`.
 - "Thinnest" stays as it is for the line, unless an estimate or a hole in the strip is thinner as printed. Then it's the very thinnest point, with its own position, and "measured" if it's a hole. Of equal points, it's the first along the road, then the least x, then the least y.
 - A thin row's check goes at the whole position that's nearest to its thinnest point, chosen the same way, unless a hole is there.
-- Suggestions for gaps are in rungs across the whole strip, out to a quarter of the longest side beyond its edges, with more wherever those leave room for a gap. Measured ice that's far from any gap gets none.
-- The map draws the strip's outline over the ice and under all else, and marks the rows on the road's line.
+- Suggestions for gaps are in rungs across the whole strip, out to a quarter of the longest side beyond its edges, with more wherever those leave room for a gap. Measured ice that's far from any gap gets none. If the road's length and width are both less than the longest side, the larger of them sets the spacing.
+- The map draws the strip's outline over the ice and under all else, and marks the rows on the road's line. Where the strip overlaps itself, its edges are drawn through each other.

@@ -28,6 +28,7 @@ arithmetic is exact, coordinates are within ±1,000,000,000, and thicknesses fro
 |-|-|
 | `--threshold N` | Ice below this thickness is thin. Required. |
 | `--max-side N` | Discard triangles with a longer side. Required. |
+| `--width N` | Judge the road across this width, from 1 to 1,000,000. Without it, only the center line is judged. |
 | `--map FILE` | Draw the contour map as SVG, for a web browser. |
 | `--contours FILE` | Write the contours' points as CSV, both rounded and as exact fractions. |
 | `--interval N` | The thickness between contours. The default gives up to ten, and the threshold is always traced too. |
@@ -35,6 +36,17 @@ arithmetic is exact, coordinates are within ±1,000,000,000, and thicknesses fro
 
 The summary's "Thinnest" is the least of the estimates on the road and the readings of the holes
 that are exactly on it. So it may name a point in an unmeasured stretch.
+
+With `--width 30`, the example's road is a strip that reaches 15 to each side, with square ends and
+a round wedge outside each bend. A distance is listed if any point across the strip is thin or
+unmeasured, so rows of the two kinds may overlap:
+
+    finding      from     to  length  thinnest  left  right  starts near  ends near
+    THIN        188.7  311.9   123.2      25.9   0.0    0.0  (181, 48)    (286, 112)
+
+"Left" and "right", facing along the road, are how near the finding comes to the line on that side,
+or `-` if it has none there. So 0.0 reaches the line, and 14.5 is a sliver at the edge. "Thinnest",
+the suggestions and the map then cover the whole strip too. NOTES.md has the exact rules.
 
 Stretches are rounded outward to a tenth of a unit, and estimates are rounded down. The suggestions
 know nothing of the shore, or of whether a place can be reached. Drill, add the readings and run it
@@ -58,7 +70,8 @@ pipe, which sets these limits:
 These hold for every run that doesn't stop with an error. They take the triangles as they're
 built, since building them is only tested.
 
-**The stretches that the report lists,** for the whole road and however short they are:
+**The stretches that the report lists without `--width`,** for the whole road and however short they
+are:
 
 - Every place that's outside the retained triangles is between the "from" and the "to" of an
   unmeasured row.
@@ -76,14 +89,24 @@ Where two triangles share a side, the estimate in these proofs is from one of th
 there, and overlap nowhere else, is part of the triangles' tests. The proofs stop at the rows'
 numbers, in src/listing.stet. Laying them out as text and adding up the totals are only tested.
 
-**The summary's "Thinnest"** is never above any retained triangle's estimate at any point of the
-road, nor above the reading of any hole that the road passes over, and it's only missing if there's
-neither. It's the reading of a hole that's exactly at its place, or an estimate there, rounded down
-to the tenth. Which place is given in a tie, whether a hole is called "measured" or "estimated", and
-printing the figure and its place are only tested.
+**With `--width`,** finding the thin and unmeasured ice beside the line is **only tested**. This
+much is proved:
 
-**The map's road:** the stretches cover the road from end to end, and are put in order with none
-lost: plain road first, then unmeasured, then thin. Drawing them in that order is only tested.
+- Each row that the line would have is within a row of the same kind.
+- Joining stretches of the strip never loses any of their road, or moves a finding away from the
+  line.
+- Each stretch that's found has a row with its figures, and there's no other row. Its ends are
+  rounded outward, by two tenths at most. The rows go by "from", with thin ones first in a tie.
+
+**The summary's "Thinnest"** is never above any retained triangle's estimate at any point of the
+road's line, nor above the reading of any hole that the line passes over. It's there if there's
+either. Without `--width`, it's the reading of a hole that's exactly at its place, or an estimate
+there, rounded down to the tenth. Which place is given in a tie, whether a hole is called "measured"
+or "estimated", printing the figure and its place, and what `--width` adds to it are only tested.
+
+**The map's road:** the line's stretches cover the road from end to end, and those that are drawn
+are put in order with none lost: plain road first, then unmeasured, then thin. Drawing them in that
+order, and putting the strip's warnings in place of the line's, are only tested.
 
 **The holes, triangles and contours:**
 
@@ -96,10 +119,10 @@ lost: plain road first, then unmeasured, then thin. Drawing them in that order i
 - The circle test and the cutting of legs can't overflow.
 
 **The command:** each file's whole text is parsed, and the report is made from all the readings and
-road points that come of that, with your threshold and longest side. No file is changed but the two
-outputs, and neither is saved until the whole report is printed and the check against overwriting
-has passed, which it has to do again after a save. The parsing, that check itself and what's put in
-the two outputs are only tested.
+road points that come of that, with your threshold, longest side and width. No file is changed but
+the two outputs, and neither is saved until the whole report is printed and the check against
+overwriting has passed, which it has to do again after a save. The parsing, that check itself and
+what's put in the two outputs are only tested.
 
 ## What's only tested
 
@@ -107,11 +130,15 @@ These are compared with slow models, or checked against their rule, on generated
 
 - The triangles are the Delaunay triangles, and they cover the holes' outline.
 - The report's text is read back and compared with a model of the whole road: each row, the totals,
-  the thinnest reading or estimate and the thin holes. The model also checks that a stretch goes on across
-  triangles and bends.
+  the thinnest reading or estimate and the thin holes. The model also checks that a stretch goes on
+  across triangles and bends.
+- With `--width`, the rows, their left and right, and the thinnest points with their ties are
+  compared with a model that looks across the strip along one ray after another. Points of the strip
+  are also drawn at random, up to the largest numbers. Each that's thin or unmeasured is in a row
+  that makes it look no thicker and no farther off, and none is thinner than "Thinnest".
 - The map's SVG is read back too: the road's stretches, the order of the layers, the shading of thin
-  ice, the holes, the contours and the suggestions. However crowded the holes are, they don't hide
-  thin or unmeasured road.
+  ice, the holes, the contours, the suggestions and the strip's outline. However crowded the holes
+  are, they don't hide thin or unmeasured road.
 - Nothing is called safe: the report, the map and the contours' file use only a fixed list of words.
 - Shuffling the rows changes no byte of the report, the map or the contours' file.
 - Whole contours of different thicknesses never cross or touch. That's of the exact points: on the
@@ -119,12 +146,12 @@ These are compared with slow models, or checked against their rule, on generated
 - Every row of the holes' file is read, or else the file is refused, even if cells are mistyped.
 - Away from the limits of the coordinates, there's a suggestion while there's a gap, if
   `--max-side` is 2 or more. If it's 12 or more, drilling the suggestions closes the gaps in a few
-  rounds at most.
+  rounds at most. With `--width`, that goes for the whole strip, and for any `--max-side` from 2.
 
 These have example tests: the map's legend, colors and scale, a short gap showing between two thin
 stretches, the messages for bad files, saving whole files, piped inputs, a closed pipe, the refusal
-to overwrite an input, the report or the other output, and the time that a large or crowded survey
-takes.
+to overwrite an input, the report or the other output, and the time that a large, crowded or wide
+survey takes.
 
 No test looks at the map as a browser draws it. Several passes of thin road can all but cover a gap,
 so go by the report for the full list.
