@@ -14,8 +14,9 @@ test "the bands are the model's, with their sides and their thinnest points" (se
   expect_bands_of_model(random_wide_job(seed, each(Terrain.crowded, Terrain.gentle)))
 }
 
-test "a rim that's all but square to the road, and a side that touches a bend's arc" {
+test "rims that are all but square to the road, and a side that touches a bend's arc" {
   expect_bands_of_model(random_wide_job(4_294_901_810, :gentle))
+  expect_bands_of_model(random_wide_job(20_652_765, :gentle))
   expect_bands_of_model(random_wide_job(6_009_982, :crowded))
 }
 

@@ -267,5 +267,14 @@ fn Face.span(self, ray: Ray) -> (F64, F64)? {
     }
   }
 
-  if near < far + hair / 100.0 { (near, far) } else { none }
+  if near <= far { return (near, far) }
+
+  // Where the ray only touches the face, rounding may put its ends the wrong way around.
+  ends = [min(near, ray.length), max(far, 0.0)]
+  touch = try ends.first_where(along => @has(ray.at(along)))
+  (touch, touch)
+}
+
+fn Face.has(self, at: Vector) -> Bool {
+  [0, 1, 2].all(i => cross(@corners[(i + 1) % 3] - @corners[i], at - @corners[i]) > -hair / 10.0)
 }
