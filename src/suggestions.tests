@@ -190,7 +190,7 @@ test "a few rounds of drilling measure all of a winding strip, however wide" (se
     found = assessed_wide(holes, road, max_side, width)
     next = places(found, 9_999)
     expect next.is_empty() == not has_wide_gap(found)
-    if next.is_empty() { return }
+    if next.is_empty() { break }
     for at in next {
       expect not holes.any(each => each.at == at)
       expect offset_from(found.road, at) < F64(width) / 2.0 + 0.6 * F64(max_side) + 1.0
