@@ -14,7 +14,7 @@ pub data Limits { threshold: Thickness, max_side: Side, width: Width? = none }
 pub type Assessment {
   pub readonly limits: Limits,
   pub readonly holes: List<Hole>,
-  pub readonly repeated_readings: Size,
+  pub readonly reading_count: Size,
   pub readonly triangles: List<Triangle>,
   pub readonly discarded_triangles: Size,
   pub readonly road: Road,
@@ -27,21 +27,19 @@ pub type Assessment {
   claim every stretch in @stretches { stretch.is_true(@road.legs, @triangles, @limits.threshold) }
   claim @limits.width is none or strip.lists_line(@bands, @stretches)
 
-pub fn assess(readings: [Hole], take road: Road, limits: Limits) -> Assessment {
+pub fn assess(survey: Survey, take road: Road, limits: Limits) -> Assessment {
   claim result.limits == limits and result.road == old road
-  claim result.holes == Survey(readings).holes
-  claim result.triangles
-    == surface.retained(delaunay.triangulate(Survey(readings)), limits.max_side)
+  claim result.holes == survey.holes
+  claim result.triangles == surface.retained(delaunay.triangulate(survey), limits.max_side)
 
-  survey = Survey(readings)
   all = delaunay.triangulate(survey)
   triangles = surface.retained(all, limits.max_side)
   found = stretches.follow(road, triangles, limits.threshold)
   bands = limits.width.map(width => strip.follow(road, width, triangles, limits.threshold, found))
   Assessment {
     limits,
-    repeated_readings: readings.size - survey.holes.size,
     holes: survey.holes,
+    reading_count: survey.reading_count,
     discarded_triangles: all.size - triangles.size,
     triangles,
     road,
@@ -54,8 +52,8 @@ pub fn assess(readings: [Hole], take road: Road, limits: Limits) -> Assessment {
 pub proof fn order_is_ignored(readings: [Hole], shuffled: [Hole], line: Road, limits: Limits) {
   require is_permutation(readings, shuffled)
 
-  claim if assess(readings, line, limits) returns one {
-    if assess(shuffled, line, limits) returns other { one == other }
+  claim if assess(Survey(readings), line, limits) returns one {
+    if assess(Survey(shuffled), line, limits) returns other { one == other }
   }
 
   survey.order_is_ignored(readings, shuffled)

@@ -16,7 +16,7 @@ import ./report
 import ./road { Road }
 import ./suggestions { Plan }
 import ./surface { Side }
-import ./survey { Thickness }
+import ./survey { Survey, Thickness }
 
 // Lists the stretches of an ice road that are thin or unmeasured. HOLES is a CSV file with the
 // columns x, y and thickness, and ROAD is one with x and y. All the numbers are whole.
@@ -186,7 +186,7 @@ fn run(options: Options) {
     asked
         == Limits { threshold: options.threshold, max_side: options.max_side, width: options.width }
       and (any input.readings(text) returned read_holes {
-        read_holes == given and is_read_from(options.holes, text)
+        given == Survey(read_holes) and is_read_from(options.holes, text)
       })
       and (any input.road_points(text) returned read_points {
         way.legs == road.legs_through(read_points) and is_read_from(options.road, text)
@@ -204,7 +204,7 @@ fn run(options: Options) {
   check_outputs(options)
 
   limits = Limits { threshold: options.threshold, max_side: options.max_side, width: options.width }
-  found = assessment.assess(readings, line, limits)
+  found = assessment.assess(Survey(readings), line, limits)
   plan = suggestions.plan(found, options.suggest)
   io.write_stdout(report.write(found, plan)) catch e {
     fail Failure.write_failed("the report is incomplete: {e}")

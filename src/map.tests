@@ -7,11 +7,11 @@ import ./road { Road }
 import ./samples { hole, point }
 import ./strip_model
 import ./suggestions
-import ./survey { Hole }
+import ./survey { Hole, Survey }
 
 fn drawn(holes: [Hole], points: [Point]) -> Text {
   line = Road.through(points) else panic("the test's road has no length")
-  found = assess(holes, line, Limits { threshold: 40, max_side: 100 })
+  found = assess(Survey(holes), line, Limits { threshold: 40, max_side: 100 })
   draw(found, contours.trace_all(found.triangles, [40, 50]), Plan {
     suggestions: [],
     has_more: false,

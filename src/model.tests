@@ -44,7 +44,8 @@ pub fn random_job(seed: u64, terrain: Terrain) -> Job {
 
 // What the code makes of the job.
 pub fn Job.assessed(self) -> Assessment {
-  assess(@readings, Road.through(@points) else panic("the test's road has no length"), @limits)
+  line = Road.through(@points) else panic("the test's road has no length")
+  assess(Survey(@readings), line, @limits)
 }
 
 // The thinnest reading at each position, from west to east.

@@ -25,8 +25,8 @@ pub fn write(found: Assessment, plan: Plan) -> Text {
 fn summary(found: Assessment, rows: [Row]) -> Text {
   (road, limits) = (found.road, found.limits)
   var holes = "{found.holes.size}"
-  if found.repeated_readings > 0 {
-    holes.add(", from {found.holes.size + found.repeated_readings} readings")
+  if found.reading_count > found.holes.size {
+    holes.add(", from {found.reading_count} readings")
     holes.add(" (the thinnest at each position counts)")
   }
 

@@ -2,11 +2,11 @@ import random
 import ./assessment { Limits, assess }
 import ./samples { hole, point, scatter }
 import ./surface { Side }
-import ./survey { Hole }
+import ./survey { Hole, Survey }
 
 fn assessed(holes: [Hole], points: [Point], max_side: Side) -> Assessment {
   line = Road.through(points) else panic("the test's road has no length")
-  assess(holes, line, Limits { threshold: 40, max_side })
+  assess(Survey(holes), line, Limits { threshold: 40, max_side })
 }
 
 fn places(found: Assessment, most: Size = 1_000) -> List<Point> {
@@ -134,7 +134,7 @@ test "while there's a gap, there's a new hole to drill for it" (seed: u64) {
 
 fn assessed_wide(holes: [Hole], points: [Point], max_side: Side, width: Int) -> Assessment {
   line = Road.through(points) else panic("the test's road has no length")
-  assess(holes, line, Limits { threshold: 40, max_side, width })
+  assess(Survey(holes), line, Limits { threshold: 40, max_side, width })
 }
 
 fn has_wide_gap(found: Assessment) -> Bool {

@@ -13,7 +13,7 @@ pub data Hole { at: Point, thickness: Thickness }
 pub Hole is Ordered
 
 // One hole for each position that was drilled, from west to east.
-pub type Survey { pub readonly holes: List<Hole> }
+pub type Survey { pub readonly holes: List<Hole>, pub readonly reading_count: Size }
   claim every i in 0..@holes.size {
     every j in i + 1..@holes.size { @holes[i].at < @holes[j].at }
   }
@@ -32,7 +32,7 @@ pub fn Survey.new(readings: [Hole]) -> Survey {
     if not is_repeat { holes.push(reading) }
   }
 
-  Survey { holes }
+  Survey { holes, reading_count: readings.size }
 }
 
 spec fn stands_for(holes: [Hole], reading: Hole) -> Bool {
@@ -44,5 +44,5 @@ spec fn stands_for(holes: [Hole], reading: Hole) -> Bool {
 // Everything else is worked out from a Survey, so this is why order never matters.
 pub proof fn order_is_ignored(readings: [Hole], shuffled: [Hole]) {
   require is_permutation(readings, shuffled)
-  claim Survey(readings).holes == Survey(shuffled).holes
+  claim Survey(readings) == Survey(shuffled)
 }
