@@ -1,13 +1,34 @@
 // Ways to write down and generate holes, and a model of the ice, for the other tests.
 import random
+import time { Date }
 import ./geometry { Coordinate, Point }
-import ./survey { Hole, Thickness }
+import ./survey { DatedReading, Hole, Thickness }
 import ./triangle { Triangle }
 
 pub fn point(x: Coordinate, y: Coordinate) -> Point { Point { x, y } }
 
 pub fn hole(x: Coordinate, y: Coordinate, thickness: Thickness) -> Hole {
   Hole { at: point(x, y), thickness }
+}
+
+pub fn dated(reading: Hole, day: Str) -> DatedReading {
+  date = Date.parse(day) else panic("the test's date isn't a real day")
+  DatedReading { at: reading.at, date, thickness: reading.thickness }
+}
+
+// There are few days, so that many readings tie. They straddle the ends of months and years.
+pub fn on_random_days(edit rng: random.Rng, readings: [Hole]) -> List<DatedReading> {
+  days = ["1969-12-31", "2026-12-28", "2027-01-04", "2027-01-31", "2027-02-01", "9999-12-31"]
+  readings.map(reading => dated(reading, days[rng.below(days.size)]))
+}
+
+// A slow model of --latest. It leaves out each reading that a later day's has replaced.
+pub fn not_replaced(readings: [DatedReading]) -> List<Hole> {
+  readings
+    .filter(
+      each => not readings.any(other => other.at == each.at and "{other.date}" > "{each.date}")
+    )
+    .map(each => Hole { at: each.at, thickness: each.thickness })
 }
 
 // Scatters holes over a square. On a small one, many are in line or on a circle, and with few

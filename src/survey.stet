@@ -1,6 +1,7 @@
 // The crew's readings, in a form that doesn't depend on the order they were written in.
 must only panic explicitly
 
+import time { Date }
 import ./geometry { Point }
 
 // A kilometer of ice, in millimeters. The exact arithmetic needs some bound.
@@ -12,8 +13,19 @@ pub type Thickness = Int where 0 <= it <= max_thickness, "must be between 0 and 
 pub data Hole { at: Point, thickness: Thickness }
 pub Hole is Ordered
 
+// These are ordered by position, then by date, and then by thickness.
+pub data DatedReading { at: Point, date: Date, thickness: Thickness }
+pub DatedReading is Ordered
+
+// Which reading counts at a position that was drilled more than once.
+pub type Choice = thinnest | latest
+
 // One hole for each position that was drilled, from west to east.
-pub type Survey { pub readonly holes: List<Hole>, pub readonly reading_count: Size }
+pub type Survey {
+  pub readonly holes: List<Hole>,
+  pub readonly reading_count: Size,
+  pub readonly choice: Choice,
+}
   claim every i in 0..@holes.size {
     every j in i + 1..@holes.size { @holes[i].at < @holes[j].at }
   }
@@ -32,7 +44,24 @@ pub fn Survey.new(readings: [Hole]) -> Survey {
     if not is_repeat { holes.push(reading) }
   }
 
-  Survey { holes, reading_count: readings.size }
+  Survey { holes, reading_count: readings.size, choice: :thinnest }
+}
+
+// Only a position's latest day counts. If that day has several readings, nothing but the order of
+// the rows says which came last, so the thinnest of them counts.
+pub fn Survey.of_latest(readings: [DatedReading]) -> Survey {
+  sorted = readings.sorted()
+  var kept = List<DatedReading>()
+  for reading in sorted {
+    if kept.last() is some(last) and last.at == reading.at {
+      if last.date < reading.date { kept[kept.size - 1] = reading }
+    } else {
+      kept.push(reading)
+    }
+  }
+
+  holes = kept.map(each => Hole { at: each.at, thickness: each.thickness })
+  Survey { holes, reading_count: readings.size, choice: :latest }
 }
 
 spec fn stands_for(holes: [Hole], reading: Hole) -> Bool {
