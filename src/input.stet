@@ -1,10 +1,14 @@
 // Reads the crew's files. They're CSV with a header, and columns that we don't use are ignored.
 import csv
+import time { Date }
 import ./geometry { Coordinate, Point }
-import ./survey { Hole, Thickness }
+import ./survey { DatedReading, Hole, Thickness }
 
 data HoleRow { x: Coordinate, y: Coordinate, thickness: Thickness }
 HoleRow is csv.Csv
+
+data DatedRow { x: Coordinate, y: Coordinate, thickness: Thickness, date: Date }
+DatedRow is csv.Csv
 
 data RoadRow { x: Coordinate, y: Coordinate }
 RoadRow is csv.Csv
@@ -26,31 +30,51 @@ pub RowInQuotes is Shown {
   }
 }
 
+// A date that's left off, or written as `Jan 4, 2027` or a ditto mark, breaks its row before any
+// cell is read. The reader can't tell which column did that.
+pub data BrokenDatedRow { cause: csv.ParseError }
+
+pub BrokenDatedRow is Shown {
+  fn text(self) -> Text {
+    "{@cause} (with --latest, each row needs a date such as 2027-01-04)"
+  }
+}
+
 pub fn readings(text: Str) -> List<Hole> {
-  rows<HoleRow>(text)
+  rows<HoleRow>(text, row_numbers: 3)
     .map(row => Hole { at: Point { x: row.x, y: row.y }, thickness: row.thickness })
 }
 
-pub fn road_points(text: Str) -> List<Point> {
-  rows<RoadRow>(text).map(row => Point { x: row.x, y: row.y })
+pub fn dated_readings(text: Str) -> List<DatedReading> {
+  found = rows<DatedRow>(text, row_numbers: 3) catch csv.ParseError(cause) {
+    fail BrokenDatedRow { cause }
+  }
+
+  found.map(row => {
+    DatedReading { at: Point { x: row.x, y: row.y }, date: row.date, thickness: row.thickness }
+  })
 }
 
-fn rows<T: csv.Csv + Owned>(text: Str) -> List<T> {
+pub fn road_points(text: Str) -> List<Point> {
+  rows<RoadRow>(text, row_numbers: 2).map(row => Point { x: row.x, y: row.y })
+}
+
+// `row_numbers` is how many of T's columns hold a number, which a date isn't.
+fn rows<T: csv.Csv + Owned>(text: Str, row_numbers: Size) -> List<T> {
   var reader = csv.named_reader(text, ',')
   reader.rename_columns(name => name.trim().lower_ascii())
 
   // Without this, a file with one reading and no header would pass for an empty survey.
-  needed = csv.column_names<T>()
-  for name in needed {
+  for name in csv.column_names<T>() {
     if not reader.names.has(name) { fail MissingColumn { name } }
   }
 
-  if hides_row(reader.names, needed.size) { fail RowInQuotes { line: reader.line } }
+  if hides_row(reader.names, row_numbers) { fail RowInQuotes { line: reader.line } }
 
   var found = List<T>()
   while reader.next() {
     found.push(reader.decode<T>(csv.RecordOptions { trim_cells: true }))
-    if hides_row(reader.row, needed.size) { fail RowInQuotes { line: reader.line } }
+    if hides_row(reader.row, row_numbers) { fail RowInQuotes { line: reader.line } }
   }
 
   found

@@ -1,5 +1,5 @@
 import random
-import ./samples { hole, point }
+import ./samples { dated, hole, point }
 
 test "columns are found by name, as a spreadsheet might save them" {
   text = "\u{feff}Note, Thickness ,Y,X\r\n\"slush, deep\", 35 ,-2,1\r\n\r\n,0,1000000000,7\r\n"
@@ -76,8 +76,10 @@ test "every row is read, in order, or else the file is refused" (written: List<(
 
 // This doesn't go by what the check looks for. Each line is a row, however badly it's written.
 test "no file is accepted with fewer readings than it has rows" (seed: u64) {
+  has_dates = each(false, true)
   var rng = random.new(seed)
   var names: List<Str> = ["x", "y", "thickness"] + ["note", "crew", "auger"][..1 + rng.below(3)]
+  if has_dates { names.push("date") }
   rng.shuffle(edit names)
 
   row_count = 1 + rng.below(4)
@@ -87,6 +89,8 @@ test "no file is accepted with fewer readings than it has rows" (seed: u64) {
     for name in names {
       choices: List<Str> = if ["x", "y", "thickness"].has(name) {
         ["4", "4", "4", "-0", "10.0", "10.0", "10.5", "10cm", "", "\""]
+      } else if name == "date" {
+        ["2027-01-04", "2027-01-04", "2027-01-04", "\""]
       } else {
         ["", "slush", "\"", "\""]
       }
@@ -97,6 +101,70 @@ test "no file is accepted with fewer readings than it has rows" (seed: u64) {
     text.add(["\n", "\n", "\r\n", "\r"][rng.below(4)] + cells.join(","))
   }
 
-  found = readings(text) catch _ { return }
-  expect found.size == row_count
+  found = (if has_dates { dated_readings(text).size } else { readings(text).size }) catch _ {
+    return
+  }
+
+  expect found == row_count
+}
+
+test "the dates' column is found like the others, and a date may have spaces around it" {
+  text =
+    "\u{feff} DATE ,Thickness,Y,X,note\r\n 2024-02-29 ,35,-2,1,\r\n\r\n\"2000-02-29\",0,9,7,a\r\n"
+  expect dated_readings(text)
+    == [dated(hole(1, -2, 35), "2024-02-29"), dated(hole(7, 9, 0), "2000-02-29")]
+  expect dated_readings("x,y,thickness,date\n").is_empty()
+}
+
+fn dated_refusal(text: Str) -> Text {
+  _ = dated_readings(text) catch e { return "{e}" }
+  "accepted"
+}
+
+test "the dates' column is needed, even if there are no rows" {
+  expect dated_refusal(each("x,y,thickness\n", "x,y,thickness,day\n1,2,30,2027-01-04\n"))
+    == "the first line has to name the columns, and it has no \"date\""
+}
+
+test "a date that's empty, in another form or not in the calendar is refused, with its line" {
+  cell = each(
+    "",
+    " ",
+    "last Monday",
+    "2027-1-4",
+    "27-01-04",
+    "20270104",
+    "2027/01/04",
+    "04-01-2027",
+    "2027-W01-1",
+    "+027-01-04",
+    "2027-01-04T10:00:00Z",
+    "2027-01-04 10:00",
+    "2027-02-29",
+    "2100-02-29",
+    "2027-04-31",
+    "2027-13-01",
+    "2027-01-00",
+    "\"\n4,4,10,\"",
+  )
+
+  expect dated_refusal("x,y,thickness,date\n1,2,30,2027-01-04\n\n1,2,20,{cell}\n")
+    == "date: must be a date, such as 2026-01-02, on line 4"
+}
+
+test "so is one that breaks its row" {
+  row = each("1,2,20", "1,2,20,Jan 4, 2027", "1,2,20,\"")
+  expect dated_refusal("x,y,thickness,date\n1,2,30,2027-01-04\n{row}\n")
+    .ends_with(", on line 3 (with --latest, each row needs a date such as 2027-01-04)")
+}
+
+test "ditto marks don't swallow a dated row that leaves off its empty columns" {
+  text = "x,y,thickness,date,a,b,c,note\n1,1,50,2027-01-04,,,,\"\n1,1,10,2027-01-05,\"\n"
+  expect dated_readings(text) fails RowInQuotes { line: 2 }
+}
+
+test "where dates aren't asked for, their column may hold anything" {
+  cell = each("", "last Monday", "2027-02-29", "\"Jan 4, 2027\"")
+  expect readings("x,y,thickness,date\n1,2,30,{cell}\n") == [hole(1, 2, 30)]
+  expect road_points("x,y,date\n1,2,{cell}\n") == [point(1, 2)]
 }
