@@ -6,7 +6,7 @@ import ./span { leg_start }
 import ./stretches { Stretch }
 import ./strip { Band }
 import ./surface { Side }
-import ./survey { Hole, Survey, Thickness }
+import ./survey { Choice, Hole, Survey, Thickness }
 import ./triangle { Triangle }
 
 pub data Limits { threshold: Thickness, max_side: Side, width: Width? = none }
@@ -15,6 +15,7 @@ pub type Assessment {
   pub readonly limits: Limits,
   pub readonly holes: List<Hole>,
   pub readonly reading_count: Size,
+  pub readonly choice: Choice,
   pub readonly triangles: List<Triangle>,
   pub readonly discarded_triangles: Size,
   pub readonly road: Road,
@@ -40,6 +41,7 @@ pub fn assess(survey: Survey, take road: Road, limits: Limits) -> Assessment {
     limits,
     holes: survey.holes,
     reading_count: survey.reading_count,
+    choice: survey.choice,
     discarded_triangles: all.size - triangles.size,
     triangles,
     road,

@@ -26,6 +26,7 @@ data Options {
   threshold: Thickness,  // ice below this thickness is thin
   max_side: Side,        // discard triangles with a longer side
   width: Width?,         // judge the road across this width (default: only its center line)
+  latest: Bool,          // count each position's latest reading, by the column date in HOLES
   map: cli.File?,        // draw the contour map in this SVG file
   contours: cli.File?,   // write the contours' exact points to this CSV file
   interval: Interval?,   // thickness between contours (default: about a tenth of the range)
@@ -175,6 +176,14 @@ fn save_outputs(options: Options, found: Assessment, plan: Plan) {
   }
 }
 
+fn read_survey(text: Str, is_latest: Bool) -> Survey {
+  if is_latest {
+    Survey.of_latest(input.dated_readings(text))
+  } else {
+    Survey(input.readings(text))
+  }
+}
+
 fn run(options: Options) {
   // Nothing is reported unless both files were read to their ends, and all that they hold is
   // assessed.
@@ -185,8 +194,14 @@ fn run(options: Options) {
   claim before assessment.assess(given, way, asked) {
     asked
         == Limits { threshold: options.threshold, max_side: options.max_side, width: options.width }
-      and (any input.readings(text) returned read_holes {
-        given == Survey(read_holes) and is_read_from(options.holes, text)
+      and (if options.latest {
+        any input.dated_readings(text) returned read_holes {
+          given == Survey.of_latest(read_holes) and is_read_from(options.holes, text)
+        }
+      } else {
+        any input.readings(text) returned read_holes {
+          given == Survey(read_holes) and is_read_from(options.holes, text)
+        }
       })
       and (any input.road_points(text) returned read_points {
         way.legs == road.legs_through(read_points) and is_read_from(options.road, text)
@@ -196,7 +211,10 @@ fn run(options: Options) {
   claim if succeeds { is_report_printed() and save never failed }
 
   (holes_text, road_text) = (read_input(options.holes), read_input(options.road))
-  readings = input.readings(holes_text) catch e { fail Failure.bad_input("{options.holes}: {e}") }
+  drilled = read_survey(holes_text, options.latest) catch e {
+    fail Failure.bad_input("{options.holes}: {e}")
+  }
+
   points = input.road_points(road_text) catch e { fail Failure.bad_input("{options.road}: {e}") }
   line = Road.through(points)
     else fail Failure.bad_input("{options.road}: a road needs at least two different points")
@@ -204,7 +222,7 @@ fn run(options: Options) {
   check_outputs(options)
 
   limits = Limits { threshold: options.threshold, max_side: options.max_side, width: options.width }
-  found = assessment.assess(Survey(readings), line, limits)
+  found = assessment.assess(drilled, line, limits)
   plan = suggestions.plan(found, options.suggest)
   io.write_stdout(report.write(found, plan)) catch e {
     fail Failure.write_failed("the report is incomplete: {e}")

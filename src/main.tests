@@ -96,7 +96,11 @@ test "a road with nothing to list is still not approved" with scenarios {
 
 // Rows are written with spaces between them.
 fn report_for(holes: Str, road: Str, limits: Str) -> Text {
-  write_file("holes.csv", "x,y,thickness {holes}".replace(" ", "\n"))
+  report_for_file("x,y,thickness {holes}".replace(" ", "\n"), road, limits)
+}
+
+fn report_for_file(holes: Str, road: Str, limits: Str) -> Text {
+  write_file("holes.csv", holes)
   write_file("road.csv", "x,y {road}".replace(" ", "\n"))
   result = run_command("holes.csv road.csv {limits} --suggest 0")
   expect result.exit_code == 0 and result.stderr == ""
@@ -470,6 +474,230 @@ test "a road along the survey's edge is unmeasured on one side" with scenarios {
     """
   with_tool(() => {
     expect report_for(holes, road, "--threshold 60 --max-side 50 --width 7") == expected
+  })
+}
+
+test "with --latest, ice that has grown counts as it is now" with scenarios {
+  holes = """
+    x,y,thickness,date
+    0,-10,50,2026-12-28
+    0,10,50,2026-12-28
+    50,-10,20,2026-12-28
+    50,10,20,2026-12-28
+    100,-10,50,2026-12-28
+    100,10,50,2026-12-28
+    50,-10,35,2027-01-04
+    50,10,35,2027-01-04
+
+    """
+  expected = """
+    Holes:       6, from 8 readings (the latest at each position counts)
+    Triangles:   4 retained, 0 discarded for a side longer than 60
+    Road:        100.0 long
+    Thin:        33.4 in 1 stretch estimated below 40
+    Unmeasured:  0.0 in 0 stretches outside the retained triangles
+    Thinnest:    estimated 35.0 at 50.0 along the road, near (50, 0)
+
+    Stretches, by distance along the road
+    finding  from    to  length  thinnest  starts near  ends near
+    THIN     33.3  66.7    33.4      35.0  (33, 0)      (67, 0)
+
+    Holes measured below 40, on or off the road
+    position   thickness
+    (50, -10)         35
+    (50, 10)          35
+
+    More holes are needed. Raise --suggest to list them.
+
+    Thickness between holes is only an estimate. It does not show that the ice will bear a load.
+
+    """
+  with_tool(() => {
+    expect report_for_file(holes, "0,0 100,0", "--threshold 40 --max-side 60 --latest") == expected
+  })
+}
+
+test "without --latest, the dates are ignored, even a bad one" with scenarios {
+  holes = """
+    x,y,thickness,date
+    0,-10,50,2026-12-28
+    0,10,50,2026-12-28
+    50,-10,20,2026-12-28
+    50,10,20,2026-12-28
+    100,-10,50,2026-12-28
+    100,10,50,2026-12-28
+    50,-10,35,2027-01-04
+    50,10,35,last Monday
+
+    """
+  expected = """
+    Holes:       6, from 8 readings (the thinnest at each position counts)
+    Triangles:   4 retained, 0 discarded for a side longer than 60
+    Road:        100.0 long
+    Thin:        66.8 in 1 stretch estimated below 40
+    Unmeasured:  0.0 in 0 stretches outside the retained triangles
+    Thinnest:    estimated 20.0 at 50.0 along the road, near (50, 0)
+
+    Stretches, by distance along the road
+    finding  from    to  length  thinnest  starts near  ends near
+    THIN     16.6  83.4    66.8      20.0  (17, 0)      (83, 0)
+
+    Holes measured below 40, on or off the road
+    position   thickness
+    (50, -10)         20
+    (50, 10)          20
+
+    More holes are needed. Raise --suggest to list them.
+
+    Thickness between holes is only an estimate. It does not show that the ice will bear a load.
+
+    """
+  with_tool(() => {
+    expect report_for_file(holes, "0,0 100,0", "--threshold 40 --max-side 60") == expected
+  })
+}
+
+test "the latest reading counts even if it's thinner, or isn't the last in the file"
+    with scenarios {
+  holes = """
+    x,y,thickness,date
+    0,-10,50,2026-12-28
+    0,10,50,2026-12-28
+    50,-10,20,2026-12-28
+    50,10,20,2026-12-28
+    100,-10,60,2026-12-28
+    100,10,60,2026-12-28
+    50,-10,50,2027-01-08
+    50,10,50,2027-01-08
+    100,-10,30,2027-01-04
+    100,10,30,2027-01-04
+    50,-10,55,2027-01-04
+    50,10,55,2027-01-04
+
+    """
+  expected = """
+    Holes:       6, from 12 readings (the latest at each position counts)
+    Triangles:   4 retained, 0 discarded for a side longer than 60
+    Road:        100.0 long
+    Thin:        25.0 in 1 stretch estimated below 40
+    Unmeasured:  0.0 in 0 stretches outside the retained triangles
+    Thinnest:    estimated 30.0 at 100.0 along the road, near (100, 0)
+
+    Stretches, by distance along the road
+    finding  from     to  length  thinnest  starts near  ends near
+    THIN     75.0  100.0    25.0      30.0  (75, 0)      (100, 0)
+
+    Holes measured below 40, on or off the road
+    position    thickness
+    (100, -10)         30
+    (100, 10)          30
+
+    More holes are needed. Raise --suggest to list them.
+
+    Thickness between holes is only an estimate. It does not show that the ice will bear a load.
+
+    """
+  with_tool(() => {
+    expect report_for_file(holes, "0,0 100,0", "--threshold 40 --max-side 60 --latest") == expected
+  })
+}
+
+test "with --latest and no hole drilled twice, the summary gives the holes alone" with scenarios {
+  holes = """
+    Date,x,y,thickness,note
+    2024-02-29,0,-10,50,
+     2024-02-29 ,0,10,50,slush
+    2024-03-01,20,-10,30,
+    2024-03-01,20,10,30,
+
+    """
+  expected = """
+    Holes:       4
+    Triangles:   2 retained, 0 discarded for a side longer than 30
+    Road:        50.0 long
+    Thin:        10.0 in 1 stretch estimated below 40
+    Unmeasured:  30.0 in 1 stretch outside the retained triangles
+    Thinnest:    estimated 30.0 at 20.0 along the road, near (20, 0)
+
+    Stretches, by distance along the road
+    finding     from    to  length  thinnest  starts near  ends near
+    THIN        10.0  20.0    10.0      30.0  (10, 0)      (20, 0)
+    UNMEASURED  20.0  50.0    30.0   unknown  (20, 0)      (50, 0)
+
+    Holes measured below 40, on or off the road
+    position   thickness
+    (20, -10)         30
+    (20, 10)          30
+
+    More holes are needed. Raise --suggest to list them.
+
+    Thickness between holes is only an estimate. It does not show that the ice will bear a load.
+
+    """
+  with_tool(() => {
+    expect report_for_file(holes, "0,0 50,0", "--threshold 40 --max-side 30 --latest") == expected
+  })
+}
+
+test "the strip's thinnest hole goes by its latest reading" with scenarios {
+  holes = """
+    x,y,thickness,date
+    20,0,80,2026-12-28
+    56,-8,9,2026-12-28
+    50,30,12,2026-12-28
+    56,-8,15,2027-01-04
+    50,30,44,2027-01-04
+
+    """
+  expected = """
+    Holes:       3, from 5 readings (the latest at each position counts)
+    Triangles:   0 retained, 1 discarded for a side longer than 20
+    Road:        90.0 long, 20 wide
+    Thin:        0.0 in 0 stretches estimated below 40
+    Unmeasured:  90.0 in 1 stretch outside the retained triangles
+    Thinnest:    measured 15 at 50.0 along the road, near (56, -8)
+
+    Stretches, by distance along the road
+    finding     from    to  length  thinnest  left  right  starts near  ends near
+    UNMEASURED   0.0  90.0    90.0   unknown   0.0    0.0  (0, 0)       (50, 40)
+
+    Holes measured below 40, on or off the road
+    position  thickness
+    (56, -8)         15
+
+    More holes are needed. Raise --suggest to list them.
+
+    Thickness between holes is only an estimate. It does not show that the ice will bear a load.
+
+    """
+  with_tool(() => {
+    expect report_for_file(
+      holes,
+      "0,0 50,0 50,40",
+      "--threshold 40 --max-side 20 --width 20 --latest",
+    ) == expected
+  })
+}
+
+test "with --latest, a missing column or a bad date stops the run before any output"
+    with scenarios {
+  first_day = ["0,-10,50", "0,10,50", "50,-10,20", "50,10,20", "100,-10,50", "100,10,50"]
+  rows = first_day.map(row => "{row},2026-12-28\n")
+  bad_cell = "date: must be a date, such as 2026-01-02"
+  (holes, message) = each(
+    (
+      "x,y,thickness\n{first_day.join("\n")}\n",
+      "the first line has to name the columns, and it has no \"date\"",
+    ),
+    ("x,y,thickness,date\n{rows.join("")}50,-10,35,2027-02-29\n", "{bad_cell}, on line 8"),
+    ("x,y,thickness,date\n{rows[..5].join("")}100,10,50,\n", "{bad_cell}, on line 7"),
+  )
+
+  with_tool(() => {
+    write_file("holes.csv", holes)
+    expect run_command("{usual} --latest --map m.svg --contours c.csv")
+      == refused("holes.csv: {message}")
+    expect read_file("m.svg") is none and read_file("c.csv") is none
   })
 }
 

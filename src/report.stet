@@ -27,7 +27,7 @@ fn summary(found: Assessment, rows: [Row]) -> Text {
   var holes = "{found.holes.size}"
   if found.reading_count > found.holes.size {
     holes.add(", from {found.reading_count} readings")
-    holes.add(" (the thinnest at each position counts)")
+    holes.add(" (the {found.choice.name} at each position counts)")
   }
 
   width = limits.width.map(width => ", {width} wide") else ""

@@ -17,7 +17,7 @@ pub Hole is Ordered
 pub data DatedReading { at: Point, date: Date, thickness: Thickness }
 pub DatedReading is Ordered
 
-// Which reading counts at a position that was drilled more than once.
+// Which reading counts at a position that was drilled more than once. The summary prints its name.
 pub type Choice = thinnest | latest
 
 // One hole for each position that was drilled, from west to east.
