@@ -2,8 +2,8 @@
 import random
 import server/scenarios { CommandResult, check_all_or_nothing, read_file, run_command, write_file }
 import ./model { Job, Terrain, random_job, random_wide_job }
-import ./samples { scatter }
-import ./survey { Hole }
+import ./samples { not_replaced, on_random_days, scatter }
+import ./survey { DatedReading, Hole }
 
 // Two groups of holes with a gap between them, and one thin hole that's far from the others.
 const holes_csv = """
@@ -35,6 +35,11 @@ fn refused(message: Str) -> CommandResult {
 
 fn as_csv(holes: [Hole]) -> Text {
   "x,y,thickness\n" + holes.map(hole => "{hole.at.x},{hole.at.y},{hole.thickness}\n").join("")
+}
+
+fn as_dated_csv(readings: [DatedReading]) -> Text {
+  rows = readings.map(each => "{each.at.x},{each.at.y},{each.thickness},{each.date}\n")
+  "x,y,thickness,date\n" + rows.join("")
 }
 
 test "the whole report" with scenarios {
@@ -702,13 +707,15 @@ test "with --latest, a missing column or a bad date stops the run before any out
 }
 
 // Writes the job's files, and runs the command with both outputs.
-fn run_job(job: Job) -> CommandResult {
-  write_file("holes.csv", as_csv(job.readings))
+fn run_job(job: Job) -> CommandResult { run_job_on(as_csv(job.readings), job, "") }
+
+fn run_job_on(holes: Str, job: Job, flags: Str) -> CommandResult {
+  write_file("holes.csv", holes)
   write_file("road.csv", "x,y\n" + job.points.map(at => "{at.x},{at.y}\n").join(""))
   Limits { threshold, max_side, width } = job.limits
   var limits = "--threshold {threshold} --max-side {max_side} --suggest 9"
   if width is some(across) { limits.add(" --width {across}") }
-  run_command("holes.csv road.csv {limits} --map m.svg --contours c.csv")
+  run_command("holes.csv road.csv {limits} --map m.svg --contours c.csv {flags}")
 }
 
 fn any_job(seed: u64) -> Job {
@@ -730,16 +737,62 @@ test "the command prints and saves the report and the map of its files" (seed: u
   })
 }
 
+// The job's holes on random days and in any order. Up to ten are drilled again, and some of those
+// readings are thick enough to change the contours' default interval.
+fn season_of(job: Job, seed: u64) -> List<DatedReading> {
+  var rng = random.new(seed), readings = job.readings
+  for first in job.readings.first_items(rng.below(11)) {
+    readings.push(Hole { ..first, thickness: [0, 2, 4, 900][rng.below(4)] })
+  }
+
+  rng.shuffle(edit readings)
+  on_random_days(edit rng, readings)
+}
+
+fn saved_outputs() -> (Text?, Text?) { (read_file("m.svg"), read_file("c.csv")) }
+
+test "with --latest, all is as if the replaced readings had never been taken" (seed: u64)
+    with scenarios {
+  job = any_job(seed)
+  season = season_of(job, seed)
+  current = Job { ..job, readings: not_replaced(season) }
+  var count = "Holes:       {current.holes().size}"
+  if season.size > current.holes().size {
+    count.add(", from {season.size} readings (the latest at each position counts)")
+  }
+
+  with_tool(() => {
+    (plain, saved) = (run_job(current).stdout, saved_outputs())
+    (_, some(rest)) = plain.cut('\n') else panic("a report has several lines")
+    for name in ["m.svg", "c.csv"] { write_file(name, "") }
+    result = run_job_on(as_dated_csv(season), job, "--latest")
+    expect result == CommandResult { stdout: "{count}\n{rest}" }
+    expect saved_outputs() == saved
+    expect unlisted_words(result.stdout) == []
+  })
+}
+
+test "without --latest, dates change no output" (seed: u64) with scenarios {
+  job = any_job(seed)
+  season = season_of(job, seed)
+  undated = season.map(each => Hole { at: each.at, thickness: each.thickness })
+  with_tool(() => {
+    (plain, saved) = (run_job(Job { ..job, readings: undated }), saved_outputs())
+    expect plain.exit_code == 0 and run_job_on(as_dated_csv(season), job, "") == plain
+    expect saved_outputs() == saved
+  })
+}
+
 // A list of forbidden words would miss the next way to say "safe", so this lists the allowed ones.
 // Before you add a word, be sure that nobody could take its sentence for approval of the road.
 const vocabulary = """
   a along an and anywhere are at be bear below between by check contour counts denominator discarded
   distance does each ends estimate estimated finding for from further gap hole holes ice in is it
-  its land left length list load long longer may measure measured more near needed no north not
-  numerator of off on only or other outline outside places position purpose raise reading readings
-  retained right road show side start starts stretch stretches strip suggest suggested than that the
-  them thickness thin thinnest to triangles unit units unknown unmeasured up which wide will with x
-  y
+  its land latest left length list load long longer may measure measured more near needed no north
+  not numerator of off on only or other outline outside places position purpose raise reading
+  readings retained right road show side start starts stretch stretches strip suggest suggested than
+  that the them thickness thin thinnest to triangles unit units unknown unmeasured up which wide
+  will with x y
   """
 
 // A symbol such as a check mark counts as a word.

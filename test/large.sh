@@ -36,3 +36,14 @@ diff expected summary
 [ "$(grep -c 'class="road-unmeasured"' map.svg)" = 51 ]
 [ "$(grep -c 'class="hole-thin"' map.svg)" = 1503 ]
 [ "$(grep -c 'class="thin-ice"' map.svg)" = 4005 ]  # 8 at each thin row, 4 at the last, and the legend's.
+
+# The same holes, each with an older reading of no ice at all, and another of thick ice further down
+# the file. With --latest, only the count of readings may differ.
+awk 'NR == 1 { print $0 ",date"; next } { print $0 ",2027-01-04" }' holes.csv > season.csv
+awk -F, 'NR > 1 { print $1 "," $2 ",0,2026-12-28"; print $1 "," $2 ",900,2027-01-03" }' holes.csv \
+  >> season.csv
+"$PROGRAM" --latest season.csv road.csv --threshold 40 --max-side 30 --map latest.svg \
+  --contours latest.csv > latest
+sed '1s/$/, from 450000 readings (the latest at each position counts)/' out | cmp - latest
+cmp map.svg latest.svg
+cmp lines.csv latest.csv
