@@ -6,7 +6,7 @@ import ./span { leg_start }
 import ./stretches { Stretch }
 import ./strip { Band }
 import ./surface { Side }
-import ./survey { Choice, Hole, Survey, Thickness }
+import ./survey { Choice, DatedReading, Hole, Survey, Thickness }
 import ./triangle { Triangle }
 
 pub data Limits { threshold: Thickness, max_side: Side, width: Width? = none }
@@ -31,6 +31,7 @@ pub type Assessment {
 pub fn assess(survey: Survey, take road: Road, limits: Limits) -> Assessment {
   claim result.limits == limits and result.road == old road
   claim result.holes == survey.holes
+  claim result.reading_count == survey.reading_count and result.choice == survey.choice
   claim result.triangles == surface.retained(delaunay.triangulate(survey), limits.max_side)
 
   all = delaunay.triangulate(survey)
@@ -59,4 +60,19 @@ pub proof fn order_is_ignored(readings: [Hole], shuffled: [Hole], line: Road, li
   }
 
   survey.order_is_ignored(readings, shuffled)
+}
+
+pub proof fn dated_order_is_ignored(
+  readings: [DatedReading],
+  shuffled: [DatedReading],
+  line: Road,
+  limits: Limits,
+) {
+  require is_permutation(readings, shuffled)
+
+  claim if assess(Survey.of_latest(readings), line, limits) returns one {
+    if assess(Survey.of_latest(shuffled), line, limits) returns other { one == other }
+  }
+
+  survey.dated_order_is_ignored(readings, shuffled)
 }

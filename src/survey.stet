@@ -34,6 +34,7 @@ pub type Survey {
 pub fn Survey.new(readings: [Hole]) -> Survey {
   claim every hole in result.holes { readings.has(hole) }
   claim every reading in readings { stands_for(result.holes, reading) }
+  claim result.reading_count == readings.size and result.choice is :thinnest
 
   sorted = readings.sorted()
   var holes = List<Hole>()
@@ -50,9 +51,37 @@ pub fn Survey.new(readings: [Hole]) -> Survey {
 // Only a position's latest day counts. If that day has several readings, nothing but the order of
 // the rows says which came last, so the thinnest of them counts.
 pub fn Survey.of_latest(readings: [DatedReading]) -> Survey {
+  claim result.reading_count == readings.size and result.choice is :latest
+
+  // Each hole has a reading that was really taken there, and that no later day's has replaced.
+  claim every hole in result.holes {
+    any reading in readings {
+      reading.at == hole.at
+        and reading.thickness == hole.thickness
+        and is_current(reading, readings)
+    }
+  }
+
+  // No position is lost, and a thin reading is only ever hidden by one from a later day.
+  claim every reading in readings {
+    any hole in result.holes {
+      hole.at == reading.at
+        and (hole.thickness <= reading.thickness or not is_current(reading, readings))
+    }
+  }
+
   sorted = readings.sorted()
   var kept = List<DatedReading>()
-  for reading in sorted {
+  for done, reading in sorted {
+    invariant every each in kept { sorted[..done].has(each) }
+    invariant every i in 0..kept.size {
+      every j in i + 1..kept.size { kept[i].at < kept[j].at }
+    }
+
+    invariant every seen in sorted[..done] {
+      any each in kept { outranks(each, seen) }
+    }
+
     if kept.last() is some(last) and last.at == reading.at {
       if last.date < reading.date { kept[kept.size - 1] = reading }
     } else {
@@ -70,8 +99,24 @@ spec fn stands_for(holes: [Hole], reading: Hole) -> Bool {
   }
 }
 
+spec fn is_current(reading: DatedReading, readings: [DatedReading]) -> Bool {
+  every other in readings {
+    other.at != reading.at or other.date.day_number() <= reading.date.day_number()
+  }
+}
+
+spec fn outranks(one: DatedReading, other: DatedReading) -> Bool {
+  one.at == other.at
+    and (other.date < one.date or (other.date == one.date and one.thickness <= other.thickness))
+}
+
 // Everything else is worked out from a Survey, so this is why order never matters.
 pub proof fn order_is_ignored(readings: [Hole], shuffled: [Hole]) {
   require is_permutation(readings, shuffled)
   claim Survey(readings) == Survey(shuffled)
+}
+
+pub proof fn dated_order_is_ignored(readings: [DatedReading], shuffled: [DatedReading]) {
+  require is_permutation(readings, shuffled)
+  claim Survey.of_latest(readings) == Survey.of_latest(shuffled)
 }
