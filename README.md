@@ -29,6 +29,7 @@ arithmetic is exact, coordinates are within ±1,000,000,000, and thicknesses fro
 | `--threshold N` | Ice below this thickness is thin. Required. |
 | `--max-side N` | Discard triangles with a longer side. Required. |
 | `--width N` | Judge the road across this width, from 1 to 1,000,000. Without it, only the center line is judged. |
+| `--latest` | At each position, count the latest reading, by the column `date`. Without it, the thinnest counts. |
 | `--map FILE` | Draw the contour map as SVG, for a web browser. |
 | `--contours FILE` | Write the contours' points as CSV, both rounded and as exact fractions. |
 | `--interval N` | The thickness between contours. The default gives up to ten, and the threshold is always traced too. |
@@ -47,6 +48,18 @@ unmeasured, so rows of the two kinds may overlap:
 "Left" and "right", facing along the road, are how near the finding comes to the line on that side,
 or `-` if it has none there. So 0.0 reaches the line, and 14.5 is a sliver at the edge. "Thinnest",
 the suggestions and the map then cover the whole strip too. NOTES.md has the exact rules.
+
+If you drill the same stakes again as the ice grows, give the holes' file a column `date`, with a
+day such as `2027-01-04` in every row, and add `--latest`. At each position, only the latest day's
+reading then counts, whether it's thicker or thinner, in the report, the map and the contours' file:
+
+    Holes:       6, from 8 readings (the latest at each position counts)
+
+- **A hole that's drilled beside an old one doesn't replace it.** The `x` and `y` have to be exactly
+  the same. A position that was drilled once keeps its reading, however old.
+- If a position has several readings on its latest day, the thinnest of those counts.
+- A missing or impossible date stops the run. But icemap doesn't look at the clock, so check your
+  years: a reading that's dated 2072 by mistake replaces every other at its position.
 
 Stretches are rounded outward to a tenth of a unit, and estimates are rounded down. The suggestions
 know nothing of the shore, or of whether a place can be reached. Drill, add the readings and run it
@@ -68,7 +81,7 @@ pipe, which sets these limits:
 ## What's proved
 
 These hold for every run that doesn't stop with an error. They take the triangles as they're
-built, since building them is only tested.
+built, since building them is only tested. A hole's reading is the one that counts at its position.
 
 **The stretches that the report lists without `--width`,** for the whole road and however short they
 are:
@@ -110,8 +123,10 @@ order, and putting the strip's warnings in place of the line's, are only tested.
 
 **The holes, triangles and contours:**
 
-- There's one hole for each position, with its thinnest reading. The holes, the triangles and the
-  stretches are the same in any order of the rows.
+- There's one hole for each position. Without `--latest`, it has the thinnest reading there. With
+  it, it has the thinnest reading of that position's latest day, and so never one that a later day's
+  has replaced. Reading the dates from the file is only tested.
+- Either way, the holes, the triangles and the stretches are the same in any order of the rows.
 - Where four holes have two diagonals, exactly one is allowed, even if the holes are on one circle.
 - A triangle is retained exactly when none of its sides is longer than the limit.
 - In each triangle, a contour's ends are exactly at its thickness, and contours of different
@@ -119,10 +134,11 @@ order, and putting the strip's warnings in place of the line's, are only tested.
 - The circle test and the cutting of legs can't overflow.
 
 **The command:** each file's whole text is parsed, and the report is made from all the readings and
-road points that come of that, with your threshold, longest side and width. No file is changed but
-the two outputs, and neither is saved until the whole report is printed and the check against
-overwriting has passed, which it has to do again after a save. The parsing, that check itself and
-what's put in the two outputs are only tested.
+road points that come of that, with your threshold, longest side and width. The readings are chosen
+by date just when you give `--latest`. No file is changed but the two outputs, and neither is saved
+until the whole report is printed and the check against overwriting has passed, which it has to do
+again after a save. The parsing, that check itself and what's put in the two outputs are only
+tested.
 
 ## What's only tested
 
@@ -139,6 +155,9 @@ These are compared with slow models, or checked against their rule, on generated
 - The map's SVG is read back too: the road's stretches, the order of the layers, the shading of thin
   ice, the holes, the contours, the suggestions and the strip's outline. However crowded the holes
   are, they don't hide thin or unmeasured road.
+- With `--latest`, the report, the map and the contours' file are byte for byte those of a file that
+  never had the replaced readings, but for the summary's first line. Without it, dates change
+  nothing.
 - Nothing is called safe: the report, the map and the contours' file use only a fixed list of words.
 - Shuffling the rows changes no byte of the report, the map or the contours' file.
 - Whole contours of different thicknesses never cross or touch. That's of the exact points: on the
