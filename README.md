@@ -80,8 +80,15 @@ pipe, which sets these limits:
 
 ## What's proved
 
-These hold for every run that doesn't stop with an error. They take the triangles as they're
-built, since building them is only tested. A hole's reading is the one that counts at its position.
+These hold for every run that doesn't stop with an error. A hole's reading is the one that counts at
+its position, and a leg is the straight road from one of its points to the next.
+
+Three jobs that the rules below depend on are **only tested**:
+
+- Reading the options, and the numbers and dates in your files.
+- Building the triangles, so that they're the Delaunay triangles, don't overlap, and agree where
+  they share a side. The proofs take them as they're built.
+- Turning the results into the report's text and totals, the map and the contours' file.
 
 **The stretches that the report lists without `--width`,** for the whole road and however short they
 are:
@@ -91,54 +98,55 @@ are:
 - Every place that's estimated below the threshold is within a thin row, whose "thinnest" is no
   more than the estimate there. A single point where a leg starts, ends or meets a triangle's
   outline may be in an unmeasured row instead.
-- Nothing is listed without cause. No road runs through a retained triangle in an unmeasured
-  stretch, and none in a thin stretch is estimated above the threshold. A row's "thinnest" is a
-  real estimate on its stretch, rounded down to the tenth.
-- "From" is rounded down and "to" is rounded up, to the next tenth outside bounds that are at most
-  a billionth apart for each leg. The length is their difference.
-- The thin holes are just those below the threshold.
+- No road in an unmeasured stretch runs through a retained triangle, and none in a thin stretch is
+  estimated above the threshold. Leaving out road that's exactly at the threshold is only tested.
+- A row's "thinnest" is a real estimate on its stretch, rounded down to the tenth.
+- "From" is rounded down to the tenth, "to" is rounded up, and the length is their difference. Each
+  leg's length is known to a billionth, and any doubt makes the row longer.
 
-Where two triangles share a side, the estimate in these proofs is from one of them. That they agree
-there, and overlap nowhere else, is part of the triangles' tests. The proofs stop at the rows'
-numbers, in src/listing.stet. Laying them out as text and adding up the totals are only tested.
+**With `--width`,** the search for thin and unmeasured ice beside the line is **only tested**, and so
+are a row's "thinnest", "left" and "right". This much is proved:
 
-**With `--width`,** finding the thin and unmeasured ice beside the line is **only tested**. This
-much is proved:
+- Each row that you'd get without `--width` is within a row of the same kind.
+- Joining stretches that touch never loses any of their road, or makes a finding look farther from
+  the line.
+- Each stretch that the search reports has a row, and there's no other row. Its ends are rounded
+  outward, by two tenths at most. The rows go by "from", with thin ones first in a tie.
 
-- Each row that the line would have is within a row of the same kind.
-- Joining stretches of the strip never loses any of their road, or moves a finding away from the
-  line.
-- Each stretch that's found has a row with its figures, and there's no other row. Its ends are
-  rounded outward, by two tenths at most. The rows go by "from", with thin ones first in a tie.
+**The summary's "Thinnest":**
 
-**The summary's "Thinnest"** is never above any retained triangle's estimate at any point of the
-road's line, nor above the reading of any hole that the line passes over. It's there if there's
-either. Without `--width`, it's the reading of a hole that's exactly at its place, or an estimate
-there, rounded down to the tenth. Which place is given in a tie, whether a hole is called "measured"
-or "estimated", printing the figure and its place, and what `--width` adds to it are only tested.
-
-**The map's road:** the line's stretches cover the road from end to end, and those that are drawn
-are put in order with none lost: plain road first, then unmeasured, then thin. Drawing them in that
-order, and putting the strip's warnings in place of the line's, are only tested.
+- It's given whenever the road's center line touches a retained triangle or passes over a hole, and
+  it's never above an estimate or a reading on that line. That it covers the rest of the strip with
+  `--width` is only tested.
+- Without `--width`, it's a real reading or estimate on the road, rounded down to the tenth. The
+  place that's printed with it, and the word "measured" or "estimated", are only tested.
 
 **The holes, triangles and contours:**
 
 - There's one hole for each position. Without `--latest`, it has the thinnest reading there. With
   it, it has the thinnest reading of that position's latest day, and so never one that a later day's
-  has replaced. Reading the dates from the file is only tested.
-- Either way, the holes, the triangles and the stretches are the same in any order of the rows.
-- Where four holes have two diagonals, exactly one is allowed, even if the holes are on one circle.
+  has replaced.
+- The holes, the triangles and the stretches are the same in any order of the holes' rows.
+- The list of thin holes has just those below the threshold.
+- Where four holes could be joined by either of two diagonals, the rule for choosing allows exactly
+  one, even if the holes are on one circle.
 - A triangle is retained exactly when none of its sides is longer than the limit.
 - In each triangle, a contour's ends are exactly at its thickness, and contours of different
-  thicknesses share no point. Whole contours are only tested.
-- The circle test and the cutting of legs can't overflow.
+  thicknesses share no point. Joining these into whole contours is only tested.
+- No number overflows in choosing a diagonal, or in cutting a leg into thin, unmeasured and other
+  road.
 
-**The command:** each file's whole text is parsed, and the report is made from all the readings and
-road points that come of that, with your threshold, longest side and width. The readings are chosen
-by date just when you give `--latest`. No file is changed but the two outputs, and neither is saved
-until the whole report is printed and the check against overwriting has passed, which it has to do
-again after a save. The parsing, that check itself and what's put in the two outputs are only
-tested.
+**The map's road:** the center line's stretches cover it from end to end, and sorting them for
+drawing loses none. Plain road comes first, then unmeasured, then thin. Putting the strip's warnings
+in place of the line's is only tested.
+
+**The command:**
+
+- The report is made from all the readings and road points that were read, with your threshold,
+  longest side and width. The readings are chosen by date just when you give `--latest`.
+- No file is changed but the two outputs, and neither is saved until the whole report is printed.
+- The check against overwriting has to pass before each save. That it catches every clash is only
+  tested.
 
 ## What's only tested
 
@@ -177,5 +185,5 @@ so go by the report for the full list.
 
 ## What's checked as it runs
 
-The ranges of the numbers are checked as they're read. Outside the circle test and the cutting of
-legs, an index or a sum that isn't proved to fit is checked too, and would stop the run.
+The ranges of the numbers are checked as they're read. Any index or sum that isn't proved to fit is
+checked too, and would stop the run.
