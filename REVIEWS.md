@@ -73,3 +73,79 @@ These follow the rules as they're written, but could hurt.
 
 I had nothing to draw an SVG with, so I didn't look at the map, or try the gap that thin road
 covers.
+
+## 2027-01-09, a second look (ebcdea4)
+
+Two more bugs: one in the map, and one slow run. I found nothing wrong in any report. The code
+hasn't changed since the review above, so its two bugs are still open.
+
+### Bugs
+
+**1. The map doesn't grow until its readings have room, so they run together into false numbers.**
+
+This is a road of 3 km, with three holes across it every 100 m:
+
+    awk 'BEGIN { print "x,y,thickness"
+      for (y = 0; y <= 3000; y += 100) for (x = -5; x <= 5; x += 5)
+        print x "," y "," (y == 1500 && x == 0 ? 35 : 100 + y / 100 + x) }' > holes.csv
+    printf 'x,y\n0,0\n0,3000\n' > road.csv
+    icemap holes.csv road.csv --threshold 40 --max-side 120 --map map.svg
+
+- Right: readings that stand apart. NOTES.md says that "the map grows until the readings have room,
+  up to about 30,000 pixels", and only lets them overlap beyond that. About 14,000 would do here.
+- Seen: a map of 1,000 by 1,916 pixels. Each row's readings are 2.8 pixels apart, and about 19 wide.
+  The row 112, 117, 122 reads as "1122". The only thin reading, between 110 and 120, reads as
+  "1350", with its "35" in red. Zooming in doesn't part them. The thin road is still marked.
+- The same goes for holes that are only on the center line. With 201 holes from (0, 0) to (5000, 0),
+  25 apart, the map is 1,000 pixels wide, and the readings and the suggestions' numbers are each one
+  smear.
+
+**2. With `--width` and a very large `--max-side`, one mistyped hole makes a large survey slow.**
+
+This is a road to the north-east, and the first hole has a digit too many:
+
+    awk 'BEGIN { print "x,y,thickness"; print "500000,70000000,30"
+      for (i = 0; i < 33000; i++) for (d = -10; d <= 10; d += 10)
+        print 500000 + i * 10 + d "," 7000000 + i * 10 - d "," 30 + (i * 37 + d + 10) % 61
+    }' > holes.csv
+    awk 'BEGIN { print "x,y"
+      for (i = 1; i < 10000; i++) print 500000 + i * 33 "," 7000000 + i * 33 + i % 3 }' > road.csv
+    icemap holes.csv road.csv --threshold 40 --max-side 3000000000 --width 20
+
+- Right: about a second. It takes 0.5 seconds without that hole, or with `--max-side 60`, which
+  gives the same totals and "Thinnest", and 0.15 without `--width`. The survey is the size of those
+  in test/wide.sh.
+- Seen: 161 seconds of processor time, or 41 on four cores, in a release build. On surveys like it,
+  twice the holes and road points took nearly four times as long.
+- Few crews will meet this, since it needs a limit that retains the mistyped hole's triangles.
+
+### For the owner to decide
+
+1. **An output replaces a file of measurements that isn't one of this run's inputs.** Take
+   `icemap --threshold 40 --max-side 75 --contours holes-*.csv road.csv`, where the contours' name
+   was forgotten, and the folder has holes-dec.csv and holes-jan.csv. December's readings are
+   replaced by contours, with exit 0 and no warning. NOTES.md says that an output "replaces an
+   earlier one of its name", but rule 7 says that "no output overwrites my files of measurements".
+   Should an output only ever replace a file that's empty, a map or a contours' file, as it does
+   with a piped input?
+2. **One more pass of thin road is enough to all but hide a gap on the map.** README.md names this
+   gap, for "several passes". A thin road with a gap of 2, which comes back 5 to one side on a map
+   of 1,000 units, leaves only a dull orange spot in the red. The report lists the gap, and the road
+   there is red anyway, so the harm is small.
+
+### What I tried
+
+- Maps as librsvg draws them, since there was no browser: the example with `--width`, rows across
+  the road, holes on the center line, and a gap under thin road. The example's was clear.
+- 6,000 random surveys on small grids, full of ties, against an exact model of my own, which took
+  the triangles from the map. On straight roads, every figure of every `--width` row agreed, so none
+  was too long or too cautious either. So did every segment of the contours, with the thin ice on
+  its left. No suggestion was repeated or on a hole, and every map was well-formed XML.
+- On those surveys, bent roads that were reversed, mirrored out to the largest coordinates, or cut
+  into many short legs, with and without `--width`. The rows and the thinnest figure agreed.
+- About 55 command lines, with odd numbers, repeated or misspelled options, an option in place of a
+  file's name, `-`, folders, and other names for an input. Also 13 more numbers in cells, such as
+  `39.99999999999999999999` and 2^64 + 40. Each was read rightly or refused.
+- Times for curved, winding and wandering roads, one that crosses a lake 2,500 times, and
+  `--interval 1`. Apart from bug 2, the slowest took 21 seconds, for those crossings at a width of
+  1,000.
