@@ -902,6 +902,29 @@ test "an output never overwrites an input, or the other output" with scenarios {
   })
 }
 
+const december = "x,y,thickness\n0,-10,50\n0,10,50\n50,-10,20\n50,10,20\n100,-10,50\n100,10,50\n"
+
+test "a forgotten name for the contours doesn't cost a month's readings" with scenarios {
+  with_tool(() => {
+    write_file("holes-dec.csv", december)
+    write_file("holes-jan.csv", december.replace(",20", ",35"))
+    write_file("road.csv", "x,y\n0,0\n100,0\n")
+    result =
+      run_command("--threshold 40 --max-side 60 --contours holes-dec.csv holes-jan.csv road.csv")
+    expect result.exit_code == 3 and result.stdout == "" and result.stderr.contains("holes-dec.csv")
+    expect read_file("holes-dec.csv") == december
+
+    // December's readings can still be used, and an earlier contours' file is still replaced.
+    write_file("lines.csv", contour_file.header + "1,40,10.000,-10.000,10,-10,1\n")
+    expect report_for_file(
+      december,
+      "0,0 100,0",
+      "--threshold 40 --max-side 60 --contours lines.csv",
+    ).contains("THIN     16.6  83.4    66.8      20.0  (17, 0)      (83, 0)\n")
+    expect read_file("lines.csv") is some(lines) and lines.contains(",40,16.667,-10.000,50,-30,3\n")
+  })
+}
+
 test "if an output can't be saved, the report is printed and the run fails" with scenarios {
   with_tool(() => {
     result = run_command("{usual} --contours nowhere/lines.csv")
