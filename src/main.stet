@@ -47,6 +47,9 @@ claim before save(file, _) {
 
 claim before save(_, _) { is_report_printed() }
 
+// Any file may hold measurements, whether or not this run reads it, so each is looked at first.
+claim before save(file, _) { may_lose_measurements(file) returned false }
+
 // Two names may only turn out to be one file once it exists, so each save outdates the check.
 claim before save(_, _) {
   after save(_, _) returned _ { check_outputs returned _ }

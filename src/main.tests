@@ -925,6 +925,49 @@ test "a forgotten name for the contours doesn't cost a month's readings" with sc
   })
 }
 
+// What may be at an output's name before a run.
+table Earlier   | is_replaceable: Bool | contents: Str? {
+  nothing       | true                 | none
+  empty         | true                 | ""
+  old_map       | true                 | "<svg xmlns=\"http://www.w3.org/2000/svg\">\n</svg>\n"
+  old_contours  | true                 | contour_file.header
+  readings      | false                | december
+  exported      | false                | "\u{feff}Thickness;X;Y\r\n35;0;0\r\n"
+  other_road    | false                | "x,y\n0,0\n9,9\n"
+  like_contours | false                | "contour,thickness,x,y\n1,35,0,0\n"
+  one_number    | false                | "7"
+}
+
+test "whatever the outputs name, only what's empty, a map or a contours' file is replaced"
+    with scenarios {
+  outputs = [("m.svg", each(Earlier.all)), ("c.csv", each(Earlier.all))]
+  with_tool(() => {
+    for (name, earlier) in outputs {
+      if earlier.contents is some(contents) { write_file(name, contents) }
+    }
+
+    before = saved_outputs()
+    result = run_command("{usual} --map m.svg --contours c.csv")
+    if outputs.first_where(output => not output.1.is_replaceable) is some((name, _)) {
+      expect result.exit_code == 3 and result.stdout == "" and result.stderr.contains(name)
+      expect saved_outputs() == before
+    } else {
+      saved = saved_outputs()
+      expect result == run_command("{usual} --map new.svg --contours new.csv")
+      expect result.exit_code == 0 and saved == (read_file("new.svg"), read_file("new.csv"))
+    }
+  })
+}
+
+test "a clash exits with 2, even if an output may also hold measurements" with scenarios {
+  (first, second) = each(("dec.csv", "holes.csv"), ("road.csv", "dec.csv"), ("dec.csv", "dec.csv"))
+  with_tool(() => {
+    write_file("dec.csv", december)
+    result = run_command("{usual} --map {first} --contours {second}")
+    expect result.exit_code == 2 and result.stdout == "" and read_file("dec.csv") == december
+  })
+}
+
 test "if an output can't be saved, the report is printed and the run fails" with scenarios {
   with_tool(() => {
     result = run_command("{usual} --contours nowhere/lines.csv")

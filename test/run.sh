@@ -81,3 +81,38 @@ cat report.txt map.svg | cmp - out
 "$PROGRAM" holes.csv road.csv --threshold 40 --max-side 30 --map /dev/stdout | cat > out
 cat report.txt map.svg | cmp - out
 "$PROGRAM" holes.csv road.csv --threshold 40 --max-side 30 --map /dev/null > /dev/null
+
+# A stream is added to under any of these names, even if its file holds measurements.
+ln -s /dev/stderr errors.link
+for name in /dev/stderr /dev/fd/2 /proc/self/fd/2 /dev/fd/5 errors.link; do
+  cp holes.csv log
+  "$PROGRAM" holes.csv road.csv --threshold 40 --max-side 30 --map "$name" > out 2>> log 5>&2
+  cat holes.csv map.svg | cmp - log
+done
+
+for name in /dev/stdout /proc/self/fd/1 /dev/fd/5; do
+  cp holes.csv log
+  "$PROGRAM" holes.csv road.csv --threshold 40 --max-side 30 --map "$name" >> log 5>&1
+  cat holes.csv report.txt map.svg | cmp - log
+done
+
+# Measurements that this run doesn't read are kept under any name, even if they're open as a stream.
+cp holes.csv december.csv
+ln -s december.csv soft.dec
+ln december.csv hard.dec
+for option in --map --contours; do
+  for name in december.csv "$PWD/december.csv" soft.dec hard.dec /dev/fd/5; do
+    expect_exit 3 "$option" "$name" 5>> december.csv
+    expect_text err "$name"
+    [ ! -s out ]
+    cmp holes.csv december.csv
+  done
+done
+
+for name in december.csv soft.dec; do
+  code=0
+  "$PROGRAM" holes.csv road.csv --threshold 40 --max-side 30 --map "$name" > out 2>> december.csv \
+    || code=$?
+  [ "$code" = 3 ] || { echo "$name, which has the messages: expected 3, got $code"; exit 1; }
+  head -n 5 december.csv | cmp - holes.csv
+done
