@@ -10,7 +10,7 @@
 4. The order of my holes changes nothing, even if four of them are on one circle.
 5. Contours of different thicknesses never cross.
 6. The triangles are the Delaunay triangles of my holes, and none that's retained has a side longer than I allowed.
-7. No reading is silently lost: a row that can't be read stops the run, and no output overwrites my files of measurements.
+7. No reading is silently lost: a row that can't be read stops the run, and no output replaces a file of my measurements, whether or not this run reads it.
 8. The summary's "Thinnest" is never above an estimate at any point of the road, nor above the reading that counts at any hole that the road passes over.
 9. "Thinnest" is always a real reading or estimate, at the place that it names.
 10. With `--width`, every point of the strip that's thin or unmeasured is within a row of that kind, whose figures never make it look thicker or farther from the line.
@@ -38,9 +38,9 @@
 - On the map, thin road is drawn over unmeasured road, and both over other road. Unmeasured road is the widest, so that a short gap shows beside the thin road that covers it. Both tint any hole, number or ring that's drawn on them, and where readings overlap, the thinnest is on top.
 - Where the map can't show both warnings, thin road is on top. A short gap that thin road passes several times may then be only a faint orange patch.
 - The map grows until the readings have room, up to about 30,000 pixels. Beyond that they overlap.
-- The report is printed before any file is saved. Each file is saved whole or not at all, and replaces an earlier one of its name. If the two outputs only turn out to be one file once the map is saved, the map stays, and the run exits with 2.
-- An output may be a pipe. One that's named as a stream, such as /dev/stdout or /dev/fd/1, follows the report and isn't refused. Any other name for the report's file is, even a link.
-- An input from any pipe, whether it's `<(cmd)`, a named pipe or /dev/stdin, or from a socket or a long here-document, may be fed by any file. So an output then only replaces a file that's empty, a map or a contours' file.
+- The report is printed before any file is saved. Each file is saved whole or not at all. If the two outputs only turn out to be one file once the map is saved, the map stays, and the run exits with 2.
+- An output may be a pipe. One that's named as a stream, such as /dev/stdout or /dev/fd/1, follows the report and isn't refused. Any other name for the report's file is, even a link. A link that leads straight to /dev/stderr counts as that stream.
+- A file counts as a map if it starts with `<svg`, and as a contours' file if it starts with that file's header. Either may replace the other. If one output clashes and the other may hold measurements, the run exits with 2.
 
 ## Other rules, with `--width N`
 - N is a whole number from 1 to 1,000,000. The strip reaches N/2 to each side, square to the leg, edges included, and its ends are cut square. At a bend, the wedge on the outer side, out to N/2 from the bend's point, counts at the bend's distance. Ice that the strip covers twice counts at both distances.

@@ -69,12 +69,12 @@ It exits with 0 once it has reported, **whatever it found**, with 2 for bad inpu
 with 3 if an output couldn't be written.
 
 An output that would overwrite an input, the other output or the report, as in
-`--map m.svg > m.svg`, is refused with exit 2. icemap can't tell which file is at the far end of a
-pipe, which sets these limits:
+`--map m.svg > m.svg`, is refused with exit 2. Beyond that, an output only replaces a file that's
+empty, a map or a contours' file. Any other might be your measurements, so the run stops with exit 3,
+before anything is printed or saved. An output may also be a pipe or a stream, such as /dev/stdout.
 
-- With an input from a pipe, whether it's `<(cmd)`, a named pipe or /dev/stdin, an output only
-  replaces a file that's empty, a map or a contours' file. Any other might be your measurements, so
-  the run stops with exit 3, before the report.
+## Limits
+
 - The report isn't guarded if it reaches its file through a pipe, as with `| tee m.svg`, or on a
   system that has no /dev/stdout.
 
@@ -145,8 +145,9 @@ in place of the line's is only tested.
 - The report is made from all the readings and road points that were read, with your threshold,
   longest side and width. The readings are chosen by date just when you give `--latest`.
 - No file is changed but the two outputs, and neither is saved until the whole report is printed.
-- The check against overwriting has to pass before each save. That it catches every clash is only
-  tested.
+- The check against overwriting has to pass before each save, and no output is saved unless the
+  check for measurements has passed for that file. That these catch every clash, and every file
+  that's neither empty, a map nor a contours' file, is only tested.
 
 ## What's only tested
 
@@ -177,8 +178,8 @@ These are compared with slow models, or checked against their rule, on generated
 
 These have example tests: the map's legend, colors and scale, a short gap showing between two thin
 stretches, the messages for bad files, saving whole files, piped inputs, a closed pipe, the refusal
-to overwrite an input, the report or the other output, and the time that a large, crowded or wide
-survey takes.
+to overwrite an input, other measurements, the report or the other output, and the time that a large,
+crowded or wide survey takes.
 
 No test looks at the map as a browser draws it. Several passes of thin road can all but cover a gap,
 so go by the report for the full list.

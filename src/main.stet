@@ -71,86 +71,91 @@ spec fn is_read_from(file: cli.File, text: Str) -> Bool {
   any read_input(asked) returned contents { asked == file and contents == text }
 }
 
-// Refuses an output that's also the report's file or one of the others, under any name, or may be.
+// Refuses an output that would replace anything but an earlier output. A clash is a mistake in the
+// options, so both outputs are checked for one first.
 fn check_outputs(options: Options) {
-  var earlier = List<cli.File>()
-  for wanted in [options.map, options.contours] {
-    output = wanted else continue
-    check_output(output, [options.holes, options.road], earlier) catch io.Error(e) {
-      fail Failure.write_failed(e.unquoted())
+  var taken: List<cli.File> = [options.holes, options.road]
+  {
+    for wanted in [options.map, options.contours] {
+      output = wanted else continue
+      check_for_clash(output, taken)
+      taken.push(output)
     }
 
-    earlier.push(output)
+    if options.map is some(output) { check_contents(output) }
+    if options.contours is some(output) { check_contents(output) }
+  } catch io.Error(e) {
+    fail Failure.write_failed(e.unquoted())
   }
 }
 
-fn check_output(output: cli.File, inputs: [cli.File], earlier: [cli.File]) {
-  var hidden: cli.File? = none
-  for input_file in inputs {
-    if is_piped(input_file) { hidden = input_file }
-  }
-
-  for other in inputs + earlier {
-    match compare(output.path(), other.path()) {
-      :same => fail Failure.bad_input("writing {output} would overwrite {other}")
-      :hidden => hidden = other
-      :different => {}
+// Refuses an output that's also the report's file or one of the others, under any name.
+fn check_for_clash(output: cli.File, others: [cli.File]) {
+  for other in others {
+    if is_one_file(output.path(), other.path()) {
+      fail Failure.bad_input("writing {output} would overwrite {other}")
     }
   }
 
   if is_report_file(output) {
     fail Failure.bad_input("writing {output} would overwrite the report")
   }
+}
 
-  if hidden is some(other) and may_lose_measurements(output) {
+fn check_contents(output: cli.File) {
+  if may_lose_measurements(output) {
     fail Failure.write_failed(
-      "can't tell whether {output} is the file behind {other}, so choose a new name for that output"
+      "{output} isn't a map or a contours' file, and may hold measurements,"
+        + " so choose a new name for that output"
     )
   }
 }
 
-// Whether an input that has been read came from another program, which any file may have fed. Some
-// shells use a socket for a pipe, or a removed file for a long here-document. A named pipe may be
-// gone by now.
-fn is_piped(input_file: cli.File) -> Bool {
-  details = file_details.metadata(input_file.path(), follow: true) else return true
-  details.kind is :pipe | :socket or details.links == 0
-}
-
-// `hidden` means that one of the two has no path, as with `<(cat FILE)`. They aren't one file, but
-// nothing tells us which file such a pipe is filled from.
-type Match = same | different | hidden
-
-// `is_within` also matches most pairs of names for a file that doesn't exist yet.
-fn compare(a: Path, b: Path) -> Match {
-  if io.is_same_file(a, b) { return :same }
-  is_within = io.is_within(a, b) catch e {
-    if e.reason is :denied and is_descriptor(e.path) { return :hidden }
+// `is_within` also matches most pairs of names for a file that doesn't exist yet. It's denied for
+// one that has no path, as with `<(cat FILE)`.
+fn is_one_file(a: Path, b: Path) -> Bool {
+  if io.is_same_file(a, b) { return true }
+  io.is_within(a, b) catch e {
+    if e.reason is :denied and is_descriptor(e.path) { return false }
     fail e
   }
-
-  if is_within { :same } else { :different }
 }
 
 // Only a regular file can be replaced, and not through the name of a stream that's open on it.
 fn is_report_file(output: cli.File) -> Bool {
-  if is_standard_stream(output.text()) or is_descriptor(output.text()) { return false }
+  not is_stream(output.text()) and is_file_behind("/dev/stdout", output)
+}
 
-  // A system that can't say where the report goes mustn't stop every run that has an output.
-  printed = (io.stat("/dev/stdout") catch _ { none }) else return false
+fn is_file_behind(stream: Path, output: cli.File) -> Bool {
+  // A system that can't say where a stream goes mustn't stop every run that has an output.
+  printed = (io.stat(stream) catch _ { none }) else return false
   printed.kind is :file and io.stat(output.path()) is some(saved) and saved.is_same_file(printed)
 }
 
-// Measurements can be piped from a file of any format, so this goes by what's known to hold none.
+// Measurements can be in a file of any format, so this goes by what's known to hold none.
 fn may_lose_measurements(output: cli.File) -> Bool {
   if is_standard_stream(output.text()) { return false }
   stat = io.stat(output.path()) else return false
-  if stat.kind is not :file or stat.size == 0 { return false }
+  if stat.kind is not :file or stat.size == 0 or is_stream_alias(output) { return false }
   file = io.open(output.path())
   not ["<svg", contour_file.header].any(start => {
     file.read_exact(0, start.size) is some(bytes) and bytes.starts_with(start)
   })
 }
+
+// Whether it's another name for a standard stream that goes to a file, as /dev/fd/2 or a link to
+// /dev/stderr may be. That file's own name isn't one, since saving to it would replace the file.
+fn is_stream_alias(output: cli.File) -> Bool {
+  (is_file_behind("/dev/stdout", output) or is_file_behind("/dev/stderr", output))
+    and (is_stream(output.text()) or is_link_to_stream(output.path()))
+}
+
+fn is_link_to_stream(path: Path) -> Bool {
+  file_details.metadata(path, follow: false)?.kind == :link
+    and is_stream(file_details.link_target(path).utf8_lossy())
+}
+
+fn is_stream(name: Str) -> Bool { is_standard_stream(name) or is_descriptor(name) }
 
 // Saving to one of these only adds to what's been printed.
 fn is_standard_stream(name: Str) -> Bool { name is "/dev/stdout" | "/dev/fd/1" | "/dev/stderr" }

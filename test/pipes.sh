@@ -72,18 +72,21 @@ run '<(cat holes.csv) road.csv --map road.csv'
 [ "$code" = 2 ] && [ ! -s out ] || fail 'the map over the named input'
 run '<(cat holes.csv) road.csv --map holes.csv'
 [ "$code" = 3 ] && [ ! -s out ] || fail 'the map over the piped input'
-grep -q "can't tell whether holes.csv is the file behind /dev/fd/" err || fail 'the wrong message'
+grep -q "holes.csv isn't a map or a contours' file" err || fail 'the wrong message'
 
 code=0
 cat holes.csv | icemap /dev/stdin road.csv --map holes.csv > out 2> err || code=$?
 [ "$code" = 3 ] && [ ! -s out ] || fail 'the map over the file that feeds /dev/stdin'
-grep -q "can't tell whether holes.csv is the file behind /dev/stdin" err || fail 'the wrong message'
+grep -q "holes.csv isn't a map or a contours' file" err || fail 'the wrong message'
 cmp holes.csv holes.before
 
-# A file that's given as /dev/stdin is no pipe, so only that file is guarded.
+# A file that's given as /dev/stdin is no pipe, so it's known to be the input.
 run '/dev/stdin road.csv --map holes.csv < holes.csv'
 [ "$code" = 2 ] || fail 'the map over the file on /dev/stdin'
 echo notes > m.svg
+run '/dev/stdin road.csv --map m.svg < holes.csv'
+[ "$code" = 3 ] && [ "$(cat m.svg)" = notes ] || fail 'the map over notes'
+rm m.svg
 run '/dev/stdin road.csv --map m.svg < holes.csv'
 cmp m.svg expected.svg
 
