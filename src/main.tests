@@ -706,6 +706,61 @@ test "with --latest, a missing column or a bad date stops the run before any out
   })
 }
 
+test "with --latest, last year's number doesn't hide new thin ice" with scenarios {
+  (rows, days) = each(
+    ("50,0,60,2026-12-28 50,0,20,2026-01-04", "2026-01-04 to 2026-12-28"),
+    ("50,0,45,2027-02-01 50,0,60,2027-05-01 50,0,20,2026-11-01", "2026-11-01 to 2027-05-01"),
+  )
+
+  with_tool(() => {
+    write_file("holes.csv", "x,y,thickness,date {rows}".replace(" ", "\n"))
+    expect run_command("{usual} --latest --map m.svg --contours c.csv") == refused(
+      "holes.csv: the dates at (50, 0) run from {days}, which is more than 180 days (check the years)"
+    )
+    expect saved_outputs() == (none, none)
+  })
+}
+
+test "a position's days may be 180 apart, and different positions any time apart" with scenarios {
+  holes = """
+    x,y,thickness,date
+    0,-10,50,2024-02-29
+    0,10,50,2024-02-29
+    50,-10,30,2027-04-30
+    50,10,30,2027-04-30
+    100,-10,50,2026-11-01
+    100,10,50,2026-11-01
+    50,-10,12,2026-11-01
+    50,10,12,2026-11-01
+
+    """
+  expected = """
+    Holes:       6, from 8 readings (the latest at each position counts)
+    Triangles:   4 retained, 0 discarded for a side longer than 60
+    Road:        100.0 long
+    Thin:        50.0 in 1 stretch estimated below 40
+    Unmeasured:  0.0 in 0 stretches outside the retained triangles
+    Thinnest:    estimated 30.0 at 50.0 along the road, near (50, 0)
+
+    Stretches, by distance along the road
+    finding  from    to  length  thinnest  starts near  ends near
+    THIN     25.0  75.0    50.0      30.0  (25, 0)      (75, 0)
+
+    Holes measured below 40, on or off the road
+    position   thickness
+    (50, -10)         30
+    (50, 10)          30
+
+    More holes are needed. Raise --suggest to list them.
+
+    Thickness between holes is only an estimate. It does not show that the ice will bear a load.
+
+    """
+  with_tool(() => {
+    expect report_for_file(holes, "0,0 100,0", "--threshold 40 --max-side 60 --latest") == expected
+  })
+}
+
 // Writes the job's files, and runs the command with both outputs.
 fn run_job(job: Job) -> CommandResult { run_job_on(as_csv(job.readings), job, "") }
 
