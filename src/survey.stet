@@ -70,6 +70,18 @@ pub fn Survey.of_latest(readings: [DatedReading]) -> Survey {
     }
   }
 
+  // Whatever replaces a reading was taken in the same season.
+  claim every reading in readings {
+    any hole in result.holes {
+      any source in readings {
+        hole == Hole { at: reading.at, thickness: source.thickness }
+          and source.at == reading.at
+          and source.date.day_number() - reading.date.day_number() <= 180
+          and is_current(source, readings)
+      }
+    }
+  }
+
   sorted = readings.sorted()
   var kept = List<DatedReading>()
   for done, reading in sorted {
