@@ -1,7 +1,7 @@
 # Notes
 
 ## Open questions about the spec
-- **With `--latest`, which reading counts if a position has several on its latest day?** The ticket doesn't say. I take the thinnest of that day, which is the cautious one. Taking the lowest in the file would break rule 4. So to correct a reading on the same day, change its row.
+None.
 
 ## Rules that must always hold
 1. Road that's outside the retained triangles is always marked unmeasured, however short the stretch.
@@ -17,6 +17,7 @@
 11. Road that's listed without `--width` is still listed with it, and "Thinnest" is never above an estimate or a reading that counts in the strip.
 12. With `--latest`, nothing that I'm shown comes from a reading that a later day's has replaced.
 13. Without `--latest`, a column of dates is ignored, whatever it holds. Only quotes or commas in it that break up the rows stop the run, as in any column, by rule 7.
+14. With `--latest`, no reading gives way to one that's dated more than 180 days later.
 
 ## Other rules
 - Four holes on one circle are joined by the diagonal that gives the thinner estimate. If the estimates are the same either way, it goes to the hole with the least x, and then the least y.
@@ -56,6 +57,8 @@
 
 ## Other rules, with `--latest`
 - At each position, only the latest day's reading counts, whether it's thicker or thinner, and wherever it is in the file. A position that was drilled once keeps its reading, however old. Positions have to be exactly the same.
-- Every row needs a real day, written as `2027-01-04`, with any year from 0000 to 9999. The clock plays no part, so a date in the future is accepted, and counts as the latest.
+- Of several readings on a position's latest day, the thinnest counts. So to correct a reading on the same day, change its row.
+- If several positions have days more than 180 apart, the message names the one with the least x, and then the least y.
+- Every row needs a real day, written as `2027-01-04`, with any year from 0000 to 9999. The clock plays no part, so a date in the future is accepted, and counts as the latest, within those 180 days.
 - A reading that's replaced still has to be readable, and is in the summary's number of readings. If any position has several, the summary says "the latest at each position counts", even if they're all of one day.
 - No dates are printed, and the road's file needs none.

@@ -58,8 +58,11 @@ reading then counts, whether it's thicker or thinner, in the report, the map and
 - **A hole that's drilled beside an old one doesn't replace it.** The `x` and `y` have to be exactly
   the same. A position that was drilled once keeps its reading, however old.
 - If a position has several readings on its latest day, the thinnest of those counts.
-- A missing or impossible date stops the run. But icemap doesn't look at the clock, so check your
-  years: a reading that's dated 2072 by mistake replaces every other at its position.
+- A missing or impossible date stops the run.
+- So does a position whose earliest and latest days are **more than 180 days apart**, as after a
+  mistyped year. Exactly 180 is allowed, and different positions may be any time apart.
+- **Smaller slips aren't caught,** and icemap doesn't look at the clock. A wrong month or day can
+  still let an old reading replace a new one.
 
 Stretches are rounded outward to a tenth of a unit, and estimates are rounded down. The suggestions
 know nothing of the shore, or of whether a place can be reached. Drill, add the readings and run it
@@ -126,6 +129,9 @@ are a row's "thinnest", "left" and "right". This much is proved:
 - There's one hole for each position. Without `--latest`, it has the thinnest reading there. With
   it, it has the thinnest reading of that position's latest day, and so never one that a later day's
   has replaced.
+- With `--latest`, no reading gives way to one that's dated more than 180 days later. Readings are
+  refused for being far apart just when a position's days are more than 180 apart. The position and
+  the days in that message are only tested.
 - The holes, the triangles and the stretches are the same in any order of the holes' rows.
 - The list of thin holes has just those below the threshold.
 - Where four holes could be joined by either of two diagonals, the rule for choosing allows exactly

@@ -70,7 +70,8 @@ pub proof fn dated_order_is_ignored(
 ) {
   require is_permutation(readings, shuffled)
 
-  claim if assess(Survey.of_latest(readings), line, limits) returns one {
+  claim if Survey.of_latest(readings) returns drilled
+      and assess(drilled, line, limits) returns one {
     if assess(Survey.of_latest(shuffled), line, limits) returns other { one == other }
   }
 

@@ -2,7 +2,7 @@
 import random
 import server/scenarios { CommandResult, check_all_or_nothing, read_file, run_command, write_file }
 import ./model { Job, Terrain, random_job, random_wide_job }
-import ./samples { not_replaced, on_random_days, scatter }
+import ./samples { in_random_seasons, not_replaced, on_random_days, scatter }
 import ./survey { DatedReading, Hole }
 
 // Two groups of holes with a gap between them, and one thin hole that's far from the others.
@@ -792,16 +792,16 @@ test "the command prints and saves the report and the map of its files" (seed: u
   })
 }
 
-// The job's holes on random days and in any order. Up to ten are drilled again, and some of those
-// readings are thick enough to change the contours' default interval.
-fn season_of(job: Job, seed: u64) -> List<DatedReading> {
-  var rng = random.new(seed), readings = job.readings
+// The job's holes in any order. Up to ten are drilled again, and some of those readings are thick
+// enough to change the contours' default interval.
+fn drilled_again(edit rng: random.Rng, job: Job) -> List<Hole> {
+  var readings = job.readings
   for first in job.readings.first_items(rng.below(11)) {
     readings.push(Hole { ..first, thickness: [0, 2, 4, 900][rng.below(4)] })
   }
 
   rng.shuffle(edit readings)
-  on_random_days(edit rng, readings)
+  readings
 }
 
 fn saved_outputs() -> (Text?, Text?) { (read_file("m.svg"), read_file("c.csv")) }
@@ -809,7 +809,8 @@ fn saved_outputs() -> (Text?, Text?) { (read_file("m.svg"), read_file("c.csv")) 
 test "with --latest, all is as if the replaced readings had never been taken" (seed: u64)
     with scenarios {
   job = any_job(seed)
-  season = season_of(job, seed)
+  var rng = random.new(seed)
+  season = in_random_seasons(edit rng, drilled_again(edit rng, job))
   current = Job { ..job, readings: not_replaced(season) }
   var count = "Holes:       {current.holes().size}"
   if season.size > current.holes().size {
@@ -829,8 +830,9 @@ test "with --latest, all is as if the replaced readings had never been taken" (s
 
 test "without --latest, dates change no output" (seed: u64) with scenarios {
   job = any_job(seed)
-  season = season_of(job, seed)
-  undated = season.map(each => Hole { at: each.at, thickness: each.thickness })
+  var rng = random.new(seed)
+  undated = drilled_again(edit rng, job)
+  season = on_random_days(edit rng, undated)
   with_tool(() => {
     (plain, saved) = (run_job(Job { ..job, readings: undated }), saved_outputs())
     expect plain.exit_code == 0 and run_job_on(as_dated_csv(season), job, "") == plain

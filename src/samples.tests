@@ -22,6 +22,20 @@ pub fn on_random_days(edit rng: random.Rng, readings: [Hole]) -> List<DatedReadi
   readings.map(reading => dated(reading, days[rng.below(days.size)]))
 }
 
+// Here each position keeps to one season, of 180 days at most.
+pub fn in_random_seasons(edit rng: random.Rng, readings: [Hole]) -> List<DatedReading> {
+  seasons: List<List<Str>> = [
+    ["1969-12-31", "1970-01-01"],
+    ["2026-11-01", "2026-12-28", "2027-01-04", "2027-01-31", "2027-02-01", "2027-04-30"],
+    ["9999-07-04", "9999-12-31"],
+  ]
+
+  readings.map(reading => {
+    days = seasons[(reading.at.x + reading.at.y).floor_mod(seasons.size)]
+    dated(reading, days[rng.below(days.size)])
+  })
+}
+
 // A slow model of --latest. It leaves out each reading that a later day's has replaced.
 pub fn not_replaced(readings: [DatedReading]) -> List<Hole> {
   readings
