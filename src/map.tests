@@ -196,6 +196,27 @@ test "no reading is drawn over a thinner one" (seed: u64) {
   expect labels.map(label => label.text.to_int() else panic("it's a number")).reversed().is_sorted()
 }
 
+fn map_of(readings: [Hole], end: Point) -> Picture {
+  limits = Limits { threshold: 40, max_side: 120 }
+  drawing_of(Job { readings, points: [point(0, 0), end], limits }).picture
+}
+
+test "the map grows until the readings across a narrow road stand clear" {
+  holes = List.filled_by(31, row => row).flat_map(row => [-5, 0, 5].map(x => {
+    hole(x, 100 * row, if row == 15 and x == 0 { 35 } else { 100 + row + x })
+  }))
+
+  picture = map_of(holes, point(0, 3_000))
+  expect picture.has_clear_readings() and picture.readings().size == 93
+  expect picture.size.y < 20_000.0
+}
+
+test "so does one whose holes make no triangles" {
+  picture = map_of(List.filled_by(201, i => hole(25 * i, 0, 30 + i % 90)), point(5_000, 0))
+  expect picture.has_clear_readings() and picture.readings().size == 201
+  expect picture.size.x < 7_000.0
+}
+
 // Walks around the triangle, and keeps its thin corners and the places where a side crosses the
 // level.
 fn corners_below(triangle: Triangle, level: Int) -> List<Vector> {

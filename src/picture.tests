@@ -59,6 +59,24 @@ pub fn Picture.all_of(self, classes: [Str]) -> List<Mark> {
   @marks.filter(mark => classes.has(mark.class))
 }
 
+pub fn Picture.readings(self) -> List<Mark> { @all_of(["reading", "reading-thin"]) }
+
+// Whether two texts are within a space of each other. In the widest usual fonts, a digit takes 7
+// pixels, and a space 4.
+pub fn Mark.runs_into(self, other: Mark) -> Bool {
+  offset = other.points[0] - @points[0]
+  offset.x.abs() < 3.5 * F64(@text.size + other.text.size) + 4.0 and offset.y.abs() < 10.0
+}
+
+pub fn Picture.has_clear_readings(self) -> Bool {
+  readings = @readings()
+  for i, reading in readings {
+    if readings[..i].any(other => other.runs_into(reading)) { return false }
+  }
+
+  true
+}
+
 // What the style sheet's rule for a selector says, as in "stroke: #666666; stroke-width: 2.5".
 pub fn Picture.rule(self, selector: Str) -> Text { between("\n{@style}", "\n{selector} \{ ", " }") }
 
