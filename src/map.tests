@@ -1,4 +1,5 @@
 import codec
+import random
 import ./assessment { Limits, assess }
 import ./geometry { Point }
 import ./model { Job, Terrain, random_job, random_wide_job }
@@ -215,6 +216,56 @@ test "so does one whose holes make no triangles" {
   picture = map_of(List.filled_by(201, i => hole(25 * i, 0, 30 + i % 90)), point(5_000, 0))
   expect picture.has_clear_readings() and picture.readings().size == 201
   expect picture.size.x < 7_000.0
+}
+
+// Holes in a row, a column or a patch, with numbers of any length, and many ties. A far hole may
+// leave the others anything from plenty of room to a single pixel.
+fn crowded_job(seed: u64) -> Job {
+  var rng = random.new(seed), readings = List<Hole>()
+  (columns, rows) = each((60, 1), (1, 60), (3, 40), (12, 12))
+  thicknesses = [0, 7, 35, 35, 39, 40, 110, 110, 120, 4_500, 1_000_000][rng.below(9)..]
+  for _ in 0..rng.below(40) {
+    thickness = thicknesses[rng.below(thicknesses.size)]
+    readings.push(hole(rng.below(columns), rng.below(rows), thickness))
+  }
+
+  far = [60, 300, 2_000, 6_000, 20_000, 900_000_000][rng.below(6)]
+  readings.push(if rng.below(2) == 0 { hole(-far, 0, 50) } else { hole(0, -far, 50) })
+  limits = Limits { threshold: 40, max_side: [1, 5, 100][rng.below(3)] }
+  Job { readings, points: [point(0, 0), point(9, 9)], limits }
+}
+
+test "no readings run together, and one is only left out for another that's no thicker" (
+  seed: u64,
+) {
+  job = if each(false, true) { crowded_job(seed) } else { random_job(seed, each(Terrain.all)) }
+  Drawing { picture, frame, .. } = drawing_of(job)
+  (dots, labels) = (picture.all_of(["hole", "hole-thin"]), picture.readings())
+  expect picture.has_clear_readings() and dots.size == job.holes().size
+
+  var left_out = 0
+  for reading in job.holes() {
+    (at, text) = (frame.pixel(Vector.of(reading.at)), "{reading.thickness}")
+    expect dots.any(dot => is_at(dot.points[0], at))
+    if labels.any(label => label.text == text and is_at(label.points[0], at + up * 6.0)) {
+      continue
+    }
+
+    left_out += 1
+    expect labels.any(label => {
+      offset = label.points[0] - (at + up * 6.0)
+      (label.text.to_int() else panic("it's a number")) <= reading.thickness
+        and offset.x.abs() < 3.5 * F64(label.text.size + text.size) + 7.0
+        and offset.y.abs() < 17.0
+    })
+  }
+
+  // Until the map is as large as it may be, only one close pair can cost it a number.
+  expect labels.size + left_out == dots.size
+  expect left_out <= 1 or max(picture.size.x, picture.size.y) > 30_000.0
+  expect max(picture.size.x, picture.size.y) < 30_300.0
+  expect picture.heading.contains("left out") == (left_out > 0)
+  expect left_out == 0 or picture.heading.contains(">{left_out} reading")
 }
 
 // Walks around the triangle, and keeps its thin corners and the places where a side crosses the

@@ -5,7 +5,7 @@ import ./vector { Vector }
 pub data Mark { class: Text, points: List<Vector>, text: Text }
 
 // The marks are in the order that they're drawn, and leave out the heading.
-pub data Picture { size: Vector, style: Text, marks: List<Mark> }
+pub data Picture { size: Vector, style: Text, marks: List<Mark>, heading: Text }
 
 pub fn Picture.read(svg: Str) -> Picture {
   body = between(svg, "fill=\"#ffffff\"/>\n", "<g ")
@@ -13,6 +13,7 @@ pub fn Picture.read(svg: Str) -> Picture {
     size: Vector { x: number(attribute(svg, "width")), y: number(attribute(svg, "height")) },
     style: between(svg, "<style>\n", "<rect ").replace("<style>", "").replace("</style>", ""),
     marks: body.lines().map(line => Mark.read(line)),
+    heading: between(svg, "<g ", "</g>"),
   }
 }
 
