@@ -1,7 +1,7 @@
 # Notes
 
 ## Open questions about the spec
-None.
+- **On the map, does a reading that's left out still push out a thicker one?** Say that 10 overlaps 20, and 20 overlaps 30, but 10 and 30 are clear. I leave out only the 20, since the 30 then overlaps nothing. Leaving out both could strip a steadily thickening road of all but one number.
 
 ## Rules that must always hold
 1. Road that's outside the retained triangles is always marked unmeasured, however short the stretch.
@@ -18,6 +18,7 @@ None.
 12. With `--latest`, nothing that I'm shown comes from a reading that a later day's has replaced.
 13. Without `--latest`, a column of dates is ignored, whatever it holds. Only quotes or commas in it that break up the rows stop the run, as in any column, by rule 7.
 14. With `--latest`, no reading gives way to one that's dated more than 180 days later.
+15. No two readings on the map run together, and none is left out to make room for a thicker one.
 
 ## Other rules
 - Four holes on one circle are joined by the diagonal that gives the thinner estimate. If the estimates are the same either way, it goes to the hole with the least x, and then the least y.
@@ -36,9 +37,9 @@ None.
 - Every hole below the threshold is listed, even if it's far from the road or in no retained triangle.
 - Suggestions for thin stretches come first, one at each thinnest estimate that has no hole. Without `--width`, those for gaps are in pairs, a quarter of the longest side to each side of the road, with more at sharp bends. If the road is shorter than the longest side, its length sets that spacing instead. A gap that would get no suggestion that way gets one in the middle of the empty ice around it.
 - No suggestion can close a gap if the longest side is 1, since no triangle is that small. None is made beyond the range of the coordinates.
-- On the map, thin road is drawn over unmeasured road, and both over other road. Unmeasured road is the widest, so that a short gap shows beside the thin road that covers it. Both tint any hole, number or ring that's drawn on them, and where readings overlap, the thinnest is on top.
+- On the map, thin road is drawn over unmeasured road, and both over other road. Unmeasured road is the widest, so that a short gap shows beside the thin road that covers it. Both tint any hole, number or ring that's drawn on them, and where holes overlap, the thinnest is on top.
 - Where the map can't show both warnings, thin road is on top. A short gap that thin road passes several times may then be only a faint orange patch.
-- The map grows until the readings have room, up to about 30,000 pixels. Beyond that they overlap.
+- A reading on the map needs 7 pixels across for each digit and 6 more, and 16 from top to bottom, with its dot. The map stops growing for a last close pair if doubling it wouldn't part them. Of two equal readings that overlap, the one with the greater x, and then the greater y, is shown.
 - The report is printed before any file is saved. Each file is saved whole or not at all. If the two outputs only turn out to be one file once the map is saved, the map stays, and the run exits with 2.
 - An output may be a pipe. One that's named as a stream, such as /dev/stdout or /dev/fd/1, follows the report and isn't refused. Any other name for the report's file is, even a link. A link that leads straight to /dev/stderr counts as that stream.
 - A file counts as a map if it starts with `<svg`, and as a contours' file if it starts with that file's header. Either may replace the other. If one output clashes and the other may hold measurements, the run exits with 2.

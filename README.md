@@ -64,6 +64,10 @@ reading then counts, whether it's thicker or thinner, in the report, the map and
 - **Smaller slips aren't caught,** and icemap doesn't look at the clock. A wrong month or day can
   still let an old reading replace a new one.
 
+The map grows until every reading stands clear of the others, up to about 30,000 pixels, though one
+close pair won't enlarge it much. Where two readings would still overlap, the thicker one's number is
+left out, and the heading says how many are. Every hole keeps its dot.
+
 Stretches are rounded outward to a tenth of a unit, and estimates are rounded down. The suggestions
 know nothing of the shore, or of whether a place can be reached. Drill, add the readings and run it
 again, since new holes change the triangles near them.
@@ -80,6 +84,8 @@ before anything is printed or saved. An output may also be a pipe or a stream, s
 
 - The report isn't guarded if it reaches its file through a pipe, as with `| tee m.svg`, or on a
   system that has no /dev/stdout.
+- The map only keeps readings clear of each other. A suggestion's purple number, a contour's italic
+  one, or the dot of a hole whose number is left out may still touch a reading.
 
 ## What's proved
 
@@ -170,6 +176,8 @@ These are compared with slow models, or checked against their rule, on generated
 - The map's SVG is read back too: the road's stretches, the order of the layers, the shading of thin
   ice, the holes, the contours, the suggestions and the strip's outline. However crowded the holes
   are, they don't hide thin or unmeasured road.
+- No two readings on the map run together, and each that's left out is beside a shown one that's no
+  thicker. The map says how many are left out, which is one at most until it's as large as it may be.
 - With `--latest`, the report, the map and the contours' file are byte for byte those of a file that
   never had the replaced readings, but for the summary's first line. Without it, dates change
   nothing.

@@ -1,7 +1,9 @@
 // Where each position goes on the map. North is up, and both directions have one scale.
 import ./assessment { Assessment }
 import ./bounds { Bounds }
+import ./crowding
 import ./geometry { Point }
+import ./survey { Hole }
 import ./vector { Vector }
 
 // These are in pixels.
@@ -31,16 +33,25 @@ pub fn Frame.around(found: Assessment, more: [Point]) -> Frame {
   // The road has some length, so `longer` is never 0.
   size = high - low
   longer = max(size.x, size.y)
+  most = largest_size / longer
   var zoom = (least_width - 2.0 * margin) / longer
-  if typical_side(found) is some(side) {
-    zoom = (room_between_holes / side).clamp(zoom, largest_size / longer)
-  }
+  if typical_side(found) is some(side) { zoom = (room_between_holes / side).clamp(zoom, most) }
+  while zoom < most and should_grow(found.holes, zoom, most) { zoom = min(1.1 * zoom, most) }
 
   Frame {
     corner: Vector { x: low.x, y: high.y },
     zoom,
     width: max(least_width, size.x * zoom + 2.0 * margin).round(),
     height: (heading_height + size.y * zoom + 2.0 * margin).round(),
+  }
+}
+
+// One close pair isn't worth more than doubling the whole map.
+fn should_grow(holes: [Hole], zoom: F64, most: F64) -> Bool {
+  match crowding.overlaps(holes, zoom) {
+    :clear => false
+    :one_pair => crowding.overlaps(holes, min(2.0 * zoom, most)) is :clear
+    :several => true
   }
 }
 

@@ -844,12 +844,12 @@ test "without --latest, dates change no output" (seed: u64) with scenarios {
 // Before you add a word, be sure that nobody could take its sentence for approval of the road.
 const vocabulary = """
   a along an and anywhere are at be bear below between by check contour counts denominator discarded
-  distance does each ends estimate estimated finding for from further gap hole holes ice in is it
-  its land latest left length list load long longer may measure measured more near needed no north
-  not numerator of off on only or other outline outside places position purpose raise reading
-  readings retained right road show side start starts stretch stretches strip suggest suggested than
-  that the them thickness thin thinnest to triangles unit units unknown unmeasured up which wide
-  will with x y
+  distance does each ends equal estimate estimated finding for from further gap hole holes ice in is
+  it its land latest left length list load long longer make may measure measured more near needed no
+  north not numerator of off on ones only or other out outline outside places position purpose raise
+  reading readings retained right road room show side start starts stretch stretches strip suggest
+  suggested than that the them thickness thin thinner thinnest to triangles unit units unknown
+  unmeasured up which wide will with x y
   """
 
 // A symbol such as a check mark counts as a word.

@@ -3,6 +3,7 @@ import markup
 import ./assessment { Assessment }
 import ./contour_segment { Spot }
 import ./contours { Contour }
+import ./crowding { Marker }
 import ./footprint
 import ./frame { Frame, pixels }
 import ./report
@@ -17,6 +18,7 @@ const strip_style: Html = "<style>.strip \{ stroke: #222222; stroke-width: 1 }</
 
 pub fn draw(found: Assessment, lines: [Contour], plan: Plan) -> Text {
   frame = Frame.around(found, plan.suggestions.map(each => each.at))
+  markers = crowding.markers(found.holes, frame.zoom)
   threshold = found.limits.threshold
   var parts = List<Html>()
   for triangle in found.triangles { parts.push(shape("ice", frame, outline(triangle))) }
@@ -36,7 +38,7 @@ pub fn draw(found: Assessment, lines: [Contour], plan: Plan) -> Text {
 
   parts.append(level_labels(frame, found, lines, plan))
   parts.append(road_lines(frame, found))
-  parts.append(marks(frame, found, plan))
+  parts.append(marks(frame, found, plan, markers))
   parts.append(top_coat(frame, found))
 
   (width, height) = (pixels(frame.width), pixels(frame.height))
@@ -44,7 +46,7 @@ pub fn draw(found: Assessment, lines: [Contour], plan: Plan) -> Text {
   picture: Html = """
     <svg xmlns="http://www.w3.org/2000/svg" width="{width}" height="{height}" viewBox="0 0 {width} {height}">
     {styles}<rect width="{width}" height="{height}" fill="#ffffff"/>
-    {parts}{heading(frame, found)}</svg>
+    {parts}{heading(frame, found, markers.count(each => not each.shows_reading))}</svg>
 
     """
   picture.xml()
@@ -164,8 +166,8 @@ fn occupy_line(edit occupied: Grid, from: Vector, to: Vector) {
   }
 }
 
-// The rings are hollow, so that they hide little of the road, and the thinnest readings go on top.
-fn marks(frame: Frame, found: Assessment, plan: Plan) -> List<Html> {
+// The rings are hollow, so that they hide little of the road.
+fn marks(frame: Frame, found: Assessment, plan: Plan, markers: [Marker]) -> List<Html> {
   start = frame.pixel(Vector.of(found.road.legs[0].start))
   var parts: List<Html> = [
     dot("road-start", start, 6.0),
@@ -178,10 +180,11 @@ fn marks(frame: Frame, found: Assessment, plan: Plan) -> List<Html> {
     parts.push(label("number", at - up * 16.0, "{index + 1}"))
   }
 
-  for hole in found.holes.sorted_by(each => -each.thickness) {
+  for Marker { hole, shows_reading } in markers {
     at = frame.pixel(Vector.of(hole.at))
     is_thin = hole.thickness < found.limits.threshold
     parts.push(dot(if is_thin { "hole-thin" } else { "hole" }, at, 2.5))
+    if not shows_reading { continue }
     parts.push(
       label(if is_thin { "reading-thin" } else { "reading" }, at + up * 6.0, "{hole.thickness}")
     )
@@ -193,7 +196,7 @@ fn marks(frame: Frame, found: Assessment, plan: Plan) -> List<Html> {
 const up = Vector { x: 0.0, y: -1.0 }
 
 // The title, the caution, the legend and a scale bar.
-fn heading(frame: Frame, found: Assessment) -> Html {
+fn heading(frame: Frame, found: Assessment, left_out: Size) -> Html {
   threshold = found.limits.threshold
   units = contours.round_number_from((60.0 / frame.zoom).ceil().to_int() else panic("it's finite"))
   bar = "M0 116v6h{pixels(F64(units) * frame.zoom)}v-6"
@@ -210,7 +213,7 @@ fn heading(frame: Frame, found: Assessment) -> Html {
     <path class="contour" d="M420 102h28"/><text class="key" x="456" y="106">contour</text>
     <path class="blank" d="M680 95h28v14h-28Z"/><text class="key" x="716" y="106">no estimate</text>
     <path class="scale" d="{bar}" transform="translate(0 8)"/><text class="key" x="0" y="146">{units.with_noun("unit", "units")}. North (+y) is up.</text>
-    {strip_key(found)}</g>
+    {strip_key(found)}{crowding_note(left_out)}</g>
 
     """
 }
@@ -219,6 +222,14 @@ fn strip_key(found: Assessment) -> Html {
   width = found.limits.width else return ""
   """
     <path class="strip" d="M420 135h28v14h-28Z"/><text class="key" x="456" y="146">outline of the road strip, {width} wide</text>
+
+    """
+}
+
+fn crowding_note(left_out: Size) -> Html {
+  if left_out == 0 { return "" }
+  """
+    <text class="key" x="420" y="34">{left_out.with_noun("reading", "readings")} left out, to make room for thinner or equal ones</text>
 
     """
 }

@@ -218,6 +218,24 @@ test "so does one whose holes make no triangles" {
   expect picture.size.x < 7_000.0
 }
 
+test "one close pair only enlarges a map if it takes little" {
+  // A unit is about a pixel on the smallest map, and two readings of two digits need 20.
+  (apart, texts, largest) = each((1, "50 35", 1_000.0), (15, "60 50 35", 1_500.0))
+  picture = map_of([hole(0, 0, 60), hole(apart, 0, 35), hole(800, 0, 50)], point(800, 0))
+  expect picture.readings().map(label => label.text).join(" ") == texts
+    and picture.size.x <= largest
+  expect picture.all_of(["hole", "hole-thin"]).size == 3
+  expect picture.heading.contains(">1 reading left out, to make room for thinner or equal ones<")
+    == (apart == 1)
+}
+
+test "on the largest map, a reading that's left out takes no room from the next" {
+  // A unit is about a pixel, so each of the three would run into its neighbor.
+  (row, texts) = each(([10, 20, 30], "30 10"), ([20, 10, 30], "10"), ([9, 9, 9], "9 9"))
+  picture = map_of(List.filled_by(3, i => hole(12 * i, 0, row[i])), point(30_000, 0))
+  expect picture.readings().map(label => label.text).join(" ") == texts
+}
+
 // Holes in a row, a column or a patch, with numbers of any length, and many ties. A far hole may
 // leave the others anything from plenty of room to a single pixel.
 fn crowded_job(seed: u64) -> Job {
@@ -243,11 +261,13 @@ test "no readings run together, and one is only left out for another that's no t
   (dots, labels) = (picture.all_of(["hole", "hole-thin"]), picture.readings())
   expect picture.has_clear_readings() and dots.size == job.holes().size
 
-  var left_out = 0
+  var unclaimed = copy labels, left_out = 0
   for reading in job.holes() {
     (at, text) = (frame.pixel(Vector.of(reading.at)), "{reading.thickness}")
     expect dots.any(dot => is_at(dot.points[0], at))
-    if labels.any(label => label.text == text and is_at(label.points[0], at + up * 6.0)) {
+    if unclaimed.find_where(label => label.text == text and is_at(label.points[0], at + up * 6.0))
+        is some(own) {
+      _ = unclaimed.swap_remove(own)
       continue
     }
 
@@ -260,8 +280,9 @@ test "no readings run together, and one is only left out for another that's no t
     })
   }
 
+  expect unclaimed.is_empty()
+
   // Until the map is as large as it may be, only one close pair can cost it a number.
-  expect labels.size + left_out == dots.size
   expect left_out <= 1 or max(picture.size.x, picture.size.y) > 30_000.0
   expect max(picture.size.x, picture.size.y) < 30_300.0
   expect picture.heading.contains("left out") == (left_out > 0)
@@ -314,19 +335,22 @@ test "a triangle whose three holes are all thin is shaded whole" {
   expect picture.contains(`<path class="thin-ice" d="M44 514L364 514L44 194Z"`)
 }
 
-test "each hole has its reading, and just those below the threshold are marked thin" (seed: u64) {
+test "each hole with room has its reading, and just those below the threshold are marked thin" (
+  seed: u64,
+) {
   job = random_job(seed, each(Terrain.all))
   (Drawing { picture, frame, .. }, holes) =
     (drawing_of(job), job.holes().sorted_by(each => -each.thickness))
   (dots, labels) =
     (picture.all_of(["hole", "hole-thin"]), picture.all_of(["reading", "reading-thin"]))
-  expect dots.size == holes.size and labels.size == holes.size
+  left_out = if picture.heading.contains(">1 reading left out") { 1 } else { 0 }
+  expect dots.size == holes.size and labels.size == holes.size - left_out
   for i, reading in holes {
     at = frame.pixel(Vector.of(reading.at))
     suffix = if reading.thickness >= job.limits.threshold { "" } else { "-thin" }
     expect dots[i].class == "hole{suffix}" and is_at(dots[i].points[0], at)
-    expect labels[i].class == "reading{suffix}" and labels[i].text == "{reading.thickness}"
-    expect (labels[i].points[0] - at).length() < 10.0
+    label = labels.first_where(each => is_at(each.points[0], at + up * 6.0)) else continue
+    expect label.class == "reading{suffix}" and label.text == "{reading.thickness}"
   }
 }
 

@@ -16,3 +16,7 @@ awk 'BEGIN {
 
 timeout 30 "$PROGRAM" holes.csv road.csv --threshold 40 --max-side 30 --map map.svg > out
 [ "$(grep -c 'class="hole"' map.svg)" = 160002 ]  # The legend has one too.
+
+# The crowd has room for one reading, and the mistyped hole for its own.
+[ "$(grep -c 'class="reading"' map.svg)" = 2 ]
+grep -q '>159,999 readings left out' map.svg
