@@ -24,6 +24,24 @@ test refusal {
   "x,y,thickness\n1000000001,2,1\n" => "x: must be between -1,000,000,000 and 1,000,000,000, on line 2"
 }
 
+test "any count of zeros may follow a point, in both files" (reading: Hole) {
+  zeros = "0".repeat(each(1, 2, 3, 4, 6, 30, 400))
+  (x, y, thickness) =
+    ("{reading.at.x}.{zeros}", "{reading.at.y}.{zeros}", "{reading.thickness}.{zeros}")
+  expect readings("x,y,thickness\n{x},{y},{thickness}\n") == [reading]
+  expect dated_readings("x,y,thickness,date\n{x},{y},{thickness},2027-01-04\n")
+    == [dated(reading, "2027-01-04")]
+  expect road_points("x,y\n{x},{y}\n") == [reading.at]
+}
+
+test "a point is always a decimal point" {
+  expect readings("x,y,thickness\n512340.000,-10.000,1.000\n") == [hole(512_340, -10, 1)]
+  cell = each("35.001", "1.500", "35.0000000000000000000001", "1.000.000", "\"1,000\"")
+  expect refusal("x,y,thickness\n0,0,50.000\n50,0,{cell}\n")
+    == "thickness: must be a whole number, on line 3"
+  expect road_points("x,y\n{cell},0\n") fails csv.RecordError { line: 2, .. }
+}
+
 test "ditto marks don't swallow the rows between them" {
   (text, line) = each(
     ("x,y,thickness,note\n0,0,50,slush\n1,1,50,\"\n2,2,10,crack\n3,3,50,\"\n", 3),

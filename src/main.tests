@@ -931,6 +931,17 @@ test "bad input gives no report" with scenarios {
   })
 }
 
+test "a surveyor's three decimals are read in both files" with scenarios {
+  holes = "512340.000,-10.000,50.000 512340.000,10.000,50.000 512390.000,-10.000,1.000"
+    + " 512390.000,10.000,1.000 512440.000,-10.000,50.000 512440.000,10.000,50.000"
+  (road, limits) = ("512340.000,0.000 512440.000,0.000", "--threshold 40 --max-side 60")
+  with_tool(() => {
+    printed = report_for(holes, road, limits)
+    expect printed.contains("THIN     10.2  89.8    79.6       1.0  (512350, 0)  (512430, 0)\n")
+    expect printed == report_for(holes.replace(".000", ""), road.replace(".000", ""), limits)
+  })
+}
+
 test "the contours' file has exact points" with scenarios {
   expected = """
     contour,thickness,x,y,x_numerator,y_numerator,denominator
