@@ -30,7 +30,7 @@
 - On the line, "Thinnest" is the measured stretches' thinnest estimate, unless a hole that's exactly on the road, or a lone point where the road touches a retained triangle, is thinner as printed. Of such points that tie, it gives the first along the road. If that's a hole, even a triangle's corner, it says "measured".
 - Fewer than three holes, or holes that are all in a line, aren't an error. The whole road is then unmeasured.
 - A quoted cell that runs over several lines stops the run if it has as many numbers as a row (a date isn't one), or if its row's cells hold as many commas as a row has. Two ditto marks (") in a column of notes would otherwise swallow the rows between them. Other notes may have several lines.
-- A whole number may be written with a zero fraction, as in 10.0.
+- In both files, a point is always a decimal point, and any count of zeros may follow it, so 1.000 is 1. Any other fraction is refused, and so is a point with no digit after it.
 - A road needs two different points.
 - A contour is the edge of the ice that's thinner than its level, and has that ice on its left. So ice that's exactly at a level has no contour unless there's thinner ice beside it. Lines of one level may touch at a hole.
 - Because stretches are rounded outward, neighbors may overlap by a tenth or two, and the totals add up the rounded lengths.

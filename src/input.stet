@@ -61,7 +61,10 @@ pub fn road_points(text: Str) -> List<Point> {
 
 // `row_numbers` is how many of T's columns hold a number, which a date isn't.
 fn rows<T: csv.Csv + Owned>(text: Str, row_numbers: Size) -> List<T> {
-  var reader = csv.named_reader(text, ',')
+  // The reader takes any zero fraction but .000, which it fears may mark thousands, even if it's
+  // given a decimal mark. Another zero changes no whole number, and makes no other number whole.
+  padded = text.replace(".000", ".0000")
+  var reader = csv.named_reader(padded, ',')
   reader.rename_columns(name => name.trim().lower_ascii())
 
   // Without this, a file with one reading and no header would pass for an empty survey.
