@@ -158,6 +158,12 @@ test "a date that's empty, in another form or not in the calendar is refused, wi
     "+027-01-04",
     "2027-01-04T10:00:00Z",
     "2027-01-04 10:00",
+    "2027-01-04-14:30",
+    "2027-01-04Z",
+    "2027-01-04+02:00",
+    "2027-01-04T00:00:00",
+    "2027-01-04 00:00:00",
+    "2027-01-04T00:00:00.000Z",
     "2027-02-29",
     "2100-02-29",
     "2027-04-31",

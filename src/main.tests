@@ -695,6 +695,7 @@ test "with --latest, a missing column or a bad date stops the run before any out
       "the first line has to name the columns, and it has no \"date\"",
     ),
     ("x,y,thickness,date\n{rows.join("")}50,-10,35,2027-02-29\n", "{bad_cell}, on line 8"),
+    ("x,y,thickness,date\n50,0,20,2026-12-28\n50,0,60,2027-01-04-14:30\n", "{bad_cell}, on line 3"),
     ("x,y,thickness,date\n{rows[..5].join("")}100,10,50,\n", "{bad_cell}, on line 7"),
   )
 
