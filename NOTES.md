@@ -60,6 +60,6 @@
 - At each position, only the latest day's reading counts, whether it's thicker or thinner, and wherever it is in the file. A position that was drilled once keeps its reading, however old. Positions have to be exactly the same.
 - Of several readings on a position's latest day, the thinnest counts. So to correct a reading on the same day, change its row.
 - If several positions have days more than 180 apart, the message names the one with the least x, and then the least y.
-- Every row needs a real day, written as `2027-01-04`, with any year from 0000 to 9999. The clock plays no part, so a date in the future is accepted, and counts as the latest, within those 180 days.
+- Every row needs a real day, written as `2027-01-04`, with any year from 0000 to 9999. Spaces may stand around it, but no time or zone. The clock plays no part, so a date in the future is accepted, and counts as the latest, within those 180 days.
 - A reading that's replaced still has to be readable, and is in the summary's number of readings. If any position has several, the summary says "the latest at each position counts", even if they're all of one day.
 - No dates are printed, and the road's file needs none.

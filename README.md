@@ -58,7 +58,7 @@ reading then counts, whether it's thicker or thinner, in the report, the map and
 - **A hole that's drilled beside an old one doesn't replace it.** The `x` and `y` have to be exactly
   the same. A position that was drilled once keeps its reading, however old.
 - If a position has several readings on its latest day, the thinnest of those counts.
-- A missing or impossible date stops the run.
+- A date that's missing, impossible or in any other form, as with a time or a zone, stops the run.
 - So does a position whose earliest and latest days are **more than 180 days apart**, as after a
   mistyped year. Exactly 180 is allowed, and different positions may be any time apart.
 - **Smaller slips aren't caught,** and icemap doesn't look at the clock. A wrong month or day can

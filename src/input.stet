@@ -7,7 +7,19 @@ import ./survey { DatedReading, Hole, Thickness }
 data HoleRow { x: Coordinate, y: Coordinate, thickness: Thickness }
 HoleRow is csv.Csv
 
-data DatedRow { x: Coordinate, y: Coordinate, thickness: Thickness, date: Date }
+// The reader would let a time or a zone follow a plain Date.
+data DateCell { day: Date }
+
+DateCell is Shown {
+  fn text(self) -> Text { "{@day}" }
+}
+
+DateCell is FromText {
+  misfit = "must be a date, such as 2026-01-02"
+  fn read(text: Str) -> DateCell? { DateCell { day: try Date.parse(text) } }
+}
+
+data DatedRow { x: Coordinate, y: Coordinate, thickness: Thickness, date: DateCell }
 DatedRow is csv.Csv
 
 data RoadRow { x: Coordinate, y: Coordinate }
@@ -51,7 +63,7 @@ pub fn dated_readings(text: Str) -> List<DatedReading> {
   }
 
   found.map(row => {
-    DatedReading { at: Point { x: row.x, y: row.y }, date: row.date, thickness: row.thickness }
+    DatedReading { at: Point { x: row.x, y: row.y }, date: row.date.day, thickness: row.thickness }
   })
 }
 

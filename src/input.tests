@@ -176,7 +176,15 @@ test "a date that's empty, in another form or not in the calendar is refused, wi
     == "date: must be a date, such as 2026-01-02, on line 4"
 }
 
-test "so is one that breaks its row" {
+test "nothing but spaces may stand around a date" (before: Text, after: Text) {
+  extra = each((before, ""), ("", after))
+  cell = "{extra.0}2027-01-04{extra.1}".replace("\"", "\"\"")
+  is_plain = cell.trim_chars(ascii_set(" \t")) == "2027-01-04"
+  expect dated_refusal("x,y,thickness,date\n1,2,20,\"{cell}\"\n")
+    == if is_plain { "accepted" } else { "date: must be a date, such as 2026-01-02, on line 2" }
+}
+
+test "a date that breaks its row is refused too" {
   row = each("1,2,20", "1,2,20,Jan 4, 2027", "1,2,20,\"")
   expect dated_refusal("x,y,thickness,date\n1,2,30,2027-01-04\n{row}\n")
     .ends_with(", on line 3 (with --latest, each row needs a date such as 2027-01-04)")
