@@ -38,7 +38,7 @@
 - Suggestions for thin stretches come first, one at each thinnest estimate that has no hole. Without `--width`, those for gaps are in pairs, a quarter of the longest side to each side of the road, with more at sharp bends. If the road is shorter than the longest side, its length sets that spacing instead. A gap that would get no suggestion that way gets one in the middle of the empty ice around it.
 - No suggestion can close a gap if the longest side is 1, since no triangle is that small. None is made beyond the range of the coordinates.
 - On the map, thin road is drawn over unmeasured road, and both over other road. Unmeasured road is the widest, so that a short gap shows beside the thin road that covers it. Both tint any hole, number or ring that's drawn on them, and where holes overlap, the thinnest is on top.
-- Where the map can't show both warnings, thin road is on top. A short gap that thin road passes several times may then be only a faint orange patch.
+- Where the map can't show both warnings, thin road is on top. A short gap that thin road passes again may then be only a faint orange patch.
 - A reading on the map needs 7 pixels across for each digit and 6 more, and 16 from top to bottom, with its dot. The map stops growing for a last close pair if doubling it wouldn't part them. Of two equal readings that overlap, the one with the greater x, and then the greater y, is shown.
 - The report is printed before any file is saved. Each file is saved whole or not at all. If the two outputs only turn out to be one file once the map is saved, the map stays, and the run exits with 2.
 - An output may be a pipe. One that's named as a stream, such as /dev/stdout or /dev/fd/1, follows the report and isn't refused. Any other name for the report's file is, even a link. A link that leads straight to /dev/stderr counts as that stream.

@@ -21,8 +21,9 @@ The report includes:
 
 Both files are CSV in UTF-8, with a header. The holes have the columns `x`, `y` and `thickness`.
 The road has `x` and `y`, and goes straight from each point to the next. Other columns are ignored.
-The numbers are whole, in units of your choice, such as meters and centimeters. So that the
-arithmetic is exact, coordinates are within ±1,000,000,000, and thicknesses from 0 to 1,000,000.
+The numbers are whole, in units of your choice, such as meters and centimeters. A point is always a
+decimal point, and only zeros may follow it, so `1.000` is 1. So that the arithmetic is exact,
+coordinates are within ±1,000,000,000, and thicknesses from 0 to 1,000,000.
 
 | Option | |
 |-|-|
@@ -82,6 +83,10 @@ before anything is printed or saved. An output may also be a pipe or a stream, s
 
 ## Limits
 
+- Two columns of one name, such as `note` and `Note`, stop the run even if they're unused.
+- `--width` can be slow when a huge `--max-side` retains a far-off hole's triangles. One mistyped
+  hole among 99,000 has taken a run from half a second to 41 seconds.
+- One more pass of thin road can all but hide a gap on the map, so go by the report for the full list.
 - The report isn't guarded if it reaches its file through a pipe, as with `| tee m.svg`, or on a
   system that has no /dev/stdout.
 - The map only keeps readings clear of each other. A suggestion's purple number, a contour's italic
@@ -195,8 +200,7 @@ stretches, the messages for bad files, saving whole files, piped inputs, a close
 to overwrite an input, other measurements, the report or the other output, and the time that a large,
 crowded or wide survey takes.
 
-No test looks at the map as a browser draws it. Several passes of thin road can all but cover a gap,
-so go by the report for the full list.
+No test looks at the map as a browser draws it.
 
 ## What's checked as it runs
 
