@@ -66,8 +66,8 @@ reading then counts, whether it's thicker or thinner, in the report, the map and
   still let an old reading replace a new one.
 
 The map grows until every reading stands clear of the others, up to about 30,000 pixels, though one
-close pair won't enlarge it much. Where two readings would still overlap, the thicker one's number is
-left out, and the heading says how many are. Every hole keeps its dot.
+close pair won't enlarge it much. Where two readings would still overlap, the thicker one's number
+is left out, and the heading says how many are. Every hole keeps its dot.
 
 Stretches are rounded outward to a tenth of a unit, and estimates are rounded down. The suggestions
 know nothing of the shore, or of whether a place can be reached. Drill, add the readings and run it
@@ -78,15 +78,16 @@ with 3 if an output couldn't be written.
 
 An output that would overwrite an input, the other output or the report, as in
 `--map m.svg > m.svg`, is refused with exit 2. Beyond that, an output only replaces a file that's
-empty, a map or a contours' file. Any other might be your measurements, so the run stops with exit 3,
-before anything is printed or saved. An output may also be a pipe or a stream, such as /dev/stdout.
+empty, a map or a contours' file. Any other might be your measurements, so the run stops with exit
+3, before anything is printed or saved. An output may also be a pipe or a stream, like /dev/stdout.
 
 ## Limits
 
 - Two columns of one name, such as `note` and `Note`, stop the run even if they're unused.
 - `--width` can be slow when a huge `--max-side` retains a far-off hole's triangles. One mistyped
   hole among 99,000 has taken a run from half a second to 41 seconds.
-- One more pass of thin road can all but hide a gap on the map, so go by the report for the full list.
+- One more pass of thin road can all but hide a gap on the map, so go by the report for the full
+  list.
 - The report isn't guarded if it reaches its file through a pipe, as with `| tee m.svg`, or on a
   system that has no /dev/stdout.
 - The map only keeps readings clear of each other. A suggestion's purple number, a contour's italic
@@ -182,7 +183,7 @@ These are compared with slow models, or checked against their rule, on generated
   ice, the holes, the contours, the suggestions and the strip's outline. However crowded the holes
   are, they don't hide thin or unmeasured road.
 - No two readings on the map run together, and each that's left out is beside a shown one that's no
-  thicker. The map says how many are left out, which is one at most until it's as large as it may be.
+  thicker. The map says how many are left out, which is one at most until it's at its largest.
 - With `--latest`, the report, the map and the contours' file are byte for byte those of a file that
   never had the replaced readings, but for the summary's first line. Without it, dates change
   nothing.
@@ -197,8 +198,8 @@ These are compared with slow models, or checked against their rule, on generated
 
 These have example tests: the map's legend, colors and scale, a short gap showing between two thin
 stretches, the messages for bad files, saving whole files, piped inputs, a closed pipe, the refusal
-to overwrite an input, other measurements, the report or the other output, and the time that a large,
-crowded or wide survey takes.
+to overwrite an input, other measurements, the report or the other output, and the time that a
+large, crowded or wide survey takes.
 
 No test looks at the map as a browser draws it.
 

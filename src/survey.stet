@@ -107,6 +107,8 @@ pub fn Survey.of_latest(readings: [DatedReading]) -> Survey {
   check_dates(sorted)
   kept = latest_readings(sorted)
   holes = kept.map(each => Hole { at: each.at, thickness: each.thickness })
+
+  // The hole that stands for a reading is the one that's made from what outranks it.
   prove every reading in readings {
     any i in 0..kept.size { outranks(kept[i], reading) and holes[i].at == reading.at }
   }
