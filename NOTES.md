@@ -1,8 +1,5 @@
 # Notes
 
-## Open questions about the spec
-- **On the map, does a reading that's left out still push out a thicker one?** Say that 10 overlaps 20, and 20 overlaps 30, but 10 and 30 are clear. I leave out only the 20, since the 30 then overlaps nothing. Leaving out both could strip a steadily thickening road of all but one number.
-
 ## Rules that must always hold
 1. Road that's outside the retained triangles is always marked unmeasured, however short the stretch.
 2. Road that's estimated to be below my threshold is always listed, and rounding never makes a stretch look shorter or thicker.
@@ -39,6 +36,7 @@
 - No suggestion can close a gap if the longest side is 1, since no triangle is that small. None is made beyond the range of the coordinates.
 - On the map, thin road is drawn over unmeasured road, and both over other road. Unmeasured road is the widest, so that a short gap shows beside the thin road that covers it. Both tint any hole, number or ring that's drawn on them, and where holes overlap, the thinnest is on top.
 - Where the map can't show both warnings, thin road is on top. A short gap that thin road passes again may then be only a faint orange patch.
+- A reading that's left out of the map takes no room from another. So if 10 overlaps 20, and 20 overlaps 30, but 10 and 30 are clear, only the 20 is left out.
 - A reading on the map needs 7 pixels across for each digit and 6 more, and 16 from top to bottom, with its dot. The map stops growing for a last close pair if doubling it wouldn't part them. Of two equal readings that overlap, the one with the greater x, and then the greater y, is shown.
 - The report is printed before any file is saved. Each file is saved whole or not at all. If the two outputs only turn out to be one file once the map is saved, the map stays, and the run exits with 2.
 - An output may be a pipe. One that's named as a stream, such as /dev/stdout or /dev/fd/1, follows the report and isn't refused. Any other name for the report's file is, even a link. A link that leads straight to /dev/stderr counts as that stream.
