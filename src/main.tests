@@ -1,7 +1,7 @@
 // These tests run the real main on a simulated machine.
 import random
 import server/scenarios { CommandResult, check_all_or_nothing, read_file, run_command, write_file }
-import ./model { Job, Terrain, random_job, random_wide_job }
+import ./model { Job, any_job }
 import ./samples { in_random_seasons, not_replaced, on_random_days, scatter }
 import ./survey { DatedReading, Hole }
 
@@ -772,11 +772,6 @@ fn run_job_on(holes: Str, job: Job, flags: Str) -> CommandResult {
   var limits = "--threshold {threshold} --max-side {max_side} --suggest 9"
   if width is some(across) { limits.add(" --width {across}") }
   run_command("holes.csv road.csv {limits} --map m.svg --contours c.csv {flags}")
-}
-
-fn any_job(seed: u64) -> Job {
-  terrain = each(Terrain.all)
-  if each(false, true) { random_wide_job(seed, terrain) } else { random_job(seed, terrain) }
 }
 
 // report.tests and map.tests compare these functions with the model.

@@ -1,18 +1,16 @@
 import codec
 import random
-import ./assessment { Limits, assess }
+import ./assessment { Limits }
 import ./geometry { Point }
-import ./model { Job, Terrain, random_job, random_wide_job }
+import ./model { Job, Terrain, any_job, random_job, random_wide_job }
 import ./picture { Mark, Picture }
-import ./road { Road }
 import ./samples { hole, point }
 import ./strip_model
 import ./suggestions
-import ./survey { Hole, Survey }
+import ./survey { Hole }
 
-fn drawn(holes: [Hole], points: [Point]) -> Text {
-  line = Road.through(points) else panic("the test's road has no length")
-  found = assess(Survey(holes), line, Limits { threshold: 40, max_side: 100 })
+fn drawn(readings: [Hole], points: [Point]) -> Text {
+  found = Job { readings, points, limits: Limits { threshold: 40, max_side: 100 } }.assessed()
   draw(found, contours.trace_all(found.triangles, [40, 50]), Plan {
     suggestions: [],
     has_more: false,
@@ -53,11 +51,6 @@ fn drawing_of(job: Job) -> Drawing {
   plan = suggestions.plan(found, 4)
   frame = Frame.around(found, plan.suggestions.map(each => each.at))
   Drawing { picture: Picture.read(draw(found, lines, plan)), frame, lines, plan }
-}
-
-fn any_job(seed: u64) -> Job {
-  terrain = each(Terrain.all)
-  if each(false, true) { random_wide_job(seed, terrain) } else { random_job(seed, terrain) }
 }
 
 // Pixels are written to a thousandth.

@@ -194,3 +194,9 @@ pub fn random_wide_job(seed: u64, terrain: Terrain) -> Job {
 
   job
 }
+
+// Tries each terrain, with and without a width.
+pub fn any_job(seed: u64) -> Job {
+  terrain = each(Terrain.all)
+  if each(false, true) { random_wide_job(seed, terrain) } else { random_job(seed, terrain) }
+}

@@ -1,22 +1,47 @@
 import random
-import ./assessment { Limits, assess }
+import ./assessment { Limits }
+import ./model { Job }
+import ./patch { Width }
 import ./samples { hole, point, scatter }
 import ./surface { Side }
-import ./survey { Hole, Survey }
+import ./survey { Hole, Thickness }
 
-fn assessed(holes: [Hole], points: [Point], max_side: Side) -> Assessment {
-  line = Road.through(points) else panic("the test's road has no length")
-  assess(Survey(holes), line, Limits { threshold: 40, max_side })
+fn job(readings: [Hole], points: [Point], max_side: Side, width: Width? = none) -> Job {
+  Job { readings, points, limits: Limits { threshold: 40, max_side, width } }
 }
 
-fn places(found: Assessment, most: Size = 1_000) -> List<Point> {
-  plan(found, most).suggestions.map(each => each.at)
+fn Job.planned(self, most: Size = 9_999) -> Plan { plan(@assessed(), most) }
+
+fn Job.places(self, most: Size = 9_999) -> List<Point> {
+  @planned(most).suggestions.map(each => each.at)
 }
 
-fn has_gap(found: Assessment) -> Bool { found.stretches.any(each => each.finding is :unmeasured) }
+fn Job.has_gap(self) -> Bool {
+  found = @assessed()
+  found.stretches.any(each => each.finding is :unmeasured)
+    or found.bands.any(each => each.stretch.finding is :unmeasured)
+}
+
+// Drills every suggestion and runs again, until there's no gap or the rounds are used up. A gap
+// always has to get a new hole, and only a gap or thin ice may get one.
+fn Job.drill(edit self, rounds: Int, reading: fn() -> Thickness) {
+  for _ in 0..rounds {
+    next = @places()
+    if not @has_gap() {
+      expect next.is_empty() or @readings.any(each => each.thickness < @limits.threshold)
+      return
+    }
+
+    expect not next.is_empty()
+    for at in next {
+      expect not @readings.any(each => each.at == at)
+      @readings.push(Hole { at, thickness: reading() })
+    }
+  }
+}
 
 test "a gap gets pairs of holes, from before its start to after its end" {
-  expect places(assessed([], [point(0, 0), point(90, 0)], 60)) == [
+  expect job([], [point(0, 0), point(90, 0)], 60).places() == [
     point(-15, 15),
     point(-15, -15),
     point(25, 15),
@@ -31,22 +56,22 @@ test "a gap gets pairs of holes, from before its start to after its end" {
 test "a thin stretch is checked at its thinnest, unless there's a hole there" {
   holes = [hole(0, 0, 50), hole(30, -20, 20), hole(30, 20, 20), hole(60, 0, 50)]
   road = [point(0, 0), point(60, 0)]
-  expect plan(assessed(holes, road, 60), 9).suggestions
+  expect job(holes, road, 60).planned(9).suggestions
     == [Suggestion { at: point(30, 0), distance: 30.0, reason: :check_thin }]
-  expect places(assessed(holes + [hole(30, 0, 10)], road, 60)).is_empty()
+  expect job(holes + [hole(30, 0, 10)], road, 60).places().is_empty()
 }
 
 test "a list that's cut short says so, however long the gap" {
-  short = assessed([], [point(0, 0), point(90, 0)], 60)
-  expect not plan(short, 8).has_more and plan(short, 7).has_more and plan(short, 0).has_more
+  short = job([], [point(0, 0), point(90, 0)], 60)
+  expect not short.planned(8).has_more and short.planned(7).has_more and short.planned(0).has_more
 
   far = 1_000_000_000
-  edge = assessed([], [point(-far, far), point(far, far)], each(1, 60))
-  expect plan(edge, 5).has_more and Set.of(places(edge, 5)).size == 5
+  edge = job([], [point(-far, far), point(far, far)], each(1, 60))
+  expect edge.planned(5).has_more and Set.of(edge.places(5)).size == 5
 }
 
 test "holes stay near the road when any side is allowed" {
-  expect places(assessed([], [point(0, 0), point(80, 0)], 1_000_000_000))[0] == point(-20, 20)
+  expect job([], [point(0, 0), point(80, 0)], 1_000_000_000).places()[0] == point(-20, 20)
 }
 
 test "drilling the suggestions measures all of a straight road" (seed: u64) {
@@ -55,22 +80,9 @@ test "drilling the suggestions measures all of a straight road" (seed: u64) {
   if ends[0] == ends[1] { return }
   max_side = 12 + rng.below(100)
   var holes = scatter(edit rng, rng.below(60), 300, 90)
-  for at in places(assessed([], ends, max_side)) {
-    holes.push(Hole { at, thickness: rng.below(90) })
-  }
+  for at in job([], ends, max_side).places() { holes.push(Hole { at, thickness: rng.below(90) }) }
 
-  expect not has_gap(assessed(holes, ends, max_side))
-}
-
-// Drills every suggestion and runs again, and says whether six rounds of that left no gap.
-fn closes_gaps(take holes: List<Hole>, road: [Point], max_side: Side) -> Bool {
-  for _ in 0..6 {
-    found = assessed(holes, road, max_side)
-    if not has_gap(found) { return true }
-    for at in places(found) { holes.push(Hole { at, thickness: 50 }) }
-  }
-
-  not has_gap(assessed(holes, road, max_side))
+  expect not job(holes, ends, max_side).has_gap()
 }
 
 test "a gap that the pairs of holes leave beside a bend still gets a suggestion" {
@@ -83,24 +95,18 @@ test "a gap that the pairs of holes leave beside a bend still gets a suggestion"
     hole(762, -61, 50),
   ]
 
-  expect closes_gaps(holes, road, 134)
+  var work = job(holes, road, 134)
+  work.drill(6, () => 50)
+  expect not work.has_gap()
 }
 
 test "a few rounds of drilling measure all of a winding road" (seed: u64) {
   var rng = random.new(seed)
   road = scatter(edit rng, 5, 300, 1).map(each => each.at)
   max_side = 12 + rng.below(100)
-  var holes = scatter(edit rng, rng.below(60), 300, 90)
-  for _ in 0..6 {
-    found = assessed(holes, road, max_side)
-    if not has_gap(found) { break }
-    for at in places(found) {
-      expect not holes.any(each => each.at == at)
-      holes.push(Hole { at, thickness: rng.below(90) })
-    }
-  }
-
-  expect not has_gap(assessed(holes, road, max_side))
+  var work = job(scatter(edit rng, rng.below(60), 300, 90), road, max_side)
+  work.drill(6, () => rng.below(90))
+  expect not work.has_gap()
 }
 
 // The hardest gap to find is where a sharp bend reaches just inside a clearing that's barely too
@@ -121,50 +127,34 @@ test "while there's a gap, there's a new hole to drill for it" (seed: u64) {
 
   bend = point(max_side / 2 - rng.below(2 + max_side / 8), rng.below(3) - 1)
   road = [point(max_side, rng.below(3) - 1), bend, point(max_side, rng.below(3) - 1)]
-  for _ in 0..3 {
-    found = assessed(holes, road, max_side)
-    next = places(found)
-    expect next.is_empty() == not has_gap(found)
-    for at in next {
-      expect not holes.any(each => each.at == at)
-      holes.push(Hole { at, thickness: 50 })
-    }
-  }
-}
-
-fn assessed_wide(holes: [Hole], points: [Point], max_side: Side, width: Int) -> Assessment {
-  line = Road.through(points) else panic("the test's road has no length")
-  assess(Survey(holes), line, Limits { threshold: 40, max_side, width })
-}
-
-fn has_wide_gap(found: Assessment) -> Bool {
-  found.bands.any(each => each.stretch.finding is :unmeasured)
+  var work = job(holes, road, max_side)
+  work.drill(3, () => 50)
 }
 
 test "a gap in a strip gets rungs across it, and no more" {
-  expect places(assessed_wide([], [point(0, 0), point(75, 0)], 60, 40))
+  expect job([], [point(0, 0), point(75, 0)], 60, 40).places()
     == [-15, 20, 55, 90].flat_map(x => [-35, 0, 35].map(y => point(x, y)))
 }
 
 test "a thin row of the strip is checked at its thinnest point, unless there's a hole there" {
   holes = [0, 50, 100].flat_map(x => [hole(x, 20, if x == 50 { 20 } else { 80 }), hole(x, -20, 80)])
   road = [point(0, 0), point(100, 0)]
-  expect plan(assessed_wide(holes, road, 70, 30), 9).suggestions
+  expect job(holes, road, 70, 30).planned(9).suggestions
     == [Suggestion { at: point(44, 15), distance: 43.7, reason: :check_thin }]
-  expect places(assessed_wide(holes, road, 70, 40)).is_empty()
+  expect job(holes, road, 70, 40).places().is_empty()
 }
 
 test "slivers at a strip's edges get no holes in its measured middle" {
   holes = List.filled_by(121, i => hole(i / 11 * 20, i % 11 * 20 - 100, 50))
-  next = places(assessed_wide(holes, [point(40, 0), point(160, 0)], 29, 204))
+  next = job(holes, [point(40, 0), point(160, 0)], 29, 204).places()
   expect next.size > 0 and next.all(at => 80 < at.y.abs() < 120)
 }
 
 test "the widest strip's list is cut short, even at the limits of the coordinates" {
   far = 1_000_000_000
   road = [point(-far, far), point(far, far), point(far, -far)]
-  edge = assessed_wide([], road, each(1, 60), 1_000_000)
-  expect plan(edge, 5).has_more and Set.of(places(edge, 5)).size == 5
+  edge = job([], road, each(1, 60), 1_000_000)
+  expect edge.planned(5).has_more and Set.of(edge.places(5)).size == 5
 }
 
 // How far the point is from the road's line.
@@ -185,18 +175,13 @@ test "a few rounds of drilling measure all of a winding strip, however wide" (se
   road.push(if rng.below(3) == 0 { road[2] } else { point(size, size) })
   if road.all(at => at == road[0]) { return }
 
-  var holes = scatter(edit rng, rng.below(80), size, 1).map(each => Hole { ..each, thickness: 50 })
-  for _ in 0..6 {
-    found = assessed_wide(holes, road, max_side, width)
-    next = places(found, 9_999)
-    expect next.is_empty() == not has_wide_gap(found)
-    if next.is_empty() { break }
-    for at in next {
-      expect not holes.any(each => each.at == at)
-      expect offset_from(found.road, at) < F64(width) / 2.0 + 0.6 * F64(max_side) + 1.0
-      holes.push(Hole { at, thickness: 50 })
-    }
-  }
+  holes = scatter(edit rng, rng.below(80), size, 1).map(each => Hole { ..each, thickness: 50 })
+  var work = job(holes, road, max_side, width)
+  work.drill(6, () => 50)
+  expect not work.has_gap()
 
-  expect not has_wide_gap(assessed_wide(holes, road, max_side, width))
+  line = work.assessed().road
+  for added in work.readings[holes.size..] {
+    expect offset_from(line, added.at) < F64(width) / 2.0 + 0.6 * F64(max_side) + 1.0
+  }
 }
