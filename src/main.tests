@@ -1,40 +1,17 @@
 // These tests run the real main on a simulated machine.
 import random
 import server/scenarios { CommandResult, check_all_or_nothing, read_file, run_command, write_file }
+import ./command/harness {
+  as_csv, holes_csv, refused, report_for, report_for_file, run_job, run_job_on, saved_outputs,
+  usual, with_tool,
+}
 import ./model { Job, any_job }
 import ./samples { in_random_seasons, not_replaced, on_random_days, scatter }
 import ./survey { DatedReading, Hole }
 
-// Two groups of holes with a gap between them, and one thin hole that's far from the others.
-const holes_csv = """
-  x,y,thickness
-  0,-10,50
-  0,10,50
-  20,-10,30
-  20,10,30
-  20,10,45
-  40,-10,60
-  40,10,60
-  100,-10,55
-  100,10,55
-  120,-10,55
-  120,10,55
-  70,90,12
-  """
-
-const usual = "holes.csv road.csv --threshold 40 --max-side 30"
-
-fn with_tool(scene: fn()) {
-  files: List<(Str, [u8])> = [("holes.csv", holes_csv), ("road.csv", "x,y\n0,0\n120,0\n")]
+// main is private, so the tests in command/ reach it through this.
+pub fn with_files(files: [(Str, [u8])], scene: fn()) {
   scenarios.run(main, autostart: false, files: files, scene)
-}
-
-fn refused(message: Str) -> CommandResult {
-  CommandResult { exit_code: 2, stderr: "icemap: {message}\n" }
-}
-
-fn as_csv(holes: [Hole]) -> Text {
-  "x,y,thickness\n" + holes.map(hole => "{hole.at.x},{hole.at.y},{hole.thickness}\n").join("")
 }
 
 fn as_dated_csv(readings: [DatedReading]) -> Text {
@@ -96,389 +73,6 @@ test "a road with nothing to list is still not approved" with scenarios {
     expect not ["safe", "ok", "good", "clear", "pass"].any(
       word => printed.lower_ascii().contains(word)
     )
-  })
-}
-
-// Rows are written with spaces between them.
-fn report_for(holes: Str, road: Str, limits: Str) -> Text {
-  report_for_file("x,y,thickness {holes}".replace(" ", "\n"), road, limits)
-}
-
-fn report_for_file(holes: Str, road: Str, limits: Str) -> Text {
-  write_file("holes.csv", holes)
-  write_file("road.csv", "x,y {road}".replace(" ", "\n"))
-  result = run_command("holes.csv road.csv {limits} --suggest 0")
-  expect result.exit_code == 0 and result.stderr == ""
-  result.stdout
-}
-
-test "the road passes over a thin hole that's in no retained triangle" with scenarios {
-  (holes, road) = ("0,0,50 10,0,50 5,8,50 30,3,5 25,11,50 35,11,50", "3,3 40,3")
-  expected = """
-    Holes:       6
-    Triangles:   2 retained, 2 discarded for a side longer than 12
-    Road:        37.0 long
-    Thin:        0.0 in 0 stretches estimated below 40
-    Unmeasured:  31.9 in 1 stretch outside the retained triangles
-    Thinnest:    measured 5 at 27.0 along the road, near (30, 3)
-
-    Stretches, by distance along the road
-    finding     from    to  length  thinnest  starts near  ends near
-    UNMEASURED   5.1  37.0    31.9   unknown  (8, 3)       (40, 3)
-
-    Holes measured below 40, on or off the road
-    position  thickness
-    (30, 3)           5
-
-    More holes are needed. Raise --suggest to list them.
-
-    Thickness between holes is only an estimate. It does not show that the ice will bear a load.
-
-    """
-  with_tool(() => {
-    expect report_for(holes, road, "--threshold 40 --max-side 12") == expected
-  })
-}
-
-test "of two holes that tie, the first along the road is given, and one beside it doesn't count"
-    with scenarios {
-  (holes, road) = ("0,0,80 30,0,12 60,0,12 75,1,3 90,0,75", "90,0 0,0")
-  expected = """
-    Holes:       5
-    Triangles:   0 retained, 3 discarded for a side longer than 25
-    Road:        90.0 long
-    Thin:        0.0 in 0 stretches estimated below 70
-    Unmeasured:  90.0 in 1 stretch outside the retained triangles
-    Thinnest:    measured 12 at 30.0 along the road, near (60, 0)
-
-    Stretches, by distance along the road
-    finding     from    to  length  thinnest  starts near  ends near
-    UNMEASURED   0.0  90.0    90.0   unknown  (90, 0)      (0, 0)
-
-    Holes measured below 70, on or off the road
-    position  thickness
-    (30, 0)          12
-    (60, 0)          12
-    (75, 1)           3
-
-    More holes are needed. Raise --suggest to list them.
-
-    Thickness between holes is only an estimate. It does not show that the ice will bear a load.
-
-    """
-  with_tool(() => {
-    expect report_for(holes, road, "--threshold 70 --max-side 25") == expected
-  })
-}
-
-test "a bend of the road touches a triangle's side" with scenarios {
-  (holes, road) = ("0,0,10 9,0,20 4,8,60", "0,-4 3,0 6,-4")
-  expected = """
-    Holes:       3
-    Triangles:   1 retained, 0 discarded for a side longer than 12
-    Road:        10.0 long
-    Thin:        0.0 in 0 stretches estimated below 40
-    Unmeasured:  10.0 in 1 stretch outside the retained triangles
-    Thinnest:    estimated 13.3 at 5.0 along the road, near (3, 0)
-
-    Stretches, by distance along the road
-    finding     from    to  length  thinnest  starts near  ends near
-    UNMEASURED   0.0  10.0    10.0   unknown  (0, -4)      (6, -4)
-
-    Holes measured below 40, on or off the road
-    position  thickness
-    (0, 0)           10
-    (9, 0)           20
-
-    More holes are needed. Raise --suggest to list them.
-
-    Thickness between holes is only an estimate. It does not show that the ice will bear a load.
-
-    """
-  with_tool(() => {
-    expect report_for(holes, road, "--threshold 40 --max-side 12") == expected
-  })
-}
-
-test "a hole that only ties with the stretches' estimate doesn't replace it" with scenarios {
-  (holes, road) = ("0,0,30 10,0,30 5,8,30 -20,0,30", "-30,0 10,0")
-  expected = """
-    Holes:       4
-    Triangles:   1 retained, 1 discarded for a side longer than 12
-    Road:        40.0 long
-    Thin:        10.0 in 1 stretch estimated below 40
-    Unmeasured:  30.0 in 1 stretch outside the retained triangles
-    Thinnest:    estimated 30.0 at 30.0 along the road, near (0, 0)
-
-    Stretches, by distance along the road
-    finding     from    to  length  thinnest  starts near  ends near
-    UNMEASURED   0.0  30.0    30.0   unknown  (-30, 0)     (0, 0)
-    THIN        30.0  40.0    10.0      30.0  (0, 0)       (10, 0)
-
-    Holes measured below 40, on or off the road
-    position  thickness
-    (-20, 0)         30
-    (0, 0)           30
-    (5, 8)           30
-    (10, 0)          30
-
-    More holes are needed. Raise --suggest to list them.
-
-    Thickness between holes is only an estimate. It does not show that the ice will bear a load.
-
-    """
-  with_tool(() => {
-    expect report_for(holes, road, "--threshold 40 --max-side 12") == expected
-  })
-}
-
-test "a hole counts with its thinnest reading, even above the threshold" with scenarios {
-  (holes, road) = ("7,7,90 7,7,55", "0,0 10,10 0,0")
-  expected = """
-    Holes:       1, from 2 readings (the thinnest at each position counts)
-    Triangles:   0 retained, 0 discarded for a side longer than 12
-    Road:        28.3 long
-    Thin:        0.0 in 0 stretches estimated below 40
-    Unmeasured:  28.3 in 1 stretch outside the retained triangles
-    Thinnest:    measured 55 at 9.8 along the road, near (7, 7)
-
-    Stretches, by distance along the road
-    finding     from    to  length  thinnest  starts near  ends near
-    UNMEASURED   0.0  28.3    28.3   unknown  (0, 0)       (0, 0)
-
-    More holes are needed. Raise --suggest to list them.
-
-    Thickness between holes is only an estimate. It does not show that the ice will bear a load.
-
-    """
-  with_tool(() => {
-    expect report_for(holes, road, "--threshold 40 --max-side 12") == expected
-  })
-}
-
-test "holes beside the road and beyond its end give no figure" with scenarios {
-  (holes, road) = ("11,0,5 5,1,6", "0,0 10,0")
-  expected = """
-    Holes:       2
-    Triangles:   0 retained, 0 discarded for a side longer than 12
-    Road:        10.0 long
-    Thin:        0.0 in 0 stretches estimated below 40
-    Unmeasured:  10.0 in 1 stretch outside the retained triangles
-    Thinnest:    no estimate anywhere on the road
-
-    Stretches, by distance along the road
-    finding     from    to  length  thinnest  starts near  ends near
-    UNMEASURED   0.0  10.0    10.0   unknown  (0, 0)       (10, 0)
-
-    Holes measured below 40, on or off the road
-    position  thickness
-    (5, 1)            6
-    (11, 0)           5
-
-    More holes are needed. Raise --suggest to list them.
-
-    Thickness between holes is only an estimate. It does not show that the ice will bear a load.
-
-    """
-  with_tool(() => {
-    expect report_for(holes, road, "--threshold 40 --max-side 12") == expected
-  })
-}
-
-test "ice that's thin beside the line is listed, with how near it comes" with scenarios {
-  (holes, road) = ("0,20,80 50,20,20 100,20,80 0,-20,80 50,-20,80 100,-20,80", "0,0 100,0")
-  expected = """
-    Holes:       6
-    Triangles:   4 retained, 0 discarded for a side longer than 70
-    Road:        100.0 long, 30 wide
-    Thin:        33.4 in 1 stretch estimated below 40
-    Unmeasured:  0.0 in 0 stretches outside the retained triangles
-    Thinnest:    estimated 27.5 at 43.7 along the road, near (44, 15)
-
-    Stretches, by distance along the road
-    finding  from    to  length  thinnest  left  right  starts near  ends near
-    THIN     33.3  66.7    33.4      27.5   6.6      -  (33, 0)      (67, 0)
-
-    Holes measured below 40, on or off the road
-    position  thickness
-    (50, 20)         20
-
-    More holes are needed. Raise --suggest to list them.
-
-    Thickness between holes is only an estimate. It does not show that the ice will bear a load.
-
-    """
-  with_tool(() => {
-    expect report_for(holes, road, "--threshold 40 --max-side 70 --width 30") == expected
-  })
-}
-
-test "a hole on the strip's edge is in the strip" with scenarios {
-  (holes, road) = ("0,20,80 50,20,20 100,20,80 0,-20,80 50,-20,80 100,-20,80", "0,0 100,0")
-  expected = """
-    Holes:       6
-    Triangles:   4 retained, 0 discarded for a side longer than 70
-    Road:        100.0 long, 40 wide
-    Thin:        33.4 in 1 stretch estimated below 40
-    Unmeasured:  0.0 in 0 stretches outside the retained triangles
-    Thinnest:    measured 20 at 50.0 along the road, near (50, 20)
-
-    Stretches, by distance along the road
-    finding  from    to  length  thinnest  left  right  starts near  ends near
-    THIN     33.3  66.7    33.4      20.0   6.6      -  (33, 0)      (67, 0)
-
-    Holes measured below 40, on or off the road
-    position  thickness
-    (50, 20)         20
-
-    Thickness between holes is only an estimate. It does not show that the ice will bear a load.
-
-    """
-  with_tool(() => {
-    expect report_for(holes, road, "--threshold 40 --max-side 70 --width 40") == expected
-  })
-}
-
-test "a road that's wider than the survey, and turns right back, has rows that overlap"
-    with scenarios {
-  (holes, road) = ("0,20,80 50,20,20 100,20,80 0,-20,80 50,-20,80 100,-20,80", "0,0 100,0 40,0")
-  expected = """
-    Holes:       6
-    Triangles:   4 retained, 0 discarded for a side longer than 70
-    Road:        160.0 long, 41 wide
-    Thin:        60.1 in 2 stretches estimated below 40
-    Unmeasured:  160.0 in 1 stretch outside the retained triangles
-    Thinnest:    measured 20 at 50.0 along the road, near (50, 20)
-
-    Stretches, by distance along the road
-    finding      from     to  length  thinnest  left  right  starts near  ends near
-    UNMEASURED    0.0  160.0   160.0   unknown   0.0    0.0  (0, 0)       (40, 0)
-    THIN         33.3   66.7    33.4      20.0   6.6      -  (33, 0)      (67, 0)
-    THIN        133.3  160.0    26.7      20.0     -    6.6  (67, 0)      (40, 0)
-
-    Holes measured below 40, on or off the road
-    position  thickness
-    (50, 20)         20
-
-    More holes are needed. Raise --suggest to list them.
-
-    Thickness between holes is only an estimate. It does not show that the ice will bear a load.
-
-    """
-  with_tool(() => {
-    expect report_for(holes, road, "--threshold 40 --max-side 70 --width 41") == expected
-  })
-}
-
-test "thin ice in a bend's wedge counts at the bend's distance" with scenarios {
-  (holes, road) = (
-    "-20,-30,90 90,-30,90 90,70,90 -20,70,90 56,-6,30 50,0,90 50,-12,90 62,0,90 62,-12,90",
-    "0,0 50,0 50,40",
-  )
-  expected = """
-    Holes:       9
-    Triangles:   12 retained, 0 discarded for a side longer than 200
-    Road:        90.0 long, 20 wide
-    Thin:        0.2 in 1 stretch estimated below 40
-    Unmeasured:  0.0 in 0 stretches outside the retained triangles
-    Thinnest:    measured 30 at 50.0 along the road, near (56, -6)
-
-    Stretches, by distance along the road
-    finding  from    to  length  thinnest  left  right  starts near  ends near
-    THIN     49.9  50.1     0.2      30.0     -    7.0  (50, 0)      (50, 0)
-
-    Holes measured below 40, on or off the road
-    position  thickness
-    (56, -6)         30
-
-    Thickness between holes is only an estimate. It does not show that the ice will bear a load.
-
-    """
-  with_tool(() => {
-    expect report_for(holes, road, "--threshold 40 --max-side 200 --width 20") == expected
-  })
-}
-
-test "a slanting leg's strip is square to it" with scenarios {
-  (holes, road) = ("-9,14,72 16,-13,66 31,44,75 52,9,31 73,61,70 97,33,68", "8,3 79,45")
-  expected = """
-    Holes:       6
-    Triangles:   4 retained, 1 discarded for a side longer than 70
-    Road:        82.5 long, 24 wide
-    Thin:        27.7 in 1 stretch estimated below 45
-    Unmeasured:  0.0 in 0 stretches outside the retained triangles
-    Thinnest:    estimated 36.6 at 40.8 along the road, near (49, 13)
-
-    Stretches, by distance along the road
-    finding  from    to  length  thinnest  left  right  starts near  ends near
-    THIN     31.0  58.7    27.7      36.6     -    4.2  (35, 19)     (58, 33)
-
-    Holes measured below 45, on or off the road
-    position  thickness
-    (52, 9)          31
-
-    More holes are needed. Raise --suggest to list them.
-
-    Thickness between holes is only an estimate. It does not show that the ice will bear a load.
-
-    """
-  with_tool(() => {
-    expect report_for(holes, road, "--threshold 45 --max-side 70 --width 24") == expected
-  })
-}
-
-test "holes in the strip count though no triangle is retained" with scenarios {
-  (holes, road) = ("0,0,80 30,-5,12 60,5,12 75,6,3 93,0,2", "90,0 0,0")
-  expected = """
-    Holes:       5
-    Triangles:   0 retained, 3 discarded for a side longer than 10
-    Road:        90.0 long, 10 wide
-    Thin:        0.0 in 0 stretches estimated below 70
-    Unmeasured:  90.0 in 1 stretch outside the retained triangles
-    Thinnest:    measured 12 at 30.0 along the road, near (60, 5)
-
-    Stretches, by distance along the road
-    finding     from    to  length  thinnest  left  right  starts near  ends near
-    UNMEASURED   0.0  90.0    90.0   unknown   0.0    0.0  (90, 0)      (0, 0)
-
-    Holes measured below 70, on or off the road
-    position  thickness
-    (30, -5)         12
-    (60, 5)          12
-    (75, 6)           3
-    (93, 0)           2
-
-    More holes are needed. Raise --suggest to list them.
-
-    Thickness between holes is only an estimate. It does not show that the ice will bear a load.
-
-    """
-  with_tool(() => {
-    expect report_for(holes, road, "--threshold 70 --max-side 10 --width 10") == expected
-  })
-}
-
-test "a road along the survey's edge is unmeasured on one side" with scenarios {
-  (holes, road) = ("0,0,60 40,0,60 80,0,60 0,30,60 40,30,60 80,30,60", "10,0 70,0")
-  expected = """
-    Holes:       6
-    Triangles:   4 retained, 0 discarded for a side longer than 50
-    Road:        60.0 long, 7 wide
-    Thin:        0.0 in 0 stretches estimated below 60
-    Unmeasured:  60.0 in 1 stretch outside the retained triangles
-    Thinnest:    estimated 60.0 at 0.0 along the road, near (10, 0)
-
-    Stretches, by distance along the road
-    finding     from    to  length  thinnest  left  right  starts near  ends near
-    UNMEASURED   0.0  60.0    60.0   unknown     -    0.0  (10, 0)      (70, 0)
-
-    More holes are needed. Raise --suggest to list them.
-
-    Thickness between holes is only an estimate. It does not show that the ice will bear a load.
-
-    """
-  with_tool(() => {
-    expect report_for(holes, road, "--threshold 60 --max-side 50 --width 7") == expected
   })
 }
 
@@ -762,18 +356,6 @@ test "a position's days may be 180 apart, and different positions any time apart
   })
 }
 
-// Writes the job's files, and runs the command with both outputs.
-fn run_job(job: Job) -> CommandResult { run_job_on(as_csv(job.readings), job, "") }
-
-fn run_job_on(holes: Str, job: Job, flags: Str) -> CommandResult {
-  write_file("holes.csv", holes)
-  write_file("road.csv", "x,y\n" + job.points.map(at => "{at.x},{at.y}\n").join(""))
-  Limits { threshold, max_side, width } = job.limits
-  var limits = "--threshold {threshold} --max-side {max_side} --suggest 9"
-  if width is some(across) { limits.add(" --width {across}") }
-  run_command("holes.csv road.csv {limits} --map m.svg --contours c.csv {flags}")
-}
-
 // report.tests and map.tests compare these functions with the model.
 test "the command prints and saves the report and the map of its files" (seed: u64) with scenarios {
   job = any_job(seed)
@@ -799,8 +381,6 @@ fn drilled_again(edit rng: random.Rng, job: Job) -> List<Hole> {
   rng.shuffle(edit readings)
   readings
 }
-
-fn saved_outputs() -> (Text?, Text?) { (read_file("m.svg"), read_file("c.csv")) }
 
 test "with --latest, all is as if the replaced readings had never been taken" (seed: u64)
     with scenarios {
@@ -891,19 +471,6 @@ test "the order of the rows changes nothing" (seed: u64) with scenarios {
     write_file("holes.csv", as_csv(holes))
     expect first.exit_code == 0 and run_command(command) == first
     expect (read_file("m.svg"), read_file("c.csv")) == files
-  })
-}
-
-test "a width is a whole number from 1 to 1,000,000" with scenarios {
-  with_tool(() => {
-    for width in ["0", "-3", "1000001", "2.5", "wide", "4 --width 4"] {
-      result = run_command("{usual} --width {width}")
-      expect result.exit_code == 2 and result.stdout == "" and result.stderr.contains("width")
-    }
-
-    for width in [1, 1_000_000] {
-      expect run_command("{usual} --width {width}").stdout.contains("120.0 long, {width} wide\n")
-    }
   })
 }
 
