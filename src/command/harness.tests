@@ -37,15 +37,19 @@ pub fn as_csv(holes: [Hole]) -> Text {
   "x,y,thickness\n" + holes.map(hole => "{hole.at.x},{hole.at.y},{hole.thickness}\n").join("")
 }
 
+pub fn run_on(holes: Str, road: Str, options: Str) -> CommandResult {
+  write_file("holes.csv", holes)
+  write_file("road.csv", road)
+  run_command("holes.csv road.csv {options}")
+}
+
 // Rows are written with spaces between them.
 pub fn report_for(holes: Str, road: Str, limits: Str) -> Text {
   report_for_file("x,y,thickness {holes}".replace(" ", "\n"), road, limits)
 }
 
 pub fn report_for_file(holes: Str, road: Str, limits: Str) -> Text {
-  write_file("holes.csv", holes)
-  write_file("road.csv", "x,y {road}".replace(" ", "\n"))
-  result = run_command("holes.csv road.csv {limits} --suggest 0")
+  result = run_on(holes, "x,y {road}".replace(" ", "\n"), "{limits} --suggest 0")
   expect result.exit_code == 0 and result.stderr == ""
   result.stdout
 }
@@ -54,12 +58,11 @@ pub fn report_for_file(holes: Str, road: Str, limits: Str) -> Text {
 pub fn run_job(job: Job) -> CommandResult { run_job_on(as_csv(job.readings), job, "") }
 
 pub fn run_job_on(holes: Str, job: Job, flags: Str) -> CommandResult {
-  write_file("holes.csv", holes)
-  write_file("road.csv", "x,y\n" + job.points.map(at => "{at.x},{at.y}\n").join(""))
+  road = "x,y\n" + job.points.map(at => "{at.x},{at.y}\n").join("")
   Limits { threshold, max_side, width } = job.limits
   var limits = "--threshold {threshold} --max-side {max_side} --suggest 9"
   if width is some(across) { limits.add(" --width {across}") }
-  run_command("holes.csv road.csv {limits} --map m.svg --contours c.csv {flags}")
+  run_on(holes, road, "{limits} --map m.svg --contours c.csv {flags}")
 }
 
 pub fn saved_outputs() -> (Text?, Text?) { (read_file("m.svg"), read_file("c.csv")) }

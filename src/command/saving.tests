@@ -1,7 +1,7 @@
 // What an output may replace, and how it's saved. Links, pipes and streams are in test/.
-import server/scenarios { check_all_or_nothing, read_file, run_command, write_file }
+import server/scenarios { CommandResult, check_all_or_nothing, read_file, run_command, write_file }
 import ../contour_file
-import ./harness { holes_csv, refused, report_for_file, saved_outputs, usual, with_tool }
+import ./harness { holes_csv, refused, report_for_file, run_on, saved_outputs, usual, with_tool }
 
 test "an output never overwrites an input, or the other output" with scenarios {
   with_tool(() => {
@@ -12,6 +12,15 @@ test "an output never overwrites an input, or the other output" with scenarios {
     expect run_command("{usual} --map new --contours ./new")
       == refused("writing ./new would overwrite new")
     expect read_file("holes.csv") == holes_csv
+  })
+}
+
+test "two names for one new file clash" with scenarios {
+  options = "--threshold 40 --max-side 60 --map out.svg --contours ./out.svg"
+  with_tool(() => {
+    expect run_on("x,y,thickness\n0,0,50\n", "x,y\n0,0\n30,0\n", options)
+      == refused("writing ./out.svg would overwrite out.svg")
+    expect read_file("out.svg") is none
   })
 }
 
@@ -90,4 +99,46 @@ test "if an output can't be saved, the report is printed and the run fails" with
 
 test "an output is saved whole or not at all" with scenarios {
   with_tool(() => check_all_or_nothing("{usual} --contours lines.csv"))
+}
+
+test "contours that are sent to /dev/stdout follow the report" with scenarios {
+  holes = "x,y,thickness\n30,30,90\n0,30,40\n0,0,20\n30,0,30\n"
+  road = "x,y\n0,15\n30,15\n"
+  stdout = """
+    Holes:       4
+    Triangles:   2 retained, 0 discarded for a side longer than 43
+    Road:        30.0 long
+    Thin:        18.0 in 1 stretch estimated below 40
+    Unmeasured:  0.0 in 0 stretches outside the retained triangles
+    Thinnest:    estimated 30.0 at 0.0 along the road, near (0, 15)
+
+    Stretches, by distance along the road
+    finding  from    to  length  thinnest  starts near  ends near
+    THIN      0.0  18.0    18.0      30.0  (0, 15)      (18, 15)
+
+    Holes measured below 40, on or off the road
+    position  thickness
+    (0, 0)           20
+    (30, 0)          30
+
+    Suggested places for further holes, which may be on thin ice or on land
+    no.  position  along road  purpose
+      1  (0, 15)          0.0  check the thinnest estimate
+
+    Thickness between holes is only an estimate. It does not show that the ice will bear a load.
+    contour,thickness,x,y,x_numerator,y_numerator,denominator
+    1,25,15.000,0.000,15,0,1
+    1,25,0.000,7.500,0,15,2
+    2,40,30.000,5.000,30,5,1
+    2,40,0.000,30.000,0,30,1
+    3,50,30.000,10.000,30,10,1
+    3,50,6.000,30.000,6,30,1
+    4,75,30.000,22.500,60,45,2
+    4,75,21.000,30.000,21,30,1
+
+    """
+  with_tool(() => {
+    expect run_on(holes, road, "--threshold 40 --max-side 43 --interval 25 --contours /dev/stdout")
+      == CommandResult { stdout }
+  })
 }

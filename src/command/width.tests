@@ -1,6 +1,6 @@
 // What --width adds to the report, and which widths are allowed.
-import server/scenarios { run_command }
-import ./harness { report_for, usual, with_tool }
+import server/scenarios { CommandResult, run_command }
+import ./harness { report_for, run_on, usual, with_tool }
 
 test "ice that's thin beside the line is listed, with how near it comes" with scenarios {
   (holes, road) = ("0,20,80 50,20,20 100,20,80 0,-20,80 50,-20,80 100,-20,80", "0,0 100,0")
@@ -196,6 +196,26 @@ test "a road along the survey's edge is unmeasured on one side" with scenarios {
     """
   with_tool(() => {
     expect report_for(holes, road, "--threshold 60 --max-side 50 --width 7") == expected
+  })
+}
+
+test "a strip that's exactly at the threshold has nothing to list" with scenarios {
+  holes = "x,y,thickness\n0,0,40\n40,0,40\n0,30,40\n40,30,40\n"
+  road = "x,y\n5,15\n35,15\n"
+  stdout = """
+    Holes:       4
+    Triangles:   2 retained, 0 discarded for a side longer than 50
+    Road:        30.0 long, 10 wide
+    Thin:        0.0 in 0 stretches estimated below 40
+    Unmeasured:  0.0 in 0 stretches outside the retained triangles
+    Thinnest:    estimated 40.0 at 0.0 along the road, near (5, 15)
+
+    Thickness between holes is only an estimate. It does not show that the ice will bear a load.
+
+    """
+  with_tool(() => {
+    expect run_on(holes, road, "--threshold 40 --max-side 50 --width 10")
+      == CommandResult { stdout }
   })
 }
 
