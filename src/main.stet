@@ -1,16 +1,17 @@
 // icemap HOLES ROAD --threshold N --max-side N
 //
-// Only this module touches files. The exit code says whether the run finished, and never what was
-// found, so that no script can take it for approval of the road.
+// Only this module and outputs.stet touch files. The exit code says whether the run finished, and
+// never what was found, so that no script can take it for approval of the road.
 import cli
-import file_details
 import io
 import system
 import ./assessment { Assessment, Limits }
 import ./contour_file
 import ./contours { Interval }
+import ./failure { Failure }
 import ./input
 import ./map
+import ./outputs { may_lose_measurements, save }
 import ./patch { Width }
 import ./report
 import ./road { Road }
@@ -34,8 +35,6 @@ data Options {
 }
 
 Options is cli.Cli { holes as "HOLES", road as "ROAD" }
-
-type Failure = bad_input(Text) | write_failed(Text)
 
 // `save` is the only way to change a file. It never gets one that check_outputs didn't see, and
 // never runs unless the whole report has been printed.
@@ -71,105 +70,8 @@ spec fn is_read_from(file: cli.File, text: Str) -> Bool {
   any read_input(asked) returned contents { asked == file and contents == text }
 }
 
-// Refuses an output that would replace anything but an earlier output. A clash is a mistake in the
-// options, so both outputs are checked for one first.
 fn check_outputs(options: Options) {
-  var taken: List<cli.File> = [options.holes, options.road]
-  {
-    for wanted in [options.map, options.contours] {
-      output = wanted else continue
-      check_for_clash(output, taken)
-      taken.push(output)
-    }
-
-    if options.map is some(output) { check_contents(output) }
-    if options.contours is some(output) { check_contents(output) }
-  } catch io.Error(e) {
-    fail Failure.write_failed(e.unquoted())
-  }
-}
-
-// Refuses an output that's also the report's file or one of the others, under any name.
-fn check_for_clash(output: cli.File, others: [cli.File]) {
-  for other in others {
-    if is_one_file(output.path(), other.path()) {
-      fail Failure.bad_input("writing {output} would overwrite {other}")
-    }
-  }
-
-  if is_report_file(output) {
-    fail Failure.bad_input("writing {output} would overwrite the report")
-  }
-}
-
-fn check_contents(output: cli.File) {
-  if may_lose_measurements(output) {
-    fail Failure.write_failed(
-      "{output} isn't a map or a contours' file, and may hold measurements,"
-        + " so choose a new name for that output"
-    )
-  }
-}
-
-// `is_within` also matches most pairs of names for a file that doesn't exist yet. It's denied for
-// one that has no path, as with `<(cat FILE)`.
-fn is_one_file(a: Path, b: Path) -> Bool {
-  if io.is_same_file(a, b) { return true }
-  io.is_within(a, b) catch e {
-    if e.reason is :denied and is_descriptor(e.path) { return false }
-    fail e
-  }
-}
-
-// Only a regular file can be replaced, and not through the name of a stream that's open on it.
-fn is_report_file(output: cli.File) -> Bool {
-  not is_stream(output.text()) and is_file_behind("/dev/stdout", output)
-}
-
-fn is_file_behind(stream: Path, output: cli.File) -> Bool {
-  // A system that can't say where a stream goes mustn't stop every run that has an output.
-  printed = (io.stat(stream) catch _ { none }) else return false
-  printed.kind is :file and io.stat(output.path()) is some(saved) and saved.is_same_file(printed)
-}
-
-// Measurements can be in a file of any format, so this goes by what's known to hold none.
-fn may_lose_measurements(output: cli.File) -> Bool {
-  if is_standard_stream(output.text()) { return false }
-  stat = io.stat(output.path()) else return false
-  if stat.kind is not :file or stat.size == 0 or is_stream_alias(output) { return false }
-  file = io.open(output.path())
-  not ["<svg", contour_file.header].any(start => {
-    file.read_exact(0, start.size) is some(bytes) and bytes.starts_with(start)
-  })
-}
-
-// Whether it's another name for a standard stream that goes to a file, as /dev/fd/2 or a link to
-// /dev/stderr may be. That file's own name isn't one, since saving to it would replace the file.
-fn is_stream_alias(output: cli.File) -> Bool {
-  (is_file_behind("/dev/stdout", output) or is_file_behind("/dev/stderr", output))
-    and (is_stream(output.text()) or is_link_to_stream(output.path()))
-}
-
-fn is_link_to_stream(path: Path) -> Bool {
-  file_details.metadata(path, follow: false)?.kind == :link
-    and is_stream(file_details.link_target(path).utf8_lossy())
-}
-
-fn is_stream(name: Str) -> Bool { is_standard_stream(name) or is_descriptor(name) }
-
-// Saving to one of these only adds to what's been printed.
-fn is_standard_stream(name: Str) -> Bool { name is "/dev/stdout" | "/dev/fd/1" | "/dev/stderr" }
-
-// Whether it's the name of something that the shell has opened, such as /dev/fd/63.
-fn is_descriptor(name: Str) -> Bool {
-  (folder, some(number)) = name.cut_last('/') else return false
-  folder is "/dev/fd" | "/proc/self/fd" and number.to_u64() is not none
-}
-
-fn save(file: cli.File, text: Str) {
-  io.save_or_print(file.path(), add => add(text)) catch e {
-    fail Failure.write_failed(e.unquoted())
-  }
+  outputs.check(options.map, options.contours, inputs: [options.holes, options.road])
 }
 
 fn save_outputs(options: Options, found: Assessment, plan: Plan) {

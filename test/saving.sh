@@ -74,11 +74,11 @@ cmp log report.txt
 for name in /dev/stdout /dev/fd/1; do
   expect_exit 0 --map "$name" > out 2> err
   cat report.txt map.svg | cmp - out
+  icemap --map "$name" | cat > out
+  cat report.txt map.svg | cmp - out
 done
 
 icemap --map /dev/stderr > out 2>&1
-cat report.txt map.svg | cmp - out
-icemap --map /dev/stdout | cat > out
 cat report.txt map.svg | cmp - out
 icemap --map /dev/null > /dev/null
 
