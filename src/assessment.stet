@@ -4,10 +4,11 @@ import ./patch { Width }
 import ./road { Place, Road }
 import ./span { leg_start }
 import ./stretches { Stretch }
-import ./strip { Band }
+import ./strip
 import ./surface { Side }
 import ./survey { Choice, DatedReading, Hole, Survey, Thickness }
 import ./triangle { Triangle }
+import ./warning { Warning }
 
 pub data Limits { threshold: Thickness, max_side: Side, width: Width? = none }
 
@@ -19,14 +20,15 @@ pub type Assessment {
   pub readonly triangles: List<Triangle>,
   pub readonly discarded_triangles: Size,
   pub readonly road: Road,
-  pub readonly stretches: List<Stretch>,  // of the road's line
-  pub readonly bands: List<Band>,         // of its strip, if it has a width
+  pub readonly stretches: List<Stretch>,  // of the road's line, from end to end
+  pub readonly warnings: List<Warning>,   // of its strip, or of its line if it has no width
 }
   claim every triangle in @triangles { surface.is_small(triangle, @limits.max_side) }
   claim stretches.are_joined(@stretches)
   claim stretches.goes_on_at(@stretches, Place { leg: @road.legs.size, along: leg_start })
   claim every stretch in @stretches { stretch.is_true(@road.legs, @triangles, @limits.threshold) }
-  claim @limits.width is none or strip.lists_line(@bands, @stretches)
+  claim @limits.width is not none or warning.are_of_line(@warnings, @stretches)
+  claim @limits.width is none or strip.lists_line(@warnings, @stretches)
 
 pub fn assess(survey: Survey, take road: Road, limits: Limits) -> Assessment {
   claim result.limits == limits and result.road == old road
@@ -37,7 +39,11 @@ pub fn assess(survey: Survey, take road: Road, limits: Limits) -> Assessment {
   all = delaunay.triangulate(survey)
   triangles = surface.retained(all, limits.max_side)
   found = stretches.follow(road, triangles, limits.threshold)
-  bands = limits.width.map(width => strip.follow(road, width, triangles, limits.threshold, found))
+  warnings = match limits.width {
+    some(width) => strip.follow(road, width, triangles, limits.threshold, found)
+    none => warning.on_line(road, found)
+  }
+
   Assessment {
     limits,
     holes: survey.holes,
@@ -47,7 +53,7 @@ pub fn assess(survey: Survey, take road: Road, limits: Limits) -> Assessment {
     triangles,
     road,
     stretches: found,
-    bands: bands else [],
+    warnings,
   }
 }
 

@@ -4,45 +4,75 @@ import ./extent { Sides }
 import ./road { Place, Road, Tenths }
 import ./span
 import ./stretches { Finding, Stretch }
-import ./strip { Band }
 import ./survey { Hole }
+import ./warning { Warning }
 
 part proofs/listing
 
-pub type Warning = unmeasured | thin(thinnest: Tenths)
+pub type Hazard = unmeasured | thin(thinnest: Tenths)
 
-// `from` and `to` are distances along the road. Only the strip's rows have `sides`.
+// `from` and `to` are distances along the road.
 pub data Row {
   stretch: Stretch,
-  warning: Warning,
+  hazard: Hazard,
   from: Tenths,
   to: Tenths,
   length: Tenths,
-  sides: Sides? = none,
+  sides: Sides,
 }
 
-// The rows for the road's line.
+// A row for each warning, in the order that they're printed.
 pub fn rows(found: Assessment) -> List<Row> {
-  // There's a row for each thin or unmeasured stretch, and no other.
-  claim result.map(row => row.stretch)
-    == found.stretches.filter(each => each.finding is not :not_below(_))
-  claim every row in result { row.is_faithful(found.road) }
-
-  // No place that's unmeasured or thin is left out, however short its stretch.
-  claim every place: Place {
-    place.leg >= found.road.legs.size or warns_of(result, found, place)
+  // Without a width, there's a row for each thin or unmeasured stretch of the line, and no other.
+  claim if found.limits.width is none {
+    result.map(row => row.stretch)
+      == found.stretches.filter(each => each.finding is not :not_below(_))
   }
 
-  road = found.road
-  var listed = List<Row>()
-  for stretch in found.stretches {
-    warning = warning_of(stretch.finding) else continue
-    (from, to) = (road.distance_before(stretch.from), road.distance_after(stretch.to))
-    listed.push(Row { stretch, warning, from, to, length: to - from })
+  claim if found.limits.width is none {
+    every row in result { row.is_faithful(found.road) }
+  }
+
+  // No place that's unmeasured or thin is left out, however short its stretch.
+  claim if found.limits.width is none {
+    every place: Place {
+      place.leg >= found.road.legs.size or warns_of(result, found, place)
+    }
+  }
+
+  // With a width, there's a row for each warning, and no other.
+  claim if found.limits.width is not none {
+    every warning in found.warnings {
+      warning.stretch.finding is :not_below(_)
+        or any row in result { row.shows(warning, found.road) }
+    }
+  }
+
+  claim if found.limits.width is not none {
+    every row in result {
+      any warning in found.warnings { row.shows(warning, found.road) }
+    }
+  }
+
+  claim if found.limits.width is not none {
+    every later in 0..result.size, earlier in 0..later {
+      result[earlier].from < result[later].from
+        or (result[earlier].from == result[later].from
+          and (result[earlier].hazard is :thin(_) or result[later].hazard is :unmeasured))
+    }
+  }
+
+  listed = found.warnings.filter_map(warning => row_of(found.road, warning))
+
+  // Only a strip has rows with no length, or rows of both kinds at one distance.
+  if found.limits.width is not none {
+    return listed
+      .map(row => lengthened(found.road, row))
+      .sorted_by(row => (row.from, row.hazard is :unmeasured))
   }
 
   prove every place: Place {
-    if place.leg < road.legs.size { warns_of(listed, found, place) }
+    if place.leg < found.road.legs.size { warns_of(listed, found, place) }
   } by {
     place_is_listed(listed, found, place)
   }
@@ -50,57 +80,43 @@ pub fn rows(found: Assessment) -> List<Row> {
   listed
 }
 
-// The rows for the road's strip, in place of those for its line.
-pub fn strip_rows(found: Assessment) -> List<Row> {
-  // There's a row for each band, and no other.
-  claim every band in found.bands {
-    band.stretch.finding is :not_below(_) or any row in result { row.shows(band, found.road) }
+fn row_of(road: Road, warning: Warning) -> Row? {
+  claim (result is none) == (warning.stretch.finding is :not_below(_))
+  claim if result is some(row) {
+    row.stretch == warning.stretch and row.sides == warning.sides and row.is_faithful(road)
   }
 
-  claim every row in result {
-    any band in found.bands { row.shows(band, found.road) }
-  }
-
-  claim every later in 0..result.size, earlier in 0..later {
-    result[earlier].from < result[later].from
-      or (result[earlier].from == result[later].from
-        and (result[earlier].warning is :thin(_) or result[later].warning is :unmeasured))
-  }
-
-  found.bands
-    .filter_map(band => band_row(found.road, band))
-    .sorted_by(row => (row.from, row.warning is :unmeasured))
+  Warning { stretch, sides, .. } = warning
+  hazard = try hazard_of(stretch.finding)
+  (from, to) = (road.distance_before(stretch.from), road.distance_after(stretch.to))
+  Row { stretch, hazard, from, to, length: to - from, sides }
 }
 
-fn band_row(road: Road, band: Band) -> Row? {
-  claim (result is none) == (band.stretch.finding is :not_below(_))
-  claim if result is some(row) { row.shows(band, road) }
+// A wedge, or a lone point at the strip's edge, has no length along the road.
+fn lengthened(road: Road, row: Row) -> Row {
+  proved require row.is_faithful(road)
 
-  Band { stretch, sides, .. } = band
-  warning = try warning_of(stretch.finding)
-  var from = road.distance_before(stretch.from), to = road.distance_after(stretch.to)
-
-  // A wedge, or a lone point at the strip's edge, has no length along the road.
-  if from == to {
-    spec tenths = from.units
-    from = max(from - 0.1, 0.0)
-    to = min(to + 0.1, road.length())
-
-    // No place is beyond either end of the road, so stopping there leaves none out.
-    proof road.distance_grows(
-      stretch.to,
-      Place { leg: road.legs.size - 1, along: span.leg_end },
-      to.units,
-    )
-    proof road.tenths_are_ordered(stretch.from, from.units, tenths)
-    proof road.tenths_are_ordered(stretch.from, tenths + 1, from.units + 2)
-    proof road.tenths_are_ordered(stretch.to, tenths, to.units)
+  claim every warning: Warning {
+    if row.stretch == warning.stretch and row.sides == warning.sides { result.shows(warning, road) }
   }
 
-  Row { stretch, warning, from, to, length: to - from, sides }
+  if row.from != row.to { return row }
+  (from, to) = (max(row.from - 0.1, 0.0), min(row.to + 0.1, road.length()))
+
+  // No place is beyond either end of the road, so stopping there leaves none out.
+  spec tenths = row.from.units
+  proof road.distance_grows(
+    row.stretch.to,
+    Place { leg: road.legs.size - 1, along: span.leg_end },
+    to.units,
+  )
+  proof road.tenths_are_ordered(row.stretch.from, from.units, tenths)
+  proof road.tenths_are_ordered(row.stretch.from, tenths + 1, from.units + 2)
+  proof road.tenths_are_ordered(row.stretch.to, tenths, to.units)
+  Row { ..row, from, to, length: to - from }
 }
 
-fn warning_of(finding: Finding) -> Warning? {
+fn hazard_of(finding: Finding) -> Hazard? {
   match finding {
     :thin(estimate) => :thin(estimate.thickness)
     :unmeasured => :unmeasured
@@ -113,51 +129,52 @@ pub spec fn Row.is_faithful(self, road: Road) -> Bool {
   road.rounds_down_to(@stretch.from, @from)
     and road.rounds_up_to(@stretch.to, @to)
     and @length.units == @to.units - @from.units
-    and match @warning {
+    and match @hazard {
       :unmeasured => @stretch.finding is :unmeasured
       :thin(thinnest) => @stretch.finding is :thin(least) and least.thickness == thinnest
     }
 }
 
-// The row has its band's figures, and its ends are rounded outward, by two tenths at most.
-pub spec fn Row.shows(self, band: Band, road: Road) -> Bool {
+// The row has its warning's figures, and its ends are rounded outward, by two tenths at most.
+pub spec fn Row.shows(self, warning: Warning, road: Road) -> Bool {
   opaque
-  (from, to) = (band.stretch.from, band.stretch.to)
-  @stretch == band.stretch
-    and @sides == band.sides
+  (from, to) = (warning.stretch.from, warning.stretch.to)
+  @stretch == warning.stretch
+    and @sides == warning.sides
     and road.has_passed(from, @from.units)
     and not road.has_passed(from, @from.units + 2)
     and road.is_within(to, @to.units)
     and not road.is_within(to, @to.units - 2)
     and @length.units == @to.units - @from.units
-    and match @warning {
+    and match @hazard {
       :unmeasured => @stretch.finding is :unmeasured
       :thin(thinnest) => @stretch.finding is :thin(least) and least.thickness == thinnest
     }
 }
 
-// Each row that the line would have is within one of its kind that the strip has.
-pub proof fn width_loses_no_row(found: Assessment, narrow: Row) {
-  require found.limits.width is not none
+// Each row that a road has without a width is within one of its kind that it has with one.
+pub proof fn width_loses_no_row(line: Assessment, strip: Assessment, narrow: Row) {
+  require line.limits.width is none, strip.limits.width is not none
+  require line.road == strip.road, line.stretches == strip.stretches
 
-  claim if rows(found) returns line and strip_rows(found) returns wide {
-    if line.has(narrow) {
+  claim if rows(line) returns plain and rows(strip) returns wide {
+    if plain.has(narrow) {
       any row in wide { row.takes_in(narrow) }
     }
   }
 
-  if rows(found) returns line and strip_rows(found) returns wide and line.has(narrow) {
-    prove found.stretches.has(narrow.stretch)
-    prove every band in found.bands, row in wide {
-      if band.holds(narrow.stretch) and row.shows(band, found.road) { row.takes_in(narrow) }
+  if rows(line) returns plain and rows(strip) returns wide and plain.has(narrow) {
+    prove strip.stretches.has(narrow.stretch)
+    prove every warning in strip.warnings, row in wide {
+      if warning.holds(narrow.stretch) and row.shows(warning, strip.road) { row.takes_in(narrow) }
     } by {
-      row_takes_in(row, band, narrow, found.road)
+      row_takes_in(row, warning, narrow, strip.road)
     }
   }
 }
 
 spec fn Row.takes_in(self, other: Row) -> Bool {
-  (@warning is :unmeasured) == (other.warning is :unmeasured)
+  (@hazard is :unmeasured) == (other.hazard is :unmeasured)
     and @from <= other.from
     and other.to <= @to
 }
@@ -178,7 +195,7 @@ pub spec fn warns_of(listed: [Row], found: Assessment, place: Place) -> Bool {
   is_thick_enough or any row in listed {
     found.road.has_passed(place, row.from.units)
       and found.road.is_within(place, row.to.units)
-      and match row.warning {
+      and match row.hazard {
         :unmeasured => not is_crossed
         :thin(thinnest) => not is_outside and any each in triangles {
           leg.is_inside(each, along) and leg.is_at_least(each, along, thinnest.units)

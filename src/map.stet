@@ -85,11 +85,14 @@ fn top_coat(frame: Frame, found: Assessment) -> List<Html> {
   parts
 }
 
-// The strip's warnings take the place of the line's, which they cover. They're drawn on the line.
+// The line's plain road, and the warnings. Those of a strip are drawn on the line too.
 fn marked(found: Assessment) -> List<Stretch> {
-  if found.limits.width is none { return found.stretches }
+  claim if found.limits.width is none {
+    every stretch: Stretch { result.has(stretch) == found.stretches.has(stretch) }
+  }
+
   found.stretches.filter(each => each.finding is :not_below(_))
-    + found.bands.map(band => band.stretch)
+    + found.warnings.map(warning => warning.stretch)
 }
 
 // Warnings go on top, so that a road which doubles back can't hide them.

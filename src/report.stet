@@ -11,7 +11,7 @@ pub const caution =
   "Thickness between holes is only an estimate. It does not show that the ice will bear a load."
 
 pub fn write(found: Assessment, plan: Plan) -> Text {
-  rows = if found.limits.width is none { listing.rows(found) } else { listing.strip_rows(found) }
+  rows = listing.rows(found)
   sections = [
     summary(found, rows),
     stretch_table(found, rows),
@@ -31,8 +31,8 @@ fn summary(found: Assessment, rows: [Row]) -> Text {
   }
 
   width = limits.width.map(width => ", {width} wide") else ""
-  thin = rows.filter(row => row.warning is :thin(_))
-  unmeasured = rows.filter(row => row.warning is :unmeasured)
+  thin = rows.filter(row => row.hazard is :thin(_))
+  unmeasured = rows.filter(row => row.hazard is :unmeasured)
   """
     Holes:       {holes}
     Triangles:   {found.triangles.size} retained, {found.discarded_triangles} discarded for a side longer than {limits.max_side}
@@ -61,24 +61,28 @@ fn thinnest_ice(found: Assessment) -> Text {
 
 fn stretch_table(found: Assessment, rows: [Row]) -> Text {
   var figures: List<Text> = ["from", "to", "length", "thinnest"]
-  if found.limits.width is not none { figures.extend(["left", "right"]) }
+  shows_sides = found.limits.width is not none
+  if shows_sides { figures.extend(["left", "right"]) }
   titled(
     "Stretches, by distance along the road",
     ["finding"] + figures + ["starts near", "ends near"],
     [unicode.Align.left] + figures.map(_ => unicode.Align.right),
-    rows.map(row => row_cells(found.road, row)),
+    rows.map(row => row_cells(found.road, row, shows_sides)),
   )
 }
 
-fn row_cells(road: Road, row: Row) -> List<Text> {
-  (label, least) = match row.warning {
+fn row_cells(road: Road, row: Row, shows_sides: Bool) -> List<Text> {
+  (label, least) = match row.hazard {
     :thin(thickness) => ("THIN", "{thickness}")
     :unmeasured => ("UNMEASURED", "unknown")
   }
 
   (start, end) = (road.point_near(row.stretch.from), road.point_near(row.stretch.to))
   var cells: List<Text> = [label, "{row.from}", "{row.to}", "{row.length}", least]
-  if row.sides is some(sides) { cells.extend([nearness(sides.left), nearness(sides.right)]) }
+  if shows_sides {
+    cells.extend([nearness(row.sides.left), nearness(row.sides.right)])
+  }
+
   cells + [position(start), position(end)]
 }
 

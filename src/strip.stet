@@ -2,7 +2,6 @@
 import parallel
 import ./bounds { Bounds }
 import ./extent { Extent, Sides, on_the_line }
-import ./geometry { Point }
 import ./patch { Patch, Width }
 import ./rim
 import ./road { Road }
@@ -11,19 +10,17 @@ import ./sounding { Sounding }
 import ./stretches { Estimate, Stretch }
 import ./survey { Hole, Thickness }
 import ./triangle { Triangle }
+import ./warning { Warning }
 
-// A thin or an unmeasured stretch of the strip. A thin one has the point nearest to its thinnest.
-pub data Band { stretch: Stretch, sides: Sides, thinnest_at: Point? }
-
-// The thin bands come first, and each kind is in order along the road. `line` has the stretches of
-// the road's line.
+// The thin warnings come first, and each kind is in order along the road. `line` has the stretches
+// of the road's line.
 pub fn follow(
   road: Road,
   width: Width,
   triangles: [Triangle],
   threshold: Thickness,
   line: [Stretch],
-) -> List<Band> {
+) -> List<Warning> {
   claim lists_line(result, line)
 
   patches = patch.along(road, width)
@@ -38,24 +35,15 @@ pub fn follow(
     Run { extent: try area.gap_beside(each), is_thin: false, thinnest: none }
   })
 
-  thin.map(run => thin_band(run.value)) + gaps.map(run => gap_band(run.value))
+  thin.map(run => thin_warning(run.value)) + gaps.map(run => gap_warning(run.value))
 }
 
-// Each thin or unmeasured stretch of the line is within a band of its kind, which comes right up to
-// the line on both sides.
-pub spec fn lists_line(bands: [Band], line: [Stretch]) -> Bool {
+// Each thin or unmeasured stretch of the line is within a warning of its kind, which comes right up
+// to the line on both sides.
+pub spec fn lists_line(warnings: [Warning], line: [Stretch]) -> Bool {
   every stretch in line {
-    stretch.finding is :not_below(_) or any band in bands { band.holds(stretch) }
+    stretch.finding is :not_below(_) or any warning in warnings { warning.holds(stretch) }
   }
-}
-
-pub spec fn Band.holds(self, line: Stretch) -> Bool {
-  extent = Extent { from: @stretch.from, to: @stretch.to, sides: @sides }
-  extent.holds(Extent { from: line.from, to: line.to, sides: on_the_line })
-    and match (@stretch.finding, line.finding) {
-      (:thin(_), :thin(_)) | (:unmeasured, :unmeasured) => true
-      else => false
-    }
 }
 
 // The very thinnest of the readings and the estimates in the strip, and whether it's a reading.
@@ -221,18 +209,18 @@ fn add(edit runs: Runs, take run: Run) {
   }
 }
 
-fn thin_band(run: Run) -> Band {
+fn thin_warning(run: Run) -> Warning {
   Extent { from, to, sides } = run.extent
   least = run.thinnest else panic("the strip is thin wherever its line is")
   estimate = Estimate { thickness: least.tenths(), place: least.place() }
-  Band {
+  Warning {
     stretch: Stretch { from, to, finding: :thin(estimate) },
     sides,
     thinnest_at: least.point_near(),
   }
 }
 
-fn gap_band(run: Run) -> Band {
+fn gap_warning(run: Run) -> Warning {
   Extent { from, to, sides } = run.extent
-  Band { stretch: Stretch { from, to, finding: :unmeasured }, sides, thinnest_at: none }
+  Warning { stretch: Stretch { from, to, finding: :unmeasured }, sides, thinnest_at: none }
 }

@@ -10,23 +10,23 @@ fn distance_to(line: Road, place: Place) -> F64 {
   lengths[..place.leg].sum() + lengths[place.leg] * F64(place.along.part) / F64(place.along.whole)
 }
 
-test "the bands are the model's, with their sides and their thinnest points" (seed: u64) {
-  expect_bands_of_model(random_wide_job(seed, each(Terrain.crowded, Terrain.gentle)))
+test "the warnings are the model's, with their sides and their thinnest points" (seed: u64) {
+  expect_warnings_of_model(random_wide_job(seed, each(Terrain.crowded, Terrain.gentle)))
 }
 
 test "rims that are all but square to the road, and a side that touches a bend's arc" {
-  expect_bands_of_model(random_wide_job(4_294_901_810, :gentle))
-  expect_bands_of_model(random_wide_job(20_652_765, :gentle))
-  expect_bands_of_model(random_wide_job(6_009_982, :crowded))
+  expect_warnings_of_model(random_wide_job(4_294_901_810, :gentle))
+  expect_warnings_of_model(random_wide_job(20_652_765, :gentle))
+  expect_warnings_of_model(random_wide_job(6_009_982, :crowded))
 }
 
-fn expect_bands_of_model(job: Job) {
+fn expect_warnings_of_model(job: Job) {
   (found, expected) = (job.assessed(), sweep(job).stretches)
-  expect found.bands.map(band => band.stretch.finding is :thin(_))
+  expect found.warnings.map(warning => warning.stretch.finding is :thin(_))
     == expected.map(each => each.is_thin)
 
   for i, seen in expected {
-    Band { stretch, sides, thinnest_at } = found.bands[i]
+    Warning { stretch, sides, thinnest_at } = found.warnings[i]
     expect (distance_to(found.road, stretch.from) - seen.from).abs() < 1e-6
     expect (distance_to(found.road, stretch.to) - seen.to).abs() < 1e-6
     expect sides.left?.units == seen.left.map(near => tenths_below(near))
@@ -42,16 +42,16 @@ fn expect_bands_of_model(job: Job) {
   }
 }
 
-test "bands go on from one task's patches to the next's" (seed: u64) {
+test "warnings go on from one task's patches to the next's" (seed: u64) {
   var job = random_wide_job(seed, :crowded)
   job.readings.truncate(8)
   lap = job.points
   while job.assessed().road.legs.size <= patches_per_task { job.points.append(lap + lap) }
-  expect_bands_of_model(job)
+  expect_warnings_of_model(job)
 }
 
 // The model's floats can't follow numbers this large, which need more than 128 bits.
-test "a survey that's enlarged has the same bands" (seed: u64) {
+test "a survey that's enlarged has the same warnings" (seed: u64) {
   job = random_wide_job(seed, each(Terrain.crowded, Terrain.gentle))
   (origin, width) = (job.points[0], job.limits.width else panic("it has a width"))
   factor = 1_000_000 / width
@@ -73,16 +73,19 @@ test "a survey that's enlarged has the same bands" (seed: u64) {
   }.assessed()
 
   small = job.assessed()
-  expect large.bands.size == small.bands.size
-  for i, band in small.bands {
-    other = large.bands[i]
-    for (a, b) in [(band.stretch.from, other.stretch.from), (band.stretch.to, other.stretch.to)] {
+  expect large.warnings.size == small.warnings.size
+  for i, warning in small.warnings {
+    other = large.warnings[i]
+    for (a, b) in [
+      (warning.stretch.from, other.stretch.from),
+      (warning.stretch.to, other.stretch.to),
+    ] {
       expect (distance_to(small.road, a) - distance_to(small.road, b)).abs() < 1e-9
     }
 
-    expect band.sides.left?.units == other.sides.left.map(near => near.units / factor)
-    expect band.sides.right?.units == other.sides.right.map(near => near.units / factor)
-    expect band.stretch.thinnest()?.thickness.units
+    expect warning.sides.left?.units == other.sides.left.map(near => near.units / factor)
+    expect warning.sides.right?.units == other.sides.right.map(near => near.units / factor)
+    expect warning.stretch.thinnest()?.thickness.units
       == other.stretch.thinnest().map(least => least.thickness.units / 80_021)
   }
 }

@@ -12,8 +12,8 @@ import ./ground { Ground }
 import ./road { Place, Road, Tenths }
 import ./span { leg_end }
 import ./stretches { Stretch }
-import ./strip { Band }
 import ./vector { Grid, Vector }
+import ./warning { Warning }
 
 pub table Reason | text: Str {
   check_thin     | "check the thinnest estimate"
@@ -34,19 +34,25 @@ pub fn plan(found: Assessment, most: Size) -> Plan {
   for hole in found.holes { planner.taken.add(Vector.of(hole.at)) }
 
   var drilled = Set.of(found.holes.map(hole => hole.at))
-  for (place, at) in thinnest_points(found) {
+  for warning in found.warnings {
+    (:thin(least), some(at)) = (warning.stretch.finding, warning.thinnest_at) else continue
     if drilled.has(at) { continue }
     drilled.add(at)
-    planner.add(Suggestion { at, distance: found.road.distance_before(place), reason: :check_thin })
+    planner.add(Suggestion {
+      at,
+      distance: found.road.distance_before(least.place),
+      reason: :check_thin,
+    })
   }
 
+  unmeasured = found.warnings.filter(each => each.stretch.finding is :unmeasured)
   if found.limits.width is some(width) {
     ground = Ground(found.triangles)
-    for band in found.bands.filter(each => each.stretch.finding is :unmeasured) {
-      planner.cover(band.stretch, lane_of(band, F64(width)), ground)
+    for warning in unmeasured {
+      planner.cover(warning.stretch, lane_of(warning, F64(width)), ground)
     }
   } else {
-    for gap in gaps(found, side / 2.0) {
+    for gap in gaps(found.road, unmeasured, side / 2.0) {
       first = planner.suggestions.size
       planner.add_ladder(gap)
       planner.surround_bends(gap)
@@ -58,23 +64,9 @@ pub fn plan(found: Assessment, most: Size) -> Plan {
   Plan { suggestions: planner.suggestions, has_more: planner.has_more }
 }
 
-// Where each thin row is thinnest, along the road and as a whole position.
-fn thinnest_points(found: Assessment) -> List<(Place, Point)> {
-  if found.limits.width is not none {
-    return found.bands.filter_map(
-      band => ((try band.stretch.thinnest()).place, try band.thinnest_at)
-    )
-  }
-
-  found.stretches.filter_map(stretch => {
-    :thin(least) = stretch.finding else return none
-    (least.place, found.road.point_near(least.place))
-  })
-}
-
-// A band that's only on one side needs nothing nearer to the line than it comes itself.
-fn lane_of(band: Band, width: F64) -> Lane {
-  match (band.sides.left, band.sides.right) {
+// A warning that's only on one side needs nothing nearer to the line than it comes itself.
+fn lane_of(warning: Warning, width: F64) -> Lane {
+  match (warning.sides.left, warning.sides.right) {
     (some(near), none) => Lane { from: as_float(near), to: width / 2.0 }
     (none, some(near)) => Lane { from: -width / 2.0, to: -as_float(near) }
     else => Lane { from: -width / 2.0, to: width / 2.0 }
@@ -84,10 +76,9 @@ fn lane_of(band: Band, width: F64) -> Lane {
 data Gap { from: Place, to: Place }
 
 // Unmeasured stretches that are within `reach` of each other share a ladder.
-fn gaps(found: Assessment, reach: F64) -> List<Gap> {
-  road = found.road
+fn gaps(road: Road, unmeasured: [Warning], reach: F64) -> List<Gap> {
   var joined = List<Gap>()
-  for stretch in found.stretches.filter(each => each.finding is :unmeasured) {
+  for Warning { stretch, .. } in unmeasured {
     if edit joined.last() is some(last)
         and as_float(road.distance_before(stretch.from) - road.distance_after(last.to)) <= reach {
       last.to = stretch.to

@@ -17,9 +17,7 @@ fn Job.places(self, most: Size = 9_999) -> List<Point> {
 }
 
 fn Job.has_gap(self) -> Bool {
-  found = @assessed()
-  found.stretches.any(each => each.finding is :unmeasured)
-    or found.bands.any(each => each.stretch.finding is :unmeasured)
+  @assessed().warnings.any(each => each.stretch.finding is :unmeasured)
 }
 
 // Drills every suggestion and runs again, until there's no gap or the rounds are used up. A gap

@@ -21,11 +21,11 @@ proof fn place_is_listed(listed: [Row], found: Assessment, place: Place) {
   }
 }
 
-proof fn row_takes_in(row: Row, band: Band, narrow: Row, road: Road) {
-  require row.shows(band, road), band.holds(narrow.stretch), narrow.is_faithful(road)
+proof fn row_takes_in(row: Row, warning: Warning, narrow: Row, road: Road) {
+  require row.shows(warning, road), warning.holds(narrow.stretch), narrow.is_faithful(road)
 
   claim row.takes_in(narrow)
 
-  road.distance_grows(band.stretch.from, narrow.stretch.from, row.from.units)
-  road.distance_grows(narrow.stretch.to, band.stretch.to, row.to.units)
+  road.distance_grows(warning.stretch.from, narrow.stretch.from, row.from.units)
+  road.distance_grows(narrow.stretch.to, warning.stretch.to, row.to.units)
 }
