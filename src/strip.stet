@@ -25,14 +25,18 @@ pub fn follow(
 
   patches = patch.along(road, width)
   thin_triangles = Index(triangles.filter(each => each.thinnest() < threshold))
-  thin = search(patches, thin_triangles, line_runs(line, true), (area, each) => {
+  thin_on_line =
+    line.filter(each => each.finding is :thin(_)).map(each => Run.on_line(each, :thin(none)))
+  thin = search(patches, thin_triangles, thin_on_line, (area, each) => {
     (extent, least) = try area.thin_part(each, threshold)
-    Run { extent, is_thin: true, thinnest: least }
+    Run { extent, kind: :thin(least) }
   })
 
   // From a measured place on the line, there's no way to unmeasured ice but across a rim.
-  gaps = search(patches, Index(rim.around(triangles)), line_runs(line, false), (area, each) => {
-    Run { extent: try area.gap_beside(each), is_thin: false, thinnest: none }
+  gaps_on_line =
+    line.filter(each => each.finding is :unmeasured).map(each => Run.on_line(each, :gap))
+  gaps = search(patches, Index(rim.around(triangles)), gaps_on_line, (area, each) => {
+    Run { extent: try area.gap_beside(each), kind: :gap }
   })
 
   thin.map(run => thin_warning(run.value)) + gaps.map(run => gap_warning(run.value))
@@ -46,23 +50,12 @@ pub spec fn lists_line(warnings: [Warning], line: [Stretch]) -> Bool {
   }
 }
 
-// The very thinnest of the readings and the estimates in the strip, and whether it's a reading.
-pub fn thinnest(
-  road: Road,
-  width: Width,
-  take holes: List<Hole>,
-  take triangles: List<Triangle>,
-) -> (Sounding, Bool)? {
-  patches = patch.along(road, width)
-  reading = first_of(patches, Index(holes), (area, hole) => area.reading(hole))
-  estimate = first_of(patches, Index(triangles), (area, each) => area.thinnest(each))
+pub fn thinnest_reading(patches: [Patch], take holes: List<Hole>) -> Sounding? {
+  first_of(patches, Index(holes), (area, hole) => area.reading(hole))
+}
 
-  // A triangle's corner is both, and counts as a reading.
-  if estimate is some(least) and (reading is not some(other) or least.is_before(other)) {
-    return (least, false)
-  }
-
-  (try reading, true)
+pub fn thinnest_estimate(patches: [Patch], take triangles: List<Triangle>) -> Sounding? {
+  first_of(patches, Index(triangles), (area, each) => area.thinnest(each))
 }
 
 fn first_of<T: Shape>(
@@ -87,8 +80,15 @@ fn may_beat(first: Sounding?, area: Patch, bounds: Bounds, floor: Thickness) -> 
   may_yield(first, floor, reach, bounds)
 }
 
+data Run { extent: Extent, kind: RunKind }
+
 // A thin run that comes from the line has no `thinnest` until it's joined to one from a patch.
-data Run { extent: Extent, is_thin: Bool, thinnest: Sounding? }
+type RunKind = gap | thin(thinnest: Sounding?)
+
+// The line is part of the strip, on both of its sides.
+fn Run.on_line(stretch: Stretch, take kind: RunKind) -> Run {
+  Run { extent: Extent { from: stretch.from, to: stretch.to, sides: on_the_line }, kind }
+}
 
 // Runs of one kind, in order, none of which touch. They're boxed because a long leg's are found in
 // no order, so that each may have to move many others along.
@@ -96,19 +96,6 @@ type Runs = List<Box<Run>>
 
 spec fn is_held(extent: Extent, runs: [Box<Run>]) -> Bool {
   any run in runs { run.extent.holds(extent) }
-}
-
-// The line is part of the strip, on both of its sides.
-fn line_runs(line: [Stretch], is_thin: Bool) -> List<Run> {
-  line
-    .filter(each => if is_thin { each.finding is :thin(_) } else { each.finding is :unmeasured })
-    .map(each => {
-      Run {
-        extent: Extent { from: each.from, to: each.to, sides: on_the_line },
-        is_thin,
-        thinnest: none,
-      }
-    })
 }
 
 const patches_per_task = 128
@@ -173,7 +160,8 @@ fn may_add(runs: [Box<Run>], area: Patch, bounds: Bounds, floor: Thickness) -> B
   reach = area.reach(bounds) else return false
   run = runs.get(runs.partition_point(each => each.extent.to.is_before(reach.from)))
     else return true
-  not run.extent.covers(reach) or (run.is_thin and may_yield(run.thinnest, floor, reach, bounds))
+  not run.extent.covers(reach)
+    or (run.kind is :thin(least) and may_yield(least, floor, reach, bounds))
 }
 
 fn may_yield(thinnest: Sounding?, floor: Thickness, reach: Extent, bounds: Bounds) -> Bool {
@@ -197,7 +185,10 @@ fn add(edit runs: Runs, take run: Run) {
     }
 
     run.extent = run.extent.union(runs[end].extent)
-    run.thinnest = sounding.first(run.thinnest.take(), runs[end].thinnest)
+    if edit run.kind is :thin(least) and runs[end].kind is :thin(other) {
+      least = sounding.first(least.take(), other)
+    }
+
     end += 1
   }
 
@@ -211,7 +202,7 @@ fn add(edit runs: Runs, take run: Run) {
 
 fn thin_warning(run: Run) -> Warning {
   Extent { from, to, sides } = run.extent
-  least = run.thinnest else panic("the strip is thin wherever its line is")
+  :thin(some(least)) = run.kind else panic("the strip is thin wherever its line is")
   estimate = Estimate { thickness: least.tenths(), place: least.place() }
   Warning {
     stretch: Stretch { from, to, finding: :thin(estimate) },

@@ -6,8 +6,10 @@ import ./assessment { Assessment }
 import ./bounds { Bounds }
 import ./geometry { Point }
 import ./leg { Leg }
+import ./patch
 import ./road { Place, Tenths }
 import ./shape_index { Index }
+import ./sounding { Sounding }
 import ./span { Fraction }
 import ./stretches { Estimate }
 import ./strip
@@ -45,16 +47,22 @@ pub fn for_summary(found: Assessment) -> (Figure, Point)? {
 
 // This leaves out the holes and the triangles that can't be thinner than the line's figure.
 fn in_strip(found: Assessment, line: Figure?) -> (Figure, Point)? {
-  width = try found.limits.width
-  (holes, triangles) = (thinner_holes(found.holes, line), thinner_triangles(found.triangles, line))
-  (least, is_reading) = try strip.thinnest(found.road, width, holes, triangles)
-  value: Value = if is_reading {
-    :measured(least.tenths().units / 10)
-  } else {
-    :estimated(least.tenths())
+  claim found.limits.width is not none or result is none
+
+  patches = patch.along(found.road, try found.limits.width)
+  reading = strip.thinnest_reading(patches, thinner_holes(found.holes, line))
+  estimate = strip.thinnest_estimate(patches, thinner_triangles(found.triangles, line))
+
+  // A triangle's corner is both, and counts as a reading.
+  if estimate is some(least) and (reading is not some(other) or least.is_before(other)) {
+    return placed(:estimated(least.tenths()), least)
   }
 
-  (Figure { value, place: least.place() }, least.point_near())
+  reading.map(least => placed(:measured(least.tenths().units / 10), least))
+}
+
+fn placed(value: Value, at: Sounding) -> (Figure, Point) {
+  (Figure { value, place: at.place() }, at.point_near())
 }
 
 // The stretches' thinnest estimate stands unless a point is thinner as it's printed. Of such points
