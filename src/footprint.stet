@@ -1,6 +1,6 @@
 // The strip's shape in floats, for advice and for drawing. No finding depends on it.
 import ./leg { Leg }
-import ./road { Place, Road, Tenths }
+import ./road { Place, Road, Tenths, as_float }
 import ./span { leg_end, leg_start }
 import ./vector { Vector }
 import ./geometry
@@ -111,7 +111,7 @@ pub fn Area.circle(self) -> (Vector, F64) {
 
 // The area's nearest point to a position, and that point's distance along the road.
 pub fn Area.nearest(self, position: Vector) -> (Vector, F64) {
-  begins = F64(@distance.units) / 10.0
+  begins = as_float(@distance)
   match @shape {
     :rectangle(start, ahead, length, lane) => {
       along = (position - start).dot(ahead).clamp(0.0, length)

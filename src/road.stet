@@ -11,6 +11,8 @@ part proofs/road
 
 pub type Tenths = Decimal(1)
 
+pub fn as_float(distance: Tenths) -> F64 { F64(distance.units) / 10.0 }
+
 // Lengths are worked out in billionths of a unit.
 const fine = 1_000_000_000
 
