@@ -8,6 +8,11 @@ import ./suggestions { Suggestion }
 import ./survey { Hole }
 import ./vector { Grid, Vector }
 
+// Neither planner can try every circle, so they try centers on a grid, with this many to a `side`.
+// Every point then has one within `center_error` of it, which is a share of `side`.
+pub const centers_per_side = 15.0
+pub const center_error = 0.05
+
 // `has_more` says that a suggestion didn't fit, so there's no need to look for others.
 pub type Draft {
   pub readonly road: read Road,
@@ -34,9 +39,15 @@ pub fn Draft.on_road(self, distance: F64) -> Tenths {
     else panic("it's no longer than the road")
 }
 
-// Rounding moves a place by less than 0.75, and the grid only merges holes if `side` is over 32,
-// where this has room for both. So no point is ever suggested twice.
-pub fn Draft.slack(self) -> F64 { max(@side / 12.0, 0.75) }
+// A ladder still meets the aim if its holes are out of place by a twelfth of `side`.
+const slacks_per_side = 12.0
+
+// Rounding to a whole position moves a place by less than this.
+const rounding_error = 0.75
+
+// How near a hole has to be to serve for a place. The grid only merges holes if `side` is over 32,
+// where this has room for that and for rounding. So no point is ever suggested twice.
+pub fn Draft.slack(self) -> F64 { max(@side / slacks_per_side, rounding_error) }
 
 // A place is passed over if there's a hole close by, or if the holes' file couldn't hold it.
 pub fn Draft.offer(edit self, ideal: Vector, distance: Tenths) {

@@ -3,11 +3,20 @@
 // A gap gets a ladder: pairs of holes on both sides of the road, since holes on the road's own line
 // would make no triangles.
 import math { tau }
-import ./draft { Draft }
+import ./draft { Draft, center_error, centers_per_side }
 import ./road { Place, Road, as_float }
 import ./span { leg_end }
 import ./vector { Vector }
 import ./warning { Warning }
+
+// These are shares of `side`, whose circles have a radius of 0.5. A center that's tried may be a
+// little off from an empty circle's own. So it only has to be clear of holes a little less far, and
+// it may be a little further from the gap.
+const clear_radius = 0.5 - center_error
+const center_reach = 0.5 + center_error
+
+// Around a bend, this many centers are enough to keep within `center_error` too.
+const centers_around_bend = 32
 
 pub fn plan_gaps(edit draft: Draft, unmeasured: [Warning]) {
   for gap in joined(draft.road, unmeasured, draft.side / 2.0) {
@@ -66,10 +75,10 @@ fn surround_bends(edit draft: Draft, gap: Gap) {
     if last is some(tried) and (bend - tried).length() < draft.slack() { continue }
     last = bend
 
-    for step in 0..32 {
-      angle = tau * F64(step) / 32.0
+    for step in 0..centers_around_bend {
+      angle = tau * F64(step) / F64(centers_around_bend)
       outward = Vector { x: angle.cos(), y: angle.sin() } * draft.side
-      if not draft.has_hole_within(bend + outward * 0.5, draft.side * 0.45) {
+      if not draft.has_hole_within(bend + outward * 0.5, draft.side * clear_radius) {
         draft.offer(bend + outward * 0.25, draft.road.distance_before(place))
       }
     }
@@ -78,21 +87,22 @@ fn surround_bends(edit draft: Draft, gap: Gap) {
 
 // A gap always lies in an empty circle that's `side` across, but the ladder and the bends can both
 // miss it. So this tries every circle over the place, from the nearest, and puts a hole in the
-// middle of any that's empty. Each such circle has one of these centers within a twentieth of
-// `side` of its own.
+// middle of any that's empty.
 fn fill_missed_circles(edit draft: Draft, place: Place) {
   if draft.has_more { return }
+
+  // Seven steps of the grid each way, and half of another, make a circle's radius.
   var offsets = List<Vector>()
   for x in -7..=7 {
     for y in -7..=7 {
-      offsets.push(Vector { x: F64(x), y: F64(y) } * (draft.side / 15.0))
+      offsets.push(Vector { x: F64(x), y: F64(y) } * (draft.side / centers_per_side))
     }
   }
 
-  offsets.retain(offset => offset.length() <= draft.side * 0.55)
+  offsets.retain(offset => offset.length() <= draft.side * center_reach)
   for offset in offsets.sorted_by(each => each.length()) {
     center = draft.road.position(place) + offset
-    if not draft.has_hole_within(center, draft.side * 0.45) {
+    if not draft.has_hole_within(center, draft.side * clear_radius) {
       draft.offer(center, draft.road.distance_before(place))
     }
   }

@@ -2,7 +2,7 @@
 //
 // A gap gets a ladder whose rungs have as many holes as it takes to span the strip. A search then
 // fills the circles that the ladder left empty.
-import ./draft { Draft }
+import ./draft { Draft, centers_per_side }
 import ./footprint { Area, Lane }
 import ./geometry { max_coordinate }
 import ./ground { Ground }
@@ -39,8 +39,20 @@ fn lane_of(warning: Warning, width: F64) -> Lane {
   }
 }
 
-// This reaches a quarter of `side` beyond the gap, with its holes at most 0.6 of `side` apart. It
-// needn't be exact, since the circles are tried afterward.
+// These three are shares of `side`. The ladder's holes are at most this far apart, along the road
+// and across it, so that a diagonal between them is short enough to be retained, with room to
+// spare.
+const hole_spacing = 0.6
+
+// A hole that's within half a step of one of the ladder's places stands in for it.
+const stand_in_reach = hole_spacing / 2.0
+
+// A place that has no gap this near is in measured ice, and is left out. The ladder's corners have
+// to stay, and they're about 0.35 from the gap's own.
+const gap_reach = 0.4
+
+// The ladder reaches a quarter of `side` beyond the gap. It needn't be exact, since the circles are
+// tried afterward.
 fn add_rungs(edit draft: Draft, gap: Stretch, lane: Lane, ground: Ground) {
   along = Spread.over(
     draft.side,
@@ -53,8 +65,8 @@ fn add_rungs(edit draft: Draft, gap: Stretch, lane: Lane, ground: Ground) {
     for step in 0..=across.steps {
       if draft.has_more { return }
       ideal = center + heading.to_left() * across.at(step)
-      if not draft.has_hole_within(ideal, draft.side * 0.3)
-          and ground.has_gap_within(ideal, draft.side * 0.4) {
+      if not draft.has_hole_within(ideal, draft.side * stand_in_reach)
+          and ground.has_gap_within(ideal, draft.side * gap_reach) {
         draft.offer(ideal, draft.on_road(along.at(rung)))
       }
     }
@@ -64,7 +76,8 @@ fn add_rungs(edit draft: Draft, gap: Stretch, lane: Lane, ground: Ground) {
 data Spread { from: F64, to: F64, steps: Int }
 
 fn Spread.over(side: F64, from: F64, to: F64) -> Spread {
-  steps = ((to - from + side / 2.0) / (side * 0.6)).ceil().to_int() else panic("a gap is finite")
+  steps =
+    ((to - from + side / 2.0) / (side * hole_spacing)).ceil().to_int() else panic("a gap is finite")
   Spread { from: from - side / 4.0, to: to + side / 4.0, steps }
 }
 
@@ -73,8 +86,12 @@ fn Spread.at(self, step: Int) -> F64 { @from + (@to - @from) * F64(step) / F64(@
 // One of a grid of squares that starts at the origin. Each level's are twice as wide as the last's.
 data Square { level: Size, x: Int, y: Int }
 
-// At level 0, no point of a square is more than a twentieth of `side` from its middle.
-fn square_width(side: F64, level: Size) -> F64 { side / 15.0 * F64(1 << level) }
+// No point of a square is further from its middle than this share of its width. It's half of √2,
+// rounded up.
+const half_diagonal = 0.71
+
+// The middles of the squares at level 0 are the centers that are tried.
+fn square_width(side: F64, level: Size) -> F64 { side / centers_per_side * F64(1 << level) }
 
 // These hold the center of every circle that's `side` across and reaches the area.
 fn squares_over(side: F64, area: Area) -> List<Square> {
@@ -103,7 +120,7 @@ type Search { ground: Ground, settled: Set<Square> = Set() }
 fn Search.fill_square(edit self, edit draft: Draft, square: Square, area: Area) -> Bool {
   width = square_width(draft.side, square.level)
   center = Vector { x: F64(square.x) + 0.5, y: F64(square.y) + 0.5 } * width
-  (radius, doubt) = (draft.side / 2.0, width * 0.71)
+  (radius, doubt) = (draft.side / 2.0, width * half_diagonal)
   (nearest, distance) = area.nearest(center)
   away = (center - nearest).length()
   if @settled.has(square) { return true }

@@ -33,11 +33,15 @@ pub fn plan(found: Assessment, most: Size) -> Plan {
   Plan { suggestions: draft.suggestions, has_more: draft.has_more }
 }
 
+// A shorter road is planned as if it were this long. A ladder's holes may be a twelfth of the side
+// out of place, and that's then a whole unit, which is room to round them.
+const least_size = 12.0
+
 // The longest side to plan for. Limiting it by the road's size keeps the holes near the road, even
 // if any side is allowed.
 fn side_for(found: Assessment) -> F64 {
   size = max(as_float(found.road.length()), F64(found.limits.width else 0))
-  min(F64(found.limits.max_side), max(size, 12.0))
+  min(F64(found.limits.max_side), max(size, least_size))
 }
 
 fn add_checks(edit draft: Draft, found: Assessment) {

@@ -2,6 +2,7 @@ import random
 import ./assessment { Limits }
 import ./model { Job }
 import ./patch { Width }
+import ./road { Road }
 import ./samples { hole, point, scatter }
 import ./surface { Side }
 import ./survey { Hole, Thickness }
@@ -157,7 +158,7 @@ test "the widest strip's list is cut short, even at the limits of the coordinate
 }
 
 // How far the point is from the road's line.
-fn offset_from(road: road.Road, at: Point) -> F64 {
+fn offset_from(road: Road, at: Point) -> F64 {
   distances = road.legs.map(leg => {
     (away, step) = (Vector.of(at) - Vector.of(leg.start), Vector.of(leg.end) - Vector.of(leg.start))
     (away - step * (away.dot(step) / step.dot(step)).clamp(0.0, 1.0)).length()
