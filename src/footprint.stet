@@ -73,15 +73,15 @@ fn Bend.inner_corner(self, radius: F64, shorter_leg: F64) -> List<Vector> {
 pub data Lane { from: F64, to: F64 }
 
 // A convex part of the strip, which begins at a distance along the road.
-pub type Area { distance: Tenths, shape: Shape }
+pub type Region { distance: Tenths, form: RegionForm }
 
-type Shape =
+type RegionForm =
   | rectangle(start: Vector, heading: Vector, length: F64, lane: Lane)
   | wedge(Bend, radius: F64)
 
-// The lane's areas between two places. A wedge is given whole, if the lane is on its side at all.
-pub fn areas(road: Road, from: Place, to: Place, lane: Lane) -> List<Area> {
-  var all = List<Area>()
+// The lane's regions between two places. A wedge is given whole, if the lane is on its side at all.
+pub fn regions(road: Road, from: Place, to: Place, lane: Lane) -> List<Region> {
+  var all = List<Region>()
   for leg in from.leg..=to.leg {
     first = if leg == from.leg { from } else { Place { leg, along: leg_start } }
     last = if leg == to.leg { to } else { Place { leg, along: leg_end } }
@@ -89,30 +89,30 @@ pub fn areas(road: Road, from: Place, to: Place, lane: Lane) -> List<Area> {
     if leg > 0 and first.along.part == 0 {
       bend = Bend.between(road.legs[leg - 1], road.legs[leg])
       radius = if bend.angle > 0.0 { -lane.from } else { lane.to }
-      if radius > 0.0 { all.push(Area { distance, shape: :wedge(bend, radius) }) }
+      if radius > 0.0 { all.push(Region { distance, form: :wedge(bend, radius) }) }
     }
 
     start = road.position(first)
     length = (road.position(last) - start).length()
-    all.push(Area { distance, shape: :rectangle(start, heading(road.legs[leg]), length, lane) })
+    all.push(Region { distance, form: :rectangle(start, heading(road.legs[leg]), length, lane) })
   }
 
   all
 }
 
-// The center and the radius of a circle that holds the area.
-pub fn Area.circle(self) -> (Vector, F64) {
-  match @shape {
+// The center and the radius of a circle that holds the region.
+pub fn Region.circle(self) -> (Vector, F64) {
+  match @form {
     :rectangle(start, ahead, length, lane) =>
       (start + ahead * (length / 2.0), length / 2.0 + max(lane.to, -lane.from))
     :wedge(bend, radius) => (bend.at, radius)
   }
 }
 
-// The area's nearest point to a position, and that point's distance along the road.
-pub fn Area.nearest(self, position: Vector) -> (Vector, F64) {
+// The region's nearest point to a position, and that point's distance along the road.
+pub fn Region.nearest(self, position: Vector) -> (Vector, F64) {
   begins = as_float(@distance)
-  match @shape {
+  match @form {
     :rectangle(start, ahead, length, lane) => {
       along = (position - start).dot(ahead).clamp(0.0, length)
       across = (position - start).dot(ahead.to_left()).clamp(lane.from, lane.to)

@@ -8,7 +8,7 @@ import ./leg { Leg }
 import ./polygon { Polygon, Position, Slope }
 import ./rim { Rim }
 import ./road { Place, Road, Tenths }
-import ./sounding { Sounding, fraction, small }
+import ./sounding { Sounding, fraction }
 import ./span { Fraction, leg_end, leg_start }
 import ./survey { Hole, Thickness }
 import ./triangle { Triangle }
@@ -33,7 +33,7 @@ fn Heading.slope(self) -> Slope { Slope(@x, @y, Exact(0)) }
 // A rectangle runs the length of its leg. `end` is the heading's slope at the leg's end, and `edge`
 // is its slope to the left at the strip's edge, rounded down. A wedge is at the start of its leg,
 // and comes after a leg with the heading `before`.
-type Shape = rectangle(end: Int, edge: Int) | wedge(before: Heading)
+type PatchForm = rectangle(end: Int, edge: Int) | wedge(before: Heading)
 
 // Positions are measured from `origin`, the start of the leg. A wedge also has a circle as a limit.
 pub type Patch {
@@ -41,7 +41,7 @@ pub type Patch {
   origin: Point,
   heading: Heading,
   width: Width,
-  shape: Shape,
+  form: PatchForm,
   limits: List<Slope>,
 }
 
@@ -53,7 +53,7 @@ pub fn along(road: Road, width: Width) -> List<Patch> {
     if number > 0 and Heading.of(road.legs[number - 1]) != heading {
       before = Heading.of(road.legs[number - 1])
       limits: List<Slope> = [before.slope(), heading.reversed().slope()]
-      patches.push(Patch { leg: number, origin, heading, width, shape: :wedge(before), limits })
+      patches.push(Patch { leg: number, origin, heading, width, form: :wedge(before), limits })
     }
 
     end = heading.dot(leg.end.x - origin.x, leg.end.y - origin.y)
@@ -65,8 +65,8 @@ pub fn along(road: Road, width: Width) -> List<Patch> {
       left.slope().below(edge),
       left.reversed().slope().below(edge),
     ]
-    shape: Shape = :rectangle(end, small(edge.floor()))
-    patches.push(Patch { leg: number, origin, heading, width, shape, limits })
+    form: PatchForm = :rectangle(end, edge.floor().as_int())
+    patches.push(Patch { leg: number, origin, heading, width, form, limits })
   }
 
   patches
@@ -78,7 +78,7 @@ pub fn Patch.reach(self, bounds: Bounds) -> Extent? {
   (west, east) = (bounds.low.x - @origin.x, bounds.high.x - @origin.x)
   (south, north) = (bounds.low.y - @origin.y, bounds.high.y - @origin.y)
   box = Offsets { west, east, south, north }
-  match @shape {
+  match @form {
     :rectangle(end, edge) => {
       (from, to) = box.range(@heading)
       (right, left) = box.range(@heading.to_left())
@@ -130,27 +130,27 @@ fn Patch.nearest_of(self, low: Int, high: Int) -> Tenths? {
 pub fn Patch.reading(self, hole: Hole) -> Sounding? {
   at = Position.of(hole.at, @origin)
   if @limits.any(limit => limit.at(at).sign() < 0) { return none }
-  if @shape is :wedge(_) and @compare_with_radius(at.squared_distance()) > 0 { return none }
+  if @form is :wedge(_) and @compare_with_radius(at.squared_distance()) > 0 { return none }
   @sounding(at, Exact(hole.thickness))
 }
 
 // The triangle's thinnest point in the patch.
 pub fn Patch.thinnest(self, triangle: Triangle) -> Sounding? {
-  @thinnest_of(@part_of([triangle.a.at, triangle.b.at, triangle.c.at]), Ice.of(triangle, @origin))
+  @thinnest_of(@part_of([triangle.a.at, triangle.b.at, triangle.c.at]), Plane.of(triangle, @origin))
 }
 
 // Where the triangle is below the threshold in the patch, and its thinnest point there.
 pub fn Patch.thin_part(self, triangle: Triangle, threshold: Thickness) -> (Extent, Sounding)? {
   if @uncut_thin_part(triangle, threshold) is some(found) { return found }
 
-  ice = Ice.of(triangle, @origin)
+  plane = Plane.of(triangle, @origin)
   var part = @part_of([triangle.a.at, triangle.b.at, triangle.c.at])
-  least = try @thinnest_of(part, ice)
+  least = try @thinnest_of(part, plane)
   if least.thickness.compare(Exact(threshold)) >= 0 { return none }
 
   // This keeps the contour too, which isn't thin, although thin ice comes as near to it as you
   // like.
-  shortfall = ice.slope.below(Exact(threshold).scaled(ice.area))
+  shortfall = plane.slope.below(Exact(threshold).scaled(plane.area))
   part.cut(shortfall)
   extent = @extent_of(part, across => {
     part.positions().any(at => across.at(at).sign() == 0 and shortfall.at(at).sign() > 0)
@@ -162,7 +162,7 @@ pub fn Patch.thin_part(self, triangle: Triangle, threshold: Thickness) -> (Exten
 // A shortcut for most of a wide strip's triangles, which are wholly in a rectangle and to one side
 // of its line. Their thin parts have no roots in them. This is none for any other triangle.
 fn Patch.uncut_thin_part(self, triangle: Triangle, threshold: Thickness) -> (Extent, Sounding)? {
-  :rectangle(end, edge) = @shape else return none
+  :rectangle(end, edge) = @form else return none
   holes = [triangle.a, triangle.b, triangle.c]
   is_left = @measure(@heading.to_left(), Spot.of(triangle.a.at)) > 0
   across = if is_left { @heading.to_left() } else { @heading.to_left().reversed() }
@@ -217,7 +217,7 @@ pub fn Patch.gap_beside(self, rim: Rim) -> Extent? {
   part = @part_of([rim.from.at, rim.to.at])
   ends = part.positions()
   if ends.all(at => at.is_at(ends[0])) { return none }
-  if @shape is :wedge(_) and @compare_with_radius(try part.squared_distance()) >= 0 { return none }
+  if @form is :wedge(_) and @compare_with_radius(try part.squared_distance()) >= 0 { return none }
 
   // The rim itself is measured. So if it lies along a limit, the gap has to be on the patch's side.
   outward = Slope.left_of(rim.to.at, rim.from.at, @origin)
@@ -226,9 +226,9 @@ pub fn Patch.gap_beside(self, rim: Rim) -> Extent? {
 }
 
 // A triangle's estimate is `slope` over `area`.
-data Ice { slope: Slope, area: Whole }
+data Plane { slope: Slope, area: Whole }
 
-fn Ice.of(triangle: Triangle, origin: Point) -> Ice {
+fn Plane.of(triangle: Triangle, origin: Point) -> Plane {
   Triangle { a, b, c } = triangle
   var per_x: i128 = 0, per_y: i128 = 0, at_origin: i128 = 0
   for (corner, from, to) in [(a, b.at, c.at), (b, c.at, a.at), (c, a.at, b.at)] {
@@ -237,7 +237,7 @@ fn Ice.of(triangle: Triangle, origin: Point) -> Ice {
     at_origin += i128(turn(from, to, origin)) * corner.thickness
   }
 
-  Ice { slope: Slope(per_x, per_y, Exact(at_origin)), area: Whole(turn(a.at, b.at, c.at)) }
+  Plane { slope: Slope(per_x, per_y, Exact(at_origin)), area: Whole(turn(a.at, b.at, c.at)) }
 }
 
 // What's within the straight limits.
@@ -251,22 +251,22 @@ fn Patch.compare_with_radius(self, squared_distance: Exact) -> Int {
   squared_distance.scaled(Whole(4)).compare(Exact(@width * @width))
 }
 
-fn Patch.thinnest_of(self, part: Polygon, ice: Ice) -> Sounding? {
-  candidates = match @shape {
+fn Patch.thinnest_of(self, part: Polygon, plane: Plane) -> Sounding? {
+  candidates = match @form {
     :rectangle(_, _) => part.positions()
-    :wedge(_) => part.low_points_in_circle(@width, ice.slope)
+    :wedge(_) => part.low_points_in_circle(@width, plane.slope)
   }
 
   var least: Sounding? = none
   for at in candidates {
-    least = sounding.first(least, @sounding(at, ice.slope.at(at).over(ice.area)))
+    least = sounding.first(least, @sounding(at, plane.slope.at(at).over(plane.area)))
   }
 
   least
 }
 
 fn Patch.sounding(self, at: Position, take thickness: Exact) -> Sounding {
-  along = match @shape {
+  along = match @form {
     :rectangle(end, _) => @heading.slope().at(at).over(Whole(end))
     :wedge(_) => Exact(0)
   }
@@ -278,7 +278,7 @@ fn Patch.sounding(self, at: Position, take thickness: Exact) -> Sounding {
 // The part has some corner. If it only touches one side of the road, along the line, `counts` says
 // whether the finding is on that side, which it's given as a slope that rises away from the line.
 fn Patch.extent_of(self, part: Polygon, counts: fn(Slope) -> Bool) -> Extent {
-  match @shape {
+  match @form {
     :wedge(before) =>
       @at_bend(before, root_in_tenths(part.squared_distance() else panic("it has a corner")))
     :rectangle(end, _) => {
@@ -320,5 +320,5 @@ fn Patch.at_bend(self, before: Heading, distance: Tenths) -> Extent {
 
 // The square root, rounded down.
 fn root_in_tenths(square: Exact) -> Tenths {
-  Tenths.units(small(square.scaled(Whole(100)).floor().floor_root()))
+  Tenths.units(square.scaled(Whole(100)).floor().floor_root().as_int())
 }

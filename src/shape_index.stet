@@ -35,11 +35,11 @@ const leaf_size = 8
 
 // A tree of rectangles. The first layer has one around each run of `leaf_size` shapes, and each
 // later layer has one around each pair in the layer before it, up to a layer with just one.
-// `floors` has the least reading in each rectangle.
+// `least_readings` has the thinnest in each rectangle.
 pub type Index<T: Shape> {
   pub readonly shapes: List<T>,
   layers: List<List<Bounds>>,
-  floors: List<List<Thickness>>,
+  least_readings: List<List<Thickness>>,
 }
   claim every depth, layer in @layers { covers(layer, depth, @shapes) }
   claim @shapes.is_empty() or (@layers.last() is some(top) and top.size == 1)
@@ -69,19 +69,19 @@ pub fn Index.new(take shapes: List<T>) -> Index<T> {
   }
 
   if layer.size == 1 { layers.push(layer) }
-  floors = floors_of(shapes, layers.size)
-  Index { shapes, layers, floors }
+  least_readings = least_readings_of(shapes, layers.size)
+  Index { shapes, layers, least_readings }
 }
 
-fn floors_of<T: Shape>(shapes: [T], depth: Size) -> List<List<Thickness>> {
-  var floors = List<List<Thickness>>(), below = shapes.map(each => each.least_reading())
-  while floors.size < depth {
-    groups = below.chunks(if floors.is_empty() { leaf_size } else { 2 })
+fn least_readings_of<T: Shape>(shapes: [T], depth: Size) -> List<List<Thickness>> {
+  var least_readings = List<List<Thickness>>(), below = shapes.map(each => each.least_reading())
+  while least_readings.size < depth {
+    groups = below.chunks(if least_readings.is_empty() { leaf_size } else { 2 })
     below = groups.filter_map(group => group.min())
-    floors.push(below)
+    least_readings.push(below)
   }
 
-  floors
+  least_readings
 }
 
 fn leaves<T: Shape>(shapes: [T]) -> List<Bounds> {
@@ -161,7 +161,7 @@ pub fn Index.next(self, edit walk: Walk, is_wanted: fn(Bounds, Thickness) -> Boo
       :shape(at) => if is_wanted(@shapes[at].bounds(), @shapes[at].least_reading()) {
         return @shapes[at]
       }
-      :rectangle(depth, at) => if is_wanted(@layers[depth][at], @floors[depth][at]) {
+      :rectangle(depth, at) => if is_wanted(@layers[depth][at], @least_readings[depth][at]) {
         @open(depth, at, edit walk)
       }
     }

@@ -38,8 +38,10 @@ test "a walk gives just the shapes that are wanted" (seed: u64) {
   (east_of, thinner_than) = (rng.below(50), rng.below(90))
   index = Index(holes)
   var walk = index.walk(), found = List<Hole>()
-  while index.next(edit walk, (bounds, floor) => bounds.high.x > east_of and floor < thinner_than)
-      is some(each) {
+  while index.next(
+    edit walk,
+    (bounds, least_reading) => bounds.high.x > east_of and least_reading < thinner_than,
+  ) is some(each) {
     found.push(each)
   }
 

@@ -21,10 +21,10 @@ pub fn Sounding.is_before(self, other: Sounding) -> Bool {
   order < 0
 }
 
-// This is false only if nothing in the bounds, with no reading below `floor`, can go before this
-// sounding, at the place or later.
-pub fn Sounding.may_yield_to(self, floor: Thickness, from: Place, bounds: Bounds) -> Bool {
-  var order = Exact(floor).compare(@thickness)
+// This is false only if nothing in the bounds, with no reading below `least_reading`, can go before
+// this sounding, at the place or later.
+pub fn Sounding.may_yield_to(self, least_reading: Thickness, from: Place, bounds: Bounds) -> Bool {
+  var order = Exact(least_reading).compare(@thickness)
   if order == 0 {
     along = Exact(from.along.part).over(Whole(from.along.whole))
     order = along.plus(Exact(from.leg)).compare(@progress())
@@ -42,13 +42,15 @@ pub fn first(take a: Sounding?, take b: Sounding?) -> Sounding? {
 }
 
 // The thickness, rounded down.
-pub fn Sounding.tenths(self) -> Tenths { Tenths.units(small(@thickness.scaled(Whole(10)).floor())) }
+pub fn Sounding.tenths(self) -> Tenths {
+  Tenths.units(@thickness.scaled(Whole(10)).floor().as_int())
+}
 
 pub fn Sounding.place(self) -> Place { Place { leg: @leg, along: fraction(@along, :floor) } }
 
 // The nearest point with whole coordinates.
 pub fn Sounding.point_near(self) -> Point {
-  Point { x: small(@position.x.nearest()), y: small(@position.y.nearest()) }
+  Point { x: @position.x.nearest().as_int(), y: @position.y.nearest().as_int() }
 }
 
 // This is exact on a leg that runs along x or y. On another, it may be rounded, by less than a
@@ -56,10 +58,6 @@ pub fn Sounding.point_near(self) -> Point {
 pub fn fraction(along: Exact, rounding: Round) -> Fraction {
   if along.to_ratio() is some((part, whole)) { return Fraction { part, whole } }
   parts = along.scaled(Whole(1 << 62))
-  Fraction {
-    part: small(if rounding is :floor { parts.floor() } else { parts.ceiling() }),
-    whole: 1 << 62,
-  }
+  rounded = if rounding is :floor { parts.floor() } else { parts.ceiling() }
+  Fraction { part: rounded.as_int(), whole: 1 << 62 }
 }
-
-pub fn small(number: Whole) -> Int { Int(number.to_i128() else panic("it fits in an Int")) }

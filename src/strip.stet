@@ -27,16 +27,16 @@ pub fn follow(
   thin_triangles = Index(triangles.filter(each => each.thinnest() < threshold))
   thin_on_line =
     line.filter(each => each.finding is :thin(_)).map(each => Run.on_line(each, :thin(none)))
-  thin = search(patches, thin_triangles, thin_on_line, (area, each) => {
-    (extent, least) = try area.thin_part(each, threshold)
+  thin = search(patches, thin_triangles, thin_on_line, (patch, each) => {
+    (extent, least) = try patch.thin_part(each, threshold)
     Run { extent, kind: :thin(least) }
   })
 
   // From a measured place on the line, there's no way to unmeasured ice but across a rim.
   gaps_on_line =
     line.filter(each => each.finding is :unmeasured).map(each => Run.on_line(each, :gap))
-  gaps = search(patches, Index(rim.around(triangles)), gaps_on_line, (area, each) => {
-    Run { extent: try area.gap_beside(each), kind: :gap }
+  gaps = search(patches, Index(rim.around(triangles)), gaps_on_line, (patch, each) => {
+    Run { extent: try patch.gap_beside(each), kind: :gap }
   })
 
   thin.map(run => thin_warning(run.value)) + gaps.map(run => gap_warning(run.value))
@@ -51,11 +51,11 @@ pub spec fn lists_line(warnings: [Warning], line: [Stretch]) -> Bool {
 }
 
 pub fn thinnest_reading(patches: [Patch], take holes: List<Hole>) -> Sounding? {
-  first_of(patches, Index(holes), (area, hole) => area.reading(hole))
+  first_of(patches, Index(holes), (patch, hole) => patch.reading(hole))
 }
 
 pub fn thinnest_estimate(patches: [Patch], take triangles: List<Triangle>) -> Sounding? {
-  first_of(patches, Index(triangles), (area, each) => area.thinnest(each))
+  first_of(patches, Index(triangles), (patch, each) => patch.thinnest(each))
 }
 
 fn first_of<T: Shape>(
@@ -64,20 +64,22 @@ fn first_of<T: Shape>(
   judge: fn(Patch, T) -> Sounding?,
 ) -> Sounding? {
   var first: Sounding? = none
-  for area in patches {
+  for patch in patches {
     var walk = index.walk()
-    while index.next(edit walk, (bounds, floor) => may_beat(first, area, bounds, floor))
-        is some(shape) {
-      first = sounding.first(first, judge(area, shape))
+    while index.next(
+      edit walk,
+      (bounds, least_reading) => may_beat(first, patch, bounds, least_reading),
+    ) is some(shape) {
+      first = sounding.first(first, judge(patch, shape))
     }
   }
 
   first
 }
 
-fn may_beat(first: Sounding?, area: Patch, bounds: Bounds, floor: Thickness) -> Bool {
-  reach = area.reach(bounds) else return false
-  may_yield(first, floor, reach, bounds)
+fn may_beat(first: Sounding?, patch: Patch, bounds: Bounds, least_reading: Thickness) -> Bool {
+  reach = patch.reach(bounds) else return false
+  may_yield(first, least_reading, reach, bounds)
 }
 
 data Run { extent: Extent, kind: RunKind }
@@ -140,32 +142,34 @@ fn search_part<T: Shape>(
   judge: pure fn(Patch, T) -> Run?,
 ) -> Runs {
   var runs = Runs(), next = line.partition_point(run => run.extent.to.leg < patches[0].leg)
-  for area in patches {
-    while next < line.size and line[next].extent.from.leg <= area.leg {
+  for patch in patches {
+    while next < line.size and line[next].extent.from.leg <= patch.leg {
       add(edit runs, line[next])
       next += 1
     }
 
     var walk = index.walk()
-    while index.next(edit walk, (bounds, floor) => may_add(runs, area, bounds, floor))
-        is some(shape) {
-      if judge(area, shape) is some(run) { add(edit runs, run) }
+    while index.next(
+      edit walk,
+      (bounds, least_reading) => may_add(runs, patch, bounds, least_reading),
+    ) is some(shape) {
+      if judge(patch, shape) is some(run) { add(edit runs, run) }
     }
   }
 
   runs
 }
 
-fn may_add(runs: [Box<Run>], area: Patch, bounds: Bounds, floor: Thickness) -> Bool {
-  reach = area.reach(bounds) else return false
+fn may_add(runs: [Box<Run>], patch: Patch, bounds: Bounds, least_reading: Thickness) -> Bool {
+  reach = patch.reach(bounds) else return false
   run = runs.get(runs.partition_point(each => each.extent.to.is_before(reach.from)))
     else return true
   not run.extent.covers(reach)
-    or (run.kind is :thin(least) and may_yield(least, floor, reach, bounds))
+    or (run.kind is :thin(least) and may_yield(least, least_reading, reach, bounds))
 }
 
-fn may_yield(thinnest: Sounding?, floor: Thickness, reach: Extent, bounds: Bounds) -> Bool {
-  thinnest is not some(least) or least.may_yield_to(floor, reach.from, bounds)
+fn may_yield(thinnest: Sounding?, least_reading: Thickness, reach: Extent, bounds: Bounds) -> Bool {
+  thinnest is not some(least) or least.may_yield_to(least_reading, reach.from, bounds)
 }
 
 // Joins the run to those that it touches.

@@ -3,7 +3,7 @@
 // A gap gets a ladder whose rungs have as many holes as it takes to span the strip. A search then
 // fills the circles that the ladder left empty.
 import ./draft { Draft, centers_per_side }
-import ./footprint { Area, Lane }
+import ./footprint { Lane, Region }
 import ./geometry { max_coordinate }
 import ./ground { Ground }
 import ./patch { Width }
@@ -20,9 +20,9 @@ pub fn plan_gaps(edit draft: Draft, unmeasured: [Warning], width: Width, triangl
     (gap, lane) = (warning.stretch, lane_of(warning, F64(width)))
     first = draft.suggestions.size
     add_rungs(edit draft, gap, lane, search.ground)
-    for area in footprint.areas(draft.road, gap.from, gap.to, lane) {
-      for square in squares_over(draft.side, area) {
-        _ = search.fill_square(edit draft, square, area)
+    for region in footprint.regions(draft.road, gap.from, gap.to, lane) {
+      for square in squares_over(draft.side, region) {
+        _ = search.fill_square(edit draft, square, region)
       }
     }
 
@@ -93,9 +93,9 @@ const half_diagonal = 0.71
 // The middles of the squares at level 0 are the centers that are tried.
 fn square_width(side: F64, level: Size) -> F64 { side / centers_per_side * F64(1 << level) }
 
-// These hold the center of every circle that's `side` across and reaches the area.
-fn squares_over(side: F64, area: Area) -> List<Square> {
-  (center, radius) = area.circle()
+// These hold the center of every circle that's `side` across and reaches the region.
+fn squares_over(side: F64, region: Region) -> List<Square> {
+  (center, radius) = region.circle()
   reach = radius + side / 2.0
   var level = 0
   while square_width(side, level) < 2.0 * reach { level += 1 }
@@ -113,15 +113,15 @@ fn two_by_two(level: Size, x: Int, y: Int) -> List<Square> {
 // covers the same ice again needn't try them again.
 type Search { ground: Ground, settled: Set<Square> = Set() }
 
-// Puts a hole in each empty circle that's `side` across, reaches a gap in the area, and has its
+// Puts a hole in each empty circle that's `side` across, reaches a gap in the region, and has its
 // center in the square. A square that might have such a center is quartered, until it's small
-// enough for one hole to serve all of its circles. Returns whether no other area could need more of
-// it.
-fn Search.fill_square(edit self, edit draft: Draft, square: Square, area: Area) -> Bool {
+// enough for one hole to serve all of its circles. Returns whether no other region could need more
+// of it.
+fn Search.fill_square(edit self, edit draft: Draft, square: Square, region: Region) -> Bool {
   width = square_width(draft.side, square.level)
   center = Vector { x: F64(square.x) + 0.5, y: F64(square.y) + 0.5 } * width
   (radius, doubt) = (draft.side / 2.0, width * half_diagonal)
-  (nearest, distance) = area.nearest(center)
+  (nearest, distance) = region.nearest(center)
   away = (center - nearest).length()
   if @settled.has(square) { return true }
   if draft.has_more or away > radius + doubt { return false }
@@ -132,7 +132,7 @@ fn Search.fill_square(edit self, edit draft: Draft, square: Square, area: Area) 
   if is_needed and square.level > 0 {
     var is_settled = true
     for quarter in two_by_two(square.level - 1, 2 * square.x, 2 * square.y) {
-      if not @fill_square(edit draft, quarter, area) { is_settled = false }
+      if not @fill_square(edit draft, quarter, region) { is_settled = false }
     }
 
     if not is_settled { return false }

@@ -32,6 +32,9 @@ pub fn Whole.to_i128(self) -> i128? {
   if self is :small(number) { number } else { none }
 }
 
+// This is for a number that's known to fit.
+pub fn Whole.as_int(self) -> Int { Int(@to_i128() else panic("it fits in an Int")) }
+
 pub fn Whole.sign(self) -> Int {
   claim result == if @value() < 0 { -1 } else if @value() == 0 { 0 } else { 1 }
 
