@@ -107,6 +107,7 @@ pub fn on_road(found: Assessment) -> Figure? {
       least = figure
     }
 
+    // The figure is a bound for what's near this leg, and so for the whole leg.
     proof stays_a_bound(least, here, leg, near_holes, near_triangles)
     proof near_is_enough(
       least, before, leg, near_holes, near_triangles, found.holes, found.triangles,
